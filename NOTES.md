@@ -1,0 +1,25 @@
+# Notes
+
+## Open questions about the spec
+
+- **Does the list limit hold at the berth, between one vehicle and the next?** The spec says "on every leg, including after some vehicles have driven off". We read that as: on leaving the first quay, and on leaving each port once all of its vehicles are off. The limit isn't applied while vehicles are driving on or off, since it would then ban any truck that tips the empty ship by itself.
+- **Which end do vehicles drive on by?** The spec gives a lane only an exit end. That's the one end known to be open, so we load through it, unless the lane names another `entry`.
+- **How much room goes between bumpers?** The spec gives no figure. It's 500 mm unless the sailing sets `gap_mm`, and it can't be 0.
+
+## Rules that must always hold
+
+1. Nobody is stuck behind a vehicle that's staying aboard for a later port.
+2. The ship is within its list limit on every leg, whoever has driven off by then.
+3. Every vehicle aboard fits under its lane's headroom and inside its length, with the gap between bumpers.
+4. The loading order can be driven: nobody has to pass a vehicle that's already parked.
+5. Every booked vehicle is either aboard once or left ashore, and the reason given for leaving it is true.
+6. A plan edited by hand passes the check if it keeps rules 1 to 4 and accounts for every vehicle, and never otherwise.
+
+## Other rules that a user would notice
+
+- Every vehicle boards at the quay that the ship starts from. Nobody boards at a later port.
+- A vehicle exactly as high as the headroom fits, and a moment exactly at the limit is allowed.
+- No gap is kept between a bumper and the end of its lane.
+- Vehicles never change lanes, and lanes never block each other. Two lanes may have the same offset, as on two decks.
+- Names are compared exactly, and can't be empty. A route that calls at a port twice needs a different name for each call.
+- A sailing needs a lane and a port, but may have no vehicles.
