@@ -1,0 +1,165 @@
+// What the user tells us: the deck, the route and the vehicles.
+import json { Json }
+
+// Measurements are whole numbers that fit in 32 bits, which keeps all the arithmetic exact.
+pub const max_measurement = 2_147_483_647
+
+pub type Millimeters = Int where 1 <= it <= max_measurement
+pub type Kilograms = Int where 1 <= it <= max_measurement
+pub type Offset = Int where -max_measurement <= it <= max_measurement
+pub type MomentLimit = Int where it >= 0
+pub type Name = Text where not it.is_empty(), "can't be empty"
+pub type End = bow | stern
+
+pub data Lane {
+  id: Name,
+  length_mm: Millimeters,
+  headroom_mm: Millimeters,
+  offset_mm: Offset,  // From the centerline, positive to starboard.
+  exit: End,
+  entry: End? = none,  // The end that vehicles drive on by, which is the exit if it's none.
+}
+
+pub data Vehicle {
+  id: Name,
+  length_mm: Millimeters,
+  height_mm: Millimeters,
+  weight_kg: Kilograms,
+  destination: Name,
+}
+
+pub data Description {
+  ports: List<Name>,  // The ports of call in order, after the one where everybody boards.
+  moment_limit_kg_mm: MomentLimit,
+  gap_mm: Millimeters = 500,  // The least room between two bumpers.
+  lanes: List<Lane>,
+  vehicles: List<Vehicle>,  // In order of priority.
+}
+
+pub Description is Json
+
+pub type InvalidSailing =
+  | no_ports
+  | no_lanes
+  | repeated_port(Text)
+  | repeated_lane(Text)
+  | repeated_vehicle(Text)
+  | unknown_destination(vehicle: Text, destination: Text)
+
+pub InvalidSailing is Shown {
+  fn text(self) -> Text {
+    match self {
+      :no_ports => "there are no ports"
+      :no_lanes => "there are no lanes"
+      :repeated_port(name) => "two ports are named {name}"
+      :repeated_lane(id) => "two lanes are named {id}"
+      :repeated_vehicle(id) => "two vehicles are named {id}"
+      :unknown_destination(vehicle, destination) =>
+        "{vehicle} is bound for {destination}, which isn't one of the ports"
+    }
+  }
+}
+
+// A description in which each name means one thing, and each destination is on the route.
+//
+// Ports are numbered from 0, and leg n is the crossing that ends at port n. A vehicle's stop is the
+// number of its destination, so it's aboard for the legs from 0 to its stop.
+pub type Sailing {
+  pub readonly ports: List<Name>,
+  pub readonly moment_limit_kg_mm: MomentLimit,
+  pub readonly gap_mm: Millimeters,
+  pub readonly lanes: List<Lane>,
+  pub readonly vehicles: List<Vehicle>,
+  pub readonly stops: List<Size>,  // One for each vehicle.
+  lane_numbers: Map<Text, Size>,
+  vehicle_numbers: Map<Text, Size>,
+}
+  claim @ports.size > 0 and @lanes.size > 0 and @stops.size == @vehicles.size
+  claim every at, stop in @stops {
+    stop < @ports.size and @ports[stop] == @vehicles[at].destination
+  }
+  claim every at, lane in @lanes { @lane_numbers.get(lane.id) == at }
+  claim every id, at in @lane_numbers { at < @lanes.size and @lanes[at].id == id }
+  claim every at, vehicle in @vehicles { @vehicle_numbers.get(vehicle.id) == at }
+  claim every id, at in @vehicle_numbers { at < @vehicles.size and @vehicles[at].id == id }
+
+pub fn Sailing.new(description: Description) -> Sailing fails InvalidSailing {
+  claim if succeeds {
+    result.ports == description.ports
+      and result.moment_limit_kg_mm == description.moment_limit_kg_mm
+      and result.gap_mm == description.gap_mm
+      and result.lanes == description.lanes
+      and result.vehicles == description.vehicles
+  }
+
+  if description.ports.is_empty() { fail :no_ports }
+  if description.lanes.is_empty() { fail :no_lanes }
+
+  port_numbers = number_names(description.ports) catch e { fail :repeated_port(e.name) }
+  lane_numbers = number_names(description.lanes.map(lane => lane.id)) catch e {
+    fail :repeated_lane(e.name)
+  }
+
+  vehicle_numbers = number_names(description.vehicles.map(vehicle => vehicle.id)) catch e {
+    fail :repeated_vehicle(e.name)
+  }
+
+  var stops = List<Size>()
+  for vehicle in description.vehicles {
+    stop = port_numbers.get(vehicle.destination)
+      else fail :unknown_destination(vehicle.id, vehicle.destination)
+    stops.push(stop)
+  }
+
+  Sailing {
+    ports: description.ports,
+    moment_limit_kg_mm: description.moment_limit_kg_mm,
+    gap_mm: description.gap_mm,
+    lanes: description.lanes,
+    vehicles: description.vehicles,
+    stops,
+    lane_numbers,
+    vehicle_numbers,
+  }
+}
+
+// Returns the position in `lanes` of the lane with this id.
+pub fn Sailing.find_lane(self, id: Str) -> Size? {
+  claim if result is some(at) { at < @lanes.size and @lanes[at].id == id }
+  claim every at, lane in @lanes {
+    if lane.id == id { result == at }
+  }
+
+  @lane_numbers.get(id)
+}
+
+// Returns the position in `vehicles` of the vehicle with this id.
+pub fn Sailing.find_vehicle(self, id: Str) -> Size? {
+  claim if result is some(at) { at < @vehicles.size and @vehicles[at].id == id }
+  claim every at, vehicle in @vehicles {
+    if vehicle.id == id { result == at }
+  }
+
+  @vehicle_numbers.get(id)
+}
+
+data RepeatedName { name: Text }
+
+// Maps each name to its position in the list.
+fn number_names(names: [Name]) -> Map<Text, Size> {
+  claim if succeeds {
+    every at, name in names { result.get(name) == at }
+  }
+
+  claim if succeeds {
+    every name, at in result { at < names.size and names[at] == name }
+  }
+
+  var numbers = Map<Text, Size>()
+  for at, name in names {
+    if numbers.has(name) { fail RepeatedName { name } }
+    numbers[name] = at
+  }
+
+  numbers
+}
