@@ -3,6 +3,8 @@
 
 pub module
 
+import ./faults
+import ./plan
 import ./sailing
 
 pub type Name = sailing.Name
@@ -16,3 +18,13 @@ pub type Vehicle = sailing.Vehicle
 pub type Description = sailing.Description
 pub type Sailing = sailing.Sailing
 pub type InvalidSailing = sailing.InvalidSailing
+pub type Position = plan.Position
+pub type Placement = plan.Placement
+pub type Ashore = plan.Ashore
+pub type Plan = plan.Plan
+pub type Fault = faults.Fault
+
+// Checks a plan, such as one that was edited by hand. It has no faults if it's safe to sail with.
+pub fn find_faults(sailing: Sailing, plan: Plan) -> List<Fault> {
+  faults.find_faults(sailing, plan)
+}

@@ -1,4 +1,5 @@
 // Short ways for the tests to describe a sailing.
+import ./plan { Ashore, Placement, Plan }
 import ./sailing { Description, Lane, Sailing, Vehicle }
 
 pub fn lane(id: Str, length_mm: Int, offset_mm: Int = 0, headroom_mm: Int = 4500) -> Lane {
@@ -25,4 +26,16 @@ pub fn describe(lanes: [Lane], vehicles: [Vehicle], limit: Int = 1_000_000_000) 
 
 pub fn sailing_of(lanes: [Lane], vehicles: [Vehicle], limit: Int = 1_000_000_000) -> Sailing {
   Sailing(describe(lanes, vehicles, limit))
+}
+
+// Each placement is a vehicle, a lane and a position.
+pub fn plan_of(aboard: [(Str, Str, Int)], ashore: [Str] = []) -> Plan {
+  Plan {
+    aboard: aboard.map(((vehicle, lane_id, position_mm)) => Placement {
+      vehicle,
+      lane: lane_id,
+      position_mm,
+    }),
+    ashore: ashore.map(vehicle => Ashore { vehicle }),
+  }
 }
