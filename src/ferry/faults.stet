@@ -1,17 +1,34 @@
 // Finds what's wrong with a plan, whether the search made it or a person did.
-import ./parked { Parked, is_known, park_all }
+import ./parked { Parked, is_known, leg_moment, park_all }
 import ./plan { Plan }
 import ./rules
-import ./sailing { Name, Sailing }
+import ./sailing { Millimeters, Name, Sailing }
 
-pub type Fault = unknown_vehicle(Text) | unknown_lane(Text) | not_listed(Text) | listed_again(Text)
+pub type Fault =
+  | unknown_vehicle(Text)
+  | unknown_lane(Text)
+  | not_listed(Text)
+  | listed_again(Text)
+  | too_tall(vehicle: Text, lane: Text)
+  | overhangs(vehicle: Text, lane: Text)
+  | too_close(vehicle: Text, other: Text)
+  | stuck(vehicle: Text, behind: Text)
+  | loaded_late(vehicle: Text, after: Text)
+  | over_limit(port: Text, moment_kg_mm: i128)
 
-// Returns no faults if the plan lists each of the sailing's vehicles once, and only its own lanes.
+// Returns no faults if the plan is safe. If a vehicle aboard or its lane is unknown, the deck can't
+// be measured, so only the names are checked.
 pub fn find_faults(sailing: Sailing, plan: Plan) -> List<Fault> {
-  claim result.is_empty()
-    == (park_all(sailing, plan.aboard) is not none and rules.accounts_for_everyone(sailing, plan))
+  claim result.is_empty() == rules.is_safe(sailing, plan)
 
-  unknown_names(sailing, plan) + miscounted(sailing, plan)
+  name_faults = unknown_names(sailing, plan) + miscounted(sailing, plan)
+  deck = park_all(sailing, plan.aboard) else return name_faults
+  name_faults
+    + misfits(deck)
+    + too_close(deck, sailing.gap_mm)
+    + stuck(deck)
+    + loaded_late(deck)
+    + over_limit(sailing, deck)
 }
 
 fn unknown_names(sailing: Sailing, plan: Plan) -> List<Fault> {
@@ -66,4 +83,74 @@ fn count_names(names: [Name]) -> Map<Text, Int> {
   }
 
   counts
+}
+
+fn misfits(deck: [Parked]) -> List<Fault> {
+  claim result.is_empty() == rules.everyone_fits(deck)
+
+  var faults = List<Fault>()
+  for parked in deck {
+    if parked.vehicle.height_mm > parked.lane.headroom_mm {
+      faults.push(:too_tall(parked.vehicle.id, parked.lane.id))
+    }
+
+    if parked.far_end_mm() > parked.lane.length_mm {
+      faults.push(:overhangs(parked.vehicle.id, parked.lane.id))
+    }
+  }
+
+  faults
+}
+
+// This and the next two name one other vehicle at most, so that a heap of vehicles in one spot
+// doesn't give a fault for each pair.
+fn too_close(deck: [Parked], gap_mm: Millimeters) -> List<Fault> {
+  claim result.is_empty() == rules.bumpers_are_apart(deck, gap_mm)
+
+  var faults = List<Fault>()
+  for at, parked in deck {
+    if deck[..at].first_where(other => parked.is_within(gap_mm, other)) is some(other) {
+      faults.push(:too_close(parked.vehicle.id, other.vehicle.id))
+    }
+  }
+
+  faults
+}
+
+fn stuck(deck: [Parked]) -> List<Fault> {
+  claim result.is_empty() == rules.nobody_is_stuck(deck)
+
+  var faults = List<Fault>()
+  for parked in deck {
+    if deck.first_where(other => other.blocks_exit_of(parked)) is some(other) {
+      faults.push(:stuck(parked.vehicle.id, other.vehicle.id))
+    }
+  }
+
+  faults
+}
+
+fn loaded_late(deck: [Parked]) -> List<Fault> {
+  claim result.is_empty() == rules.can_be_loaded(deck)
+
+  var faults = List<Fault>()
+  for at, parked in deck {
+    if deck[..at].first_where(other => other.blocks_entry_of(parked)) is some(other) {
+      faults.push(:loaded_late(parked.vehicle.id, other.vehicle.id))
+    }
+  }
+
+  faults
+}
+
+fn over_limit(sailing: Sailing, deck: [Parked]) -> List<Fault> {
+  claim result.is_empty() == rules.is_balanced(sailing, deck)
+
+  var faults = List<Fault>()
+  for leg, port in sailing.ports {
+    moment = leg_moment(deck, leg)
+    if moment.abs() > sailing.moment_limit_kg_mm { faults.push(:over_limit(port, moment)) }
+  }
+
+  faults
 }

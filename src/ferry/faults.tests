@@ -1,4 +1,5 @@
-import ./samples { car, lane, plan_of, sailing_of }
+import ./samples { car, lane, plan_of, sailing_of, truck }
+import ./sailing { Lane }
 
 fn two_cars() -> Sailing {
   sailing_of([lane("A", 8500), lane("B", 8500)], [car("x"), car("y")])
@@ -17,4 +18,49 @@ test "a name that the sailing doesn't have is a fault" {
   expect find_faults(two_cars(), plan_of([("x", "C", 0)], ["y"])) == [:unknown_lane("C")]
   expect find_faults(two_cars(), plan_of([("z", "A", 0)], ["x", "y"])) == [:unknown_vehicle("z")]
   expect find_faults(two_cars(), plan_of([], ["x", "y", "z"])) == [:unknown_vehicle("z")]
+}
+
+test "a vehicle may touch the headroom and the end of its lane, but not pass them" {
+  lanes = [lane("exact", 4000, headroom_mm: 1500), lane("low", 4000, headroom_mm: 1499)]
+  sailing = sailing_of(lanes, [car("x")])
+  expect find_faults(sailing, plan_of([("x", "exact", 0)])) == []
+  expect find_faults(sailing, plan_of([("x", "exact", 1)])) == [:overhangs("x", "exact")]
+  expect find_faults(sailing, plan_of([("x", "low", 0)])) == [:too_tall("x", "low")]
+}
+
+test "bumpers need the whole gap between them" {
+  expect find_faults(two_cars(), plan_of([("x", "A", 4500), ("y", "A", 0)])) == []
+  expect find_faults(two_cars(), plan_of([("x", "A", each(4499, 0)), ("y", "A", 0)]))
+    == [:too_close("y", "x")]
+  expect find_faults(two_cars(), plan_of([("x", "A", 0), ("y", "B", 0)])) == []
+}
+
+test "a vehicle can't be behind one for a later port" {
+  sailing = sailing_of([lane("A", 8500)], [car("early", "Coll"), car("late", "Tiree")])
+  expect find_faults(sailing, plan_of([("late", "A", 4500), ("early", "A", 0)])) == []
+  expect find_faults(sailing, plan_of([("early", "A", 4500), ("late", "A", 0)]))
+    == [:stuck("early", "late")]
+}
+
+test "a lane is filled from the end that's farthest from its entry" {
+  exit_first = plan_of([("x", "A", 0), ("y", "A", 4500)])
+  exit_last = plan_of([("y", "A", 4500), ("x", "A", 0)])
+
+  one_ramp =
+    sailing_of([Lane { ..lane("A", 8500), entry: each(none, some(:bow)) }], [car("x"), car("y")])
+  expect find_faults(one_ramp, exit_last) == []
+  expect find_faults(one_ramp, exit_first) == [:loaded_late("y", "x")]
+
+  drive_through = sailing_of([Lane { ..lane("A", 8500), entry: :stern }], [car("x"), car("y")])
+  expect find_faults(drive_through, exit_first) == []
+  expect find_faults(drive_through, exit_last) == [:loaded_late("x", "y")]
+}
+
+test "the ship has to stay balanced after a counterweight drives off" {
+  lanes = [lane("P", 12_000, -3000), lane("S", 12_000, 3000)]
+  trucks = [truck("early", "Mull"), truck("late", "Coll")]
+  plan = plan_of([("early", "S", 0), ("late", "P", 0)])
+  expect find_faults(sailing_of(lanes, trucks, 60_000_000), plan) == []
+  expect find_faults(sailing_of(lanes, trucks, 59_999_999), plan)
+    == [:over_limit("Coll", -60_000_000)]
 }

@@ -5,6 +5,7 @@ pub module
 
 import ./faults
 import ./plan
+import ./rules
 import ./sailing
 
 pub type Name = sailing.Name
@@ -26,5 +27,7 @@ pub type Fault = faults.Fault
 
 // Checks a plan, such as one that was edited by hand. It has no faults if it's safe to sail with.
 pub fn find_faults(sailing: Sailing, plan: Plan) -> List<Fault> {
+  claim result.is_empty() == rules.is_safe(sailing, plan)
+
   faults.find_faults(sailing, plan)
 }

@@ -1,6 +1,7 @@
-// Looks up a plan's names, so that the rules can be stated on measurements.
+// Vehicles in their places, with a plan's names looked up, so that they can be measured.
 import ./plan { Placement, Position }
-import ./sailing { Lane, Sailing, Vehicle }
+import ./rules
+import ./sailing { Lane, Millimeters, Sailing, Vehicle }
 
 // A vehicle in its place on the deck.
 pub data Parked {
@@ -9,6 +10,40 @@ pub data Parked {
   lane: Lane,
   lane_number: Size,
   position_mm: Position,
+}
+
+pub fn Parked.far_end_mm(self) -> Int { @position_mm + @vehicle.length_mm }
+
+pub fn Parked.is_within(self, gap_mm: Millimeters, other: Parked) -> Bool {
+  @lane_number == other.lane_number
+    and @position_mm < other.far_end_mm() + gap_mm
+    and other.position_mm < @far_end_mm() + gap_mm
+}
+
+pub fn Parked.blocks_exit_of(self, other: Parked) -> Bool {
+  @lane_number == other.lane_number and @position_mm < other.position_mm and @stop > other.stop
+}
+
+// Says whether this vehicle would be in the other's way, if it were loaded first.
+pub fn Parked.blocks_entry_of(self, other: Parked) -> Bool {
+  if @lane_number != other.lane_number { return false }
+  if other.lane.is_drive_through() {
+    @position_mm > other.position_mm
+  } else {
+    @position_mm < other.position_mm
+  }
+}
+
+// Returns the list moment in kg·mm on the leg that ends at this port. Starboard is positive.
+pub fn leg_moment(deck: [Parked], leg: Size) -> i128 {
+  claim result == rules.moment_on(deck, leg)
+
+  var moment: i128 = 0
+  for parked in deck {
+    if parked.stop >= leg { moment += parked.vehicle.moment_in(parked.lane) }
+  }
+
+  moment
 }
 
 // Says that `parked` is the sailing's own vehicle and lane, just where the placement puts them.

@@ -1,7 +1,18 @@
-// What makes a plan safe. These definitions are only for claims, and share no code with the check
-// that's proved against them.
+// What makes a plan safe. These definitions are only for claims, and share only the lookup of
+// names with the check that's proved against them.
+import ./parked { Parked, park_all }
 import ./plan { Plan }
 import ./sailing { Sailing }
+
+pub spec fn is_safe(sailing: Sailing, plan: Plan) -> Bool {
+  park_all(sailing, plan.aboard) is some(deck)
+    and accounts_for_everyone(sailing, plan)
+    and everyone_fits(deck)
+    and bumpers_are_apart(deck, sailing.gap_mm)
+    and nobody_is_stuck(deck)
+    and can_be_loaded(deck)
+    and is_balanced(sailing, deck)
+}
 
 // Each booked vehicle is either aboard once or ashore once, and no stranger is listed as ashore.
 pub spec fn accounts_for_everyone(sailing: Sailing, plan: Plan) -> Bool {
@@ -11,4 +22,62 @@ pub spec fn accounts_for_everyone(sailing: Sailing, plan: Plan) -> Bool {
 
 pub spec fn times_listed(plan: Plan, id: Str) -> Int {
   plan.aboard.count(placed => placed.vehicle == id) + plan.ashore.count(left => left.vehicle == id)
+}
+
+pub spec fn everyone_fits(deck: [Parked]) -> Bool {
+  every parked in deck {
+    parked.vehicle.height_mm <= parked.lane.headroom_mm
+      and parked.position_mm + parked.vehicle.length_mm <= parked.lane.length_mm
+  }
+}
+
+pub spec fn bumpers_are_apart(deck: [Parked], gap_mm: Int) -> Bool {
+  every i, a in deck {
+    every j, b in deck {
+      if i != j and a.lane_number == b.lane_number {
+        a.position_mm + a.vehicle.length_mm + gap_mm <= b.position_mm
+          or b.position_mm + b.vehicle.length_mm + gap_mm <= a.position_mm
+      }
+    }
+  }
+}
+
+// Whoever is nearer to a lane's exit leaves no later than those behind.
+pub spec fn nobody_is_stuck(deck: [Parked]) -> Bool {
+  every behind in deck {
+    every ahead in deck {
+      if ahead.lane_number == behind.lane_number and ahead.position_mm < behind.position_mm {
+        ahead.stop <= behind.stop
+      }
+    }
+  }
+}
+
+// Each lane is filled from the end that's farthest from its entry.
+pub spec fn can_be_loaded(deck: [Parked]) -> Bool {
+  every at, later in deck {
+    every earlier in deck[..at] {
+      if earlier.lane_number == later.lane_number {
+        if later.lane.entry is some(end) and end != later.lane.exit {
+          earlier.position_mm <= later.position_mm
+        } else {
+          earlier.position_mm >= later.position_mm
+        }
+      }
+    }
+  }
+}
+
+pub spec fn is_balanced(sailing: Sailing, deck: [Parked]) -> Bool {
+  every leg in 0..sailing.ports.size {
+    -sailing.moment_limit_kg_mm <= moment_on(deck, leg) <= sailing.moment_limit_kg_mm
+  }
+}
+
+pub spec fn moment_on(deck: [Parked], leg: Int) -> Int {
+  deck.sum(parked => if parked.stop >= leg {
+    parked.vehicle.weight_kg * parked.lane.offset_mm
+  } else {
+    0
+  })
 }

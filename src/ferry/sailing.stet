@@ -20,6 +20,8 @@ pub data Lane {
   entry: End? = none,  // The end that vehicles drive on by, which is the exit if it's none.
 }
 
+pub fn Lane.is_drive_through(self) -> Bool { (@entry else @exit) != @exit }
+
 pub data Vehicle {
   id: Name,
   length_mm: Millimeters,
@@ -27,6 +29,9 @@ pub data Vehicle {
   weight_kg: Kilograms,
   destination: Name,
 }
+
+// Returns what this vehicle adds to the list moment while it's in the lane, in kg·mm.
+pub fn Vehicle.moment_in(self, lane: Lane) -> Int { @weight_kg * lane.offset_mm }
 
 pub data Description {
   ports: List<Name>,  // The ports of call in order, after the one where everybody boards.
