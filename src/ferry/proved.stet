@@ -1,0 +1,62 @@
+// The harm that a plan with no faults never does, worded from the deck and not from the rules.
+import ./faults { find_faults }
+import ./parked { Parked, park_all }
+import ./plan { Plan }
+import ./rules
+import ./sailing { Sailing }
+
+spec fn covers(parked: Parked, lane_id: Str, spot_mm: Int) -> Bool {
+  parked.lane.id == lane_id
+    and parked.position_mm <= spot_mm <= parked.position_mm + parked.vehicle.length_mm
+}
+
+// No two vehicles touch, not even at the bumpers.
+pub proof fn nobody_is_hit(
+  sailing: Sailing,
+  plan: Plan,
+  deck: List<Parked>,
+  lane_id: Str,
+  spot_mm: Int,
+) {
+  require park_all(sailing, plan.aboard) == deck and find_faults(sailing, plan).is_empty()
+  claim every i, a in deck {
+    every j, b in deck {
+      if covers(a, lane_id, spot_mm) and covers(b, lane_id, spot_mm) { i == j }
+    }
+  }
+}
+
+// No part of a vehicle that's staying aboard is on the stretch of lane that another drives off by.
+pub proof fn the_way_off_is_clear(sailing: Sailing, plan: Plan, deck: List<Parked>, spot_mm: Int) {
+  require park_all(sailing, plan.aboard) == deck and find_faults(sailing, plan).is_empty()
+  claim every leaving in deck {
+    every staying in deck {
+      if staying.stop > leaving.stop
+          and spot_mm <= leaving.position_mm + leaving.vehicle.length_mm {
+        not covers(staying, leaving.lane.id, spot_mm)
+      }
+    }
+  }
+}
+
+// Those who are left after any number of calls, from none to all, don't tip the ship.
+pub proof fn those_who_stay_are_balanced(
+  sailing: Sailing,
+  plan: Plan,
+  deck: List<Parked>,
+  calls_made: Size,
+) {
+  require park_all(sailing, plan.aboard) == deck and find_faults(sailing, plan).is_empty()
+
+  spec staying = deck.filter(parked => parked.stop >= calls_made)
+  spec moment = staying.sum(parked => parked.vehicle.weight_kg * parked.lane.offset_mm)
+  claim -sailing.moment_limit_kg_mm <= moment <= sailing.moment_limit_kg_mm
+
+  filter_sum(
+    deck,
+    parked => parked.stop >= calls_made,
+    parked => parked.vehicle.weight_kg * parked.lane.offset_mm,
+  )
+  prove moment == rules.moment_on(deck, calls_made)
+  prove if calls_made >= sailing.ports.size { staying.is_empty() }
+}
