@@ -1,14 +1,18 @@
 // The lanepack command, which drives the ferry library from JSON files.
 import cli
-import ferry { Description, Sailing }
+import ferry { Description, Plan, Sailing }
 import io
 import json
 import system
+import ./report
 
-// Reads the description of a sailing.
-data Options { sailing: cli.File }
+// Packs vehicles into a ferry's lanes.
+data Options { command: Command }
 
-Options is cli.Cli { sailing as "SAILING" }
+type Command =
+  | check(sailing: cli.File, plan: cli.File)  // print a plan's loading sheet, or else its faults
+
+Options is cli.Cli { command as "COMMAND" }
 
 // An input file that can't be used, with the message for the user.
 data BadInput { message: Text }
@@ -23,12 +27,25 @@ fn read_sailing(file: cli.File) -> Sailing {
   Sailing(description) catch e { fail BadInput { message: "{file}: {e}" } }
 }
 
-fn main() -> u8 {
-  options = cli.read<Options>("lanepack") catch e { return cli.report(e) }
-  sailing = read_sailing(options.sailing) catch e {
-    return io.report(2, "lanepack: {system.unquoted_line(e.message)}")
+// Returns the exit code, which is 1 if the plan isn't safe.
+fn check_plan(sailing: Sailing, plan: Plan) -> u8 {
+  faults = ferry.find_faults(sailing, plan)
+  if not faults.is_empty() {
+    Console.print(report.fault_list(faults))
+    return 1
   }
 
-  Console.print("{sailing.vehicles.size.with_noun("vehicle", "vehicles")} booked")
+  Console.print(report.loading_sheet(sailing, plan))
   0
+}
+
+fn run(command: Command) -> u8 {
+  match command {
+    :check(sailing, plan) => check_plan(read_sailing(sailing), read_json<Plan>(plan))
+  }
+}
+
+fn main() -> u8 {
+  options = cli.read<Options>("lanepack") catch e { return cli.report(e) }
+  run(options.command) catch e { io.report(2, "lanepack: {system.unquoted_line(e.message)}") }
 }

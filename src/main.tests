@@ -2,10 +2,12 @@
 import server/scenarios { CommandResult, run_command, write_file }
 
 const islands: [u8] = embed "../examples/islands.json"
+const hand_plan: [u8] = embed "../test/hand-plan.json"
 
 fn with_tool(scene: fn()) {
   scenarios.run(main, autostart: false, () => {
     write_file("islands.json", islands)
+    write_file("plan.json", hand_plan)
     scene()
   })
 }
@@ -17,18 +19,88 @@ fn refusal(message: Str) -> CommandResult {
 // Runs the command on the example, with one piece of its text replaced.
 fn run_edited(before: Str, after: Str) -> CommandResult {
   write_file("edited.json", islands.replace(before, after))
-  run_command("edited.json")
+  run_command("check edited.json plan.json")
 }
 
-test "the example is read" with scenarios {
+// Checks the hand-made plan, with one piece of its text replaced.
+fn check_edited(before: Str, after: Str) -> CommandResult {
+  write_file("edited.json", hand_plan.replace(before, after))
+  run_command("check islands.json edited.json")
+}
+
+fn unsafe_plan(faults: [Str]) -> CommandResult {
+  lines = faults.map(fault => "- {fault}\n").join("")
+  CommandResult { exit_code: 1, stdout: "The plan isn't safe:\n{lines}" }
+}
+
+test "a safe plan is printed as a loading sheet" with scenarios {
+  sheet = """
+    The plan is safe: 3 aboard and 6 ashore.
+
+    Load  Vehicle      Lane       From exit (mm)  Destination
+       1  coach        port                7,000  Tiree
+       2  milk-tanker  starboard               0  Tiree
+       3  ambulance    port                    0  Mull
+
+    Ashore
+    crane
+    gravel-truck
+    red-car
+    blue-car
+    post-van
+    camper
+
+    Leg to   List moment (kg·mm)
+    Mull              -7,500,000
+    Coll               6,000,000
+    Tiree              6,000,000
+    (limit)           15,000,000
+    """
   with_tool(() => {
-    expect run_command("islands.json") == CommandResult { stdout: "9 vehicles booked\n" }
+    expect run_command("check islands.json plan.json") == CommandResult { stdout: "{sheet}\n" }
+  })
+}
+
+test "each fault in an edited plan is explained" with scenarios {
+  with_tool(() => {
+    expect check_edited("7000", "6999") == unsafe_plan(["ambulance is too close to coach"])
+    expect check_edited("7000", "10001")
+      == unsafe_plan(["coach sticks out past the end of lane port"])
+    expect check_edited(`"starboard"`, `"upper"`)
+      == unsafe_plan(["the sailing has no lane named upper"])
+    expect check_edited("crane", "camper")
+      == unsafe_plan(["crane is neither aboard nor ashore", "camper is listed more than once"])
+    expect check_edited(`"port", "position_mm": 0`, `"starboard", "position_mm": 11000`)
+      == unsafe_plan([
+        "ambulance is stuck behind milk-tanker, which stays for a later port",
+        "ambulance has to be loaded before milk-tanker, which is in its way",
+        "on the leg to Mull, the list moment is over the limit, at 19500000 kg·mm to starboard",
+      ])
+    expect check_edited(`"port", "position_mm": 0`, `"center", "position_mm": 0`)
+      == unsafe_plan(["ambulance is too tall for lane center"])
+  })
+}
+
+test "a name can't send control characters to the terminal" with scenarios {
+  with_tool(() => {
+    expect check_edited("crane", `\u001b[2J\n`) == unsafe_plan([
+      "the sailing has no vehicle named \u{fffd}[2J\u{fffd}",
+      "crane is neither aboard nor ashore",
+    ])
+  })
+}
+
+test "a plan that can't be read is refused" with scenarios {
+  with_tool(() => {
+    expect check_edited("7000", "-1")
+      == refusal(`edited.json: "aboard[0].position_mm": must be 0 to 2147483647`)
   })
 }
 
 test "a sailing that can't be used is refused, with the place and the reason" with scenarios {
   with_tool(() => {
-    expect run_command("missing.json") == refusal("missing.json: no such file or folder")
+    expect run_command("check missing.json plan.json")
+      == refusal("missing.json: no such file or folder")
     expect run_edited("6500", "0")
       == refusal(`edited.json: "vehicles[0].length_mm": must be 1 to 2147483647`)
     expect run_edited("gap_mm", "gap") == refusal(

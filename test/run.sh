@@ -2,7 +2,8 @@
 # Tests the output and exit codes of the built program, $PROGRAM. It runs in an empty folder.
 set -e
 
-example=$(dirname "$0")/../examples/islands.json
+here=$(dirname "$0")
+example=$here/../examples/islands.json
 
 # Runs a command, saves what it prints in the files out and err, and checks its exit code.
 expect_exit() {
@@ -20,10 +21,14 @@ expect_text() {
   grep -qF -- "$2" "$1" || { echo "expected '$2' in $1, but got: $(cat "$1")"; exit 1; }
 }
 
-expect_exit 0 "$PROGRAM" "$example"
-expect_text out '9 vehicles booked'
+expect_exit 0 "$PROGRAM" check "$example" "$here/hand-plan.json"
+expect_text out 'The plan is safe'
 
-expect_exit 2 "$PROGRAM" missing
+sed s/7000/6999/ "$here/hand-plan.json" > edited.json
+expect_exit 1 "$PROGRAM" check "$example" edited.json
+expect_text out 'too close'
+
+expect_exit 2 "$PROGRAM" check "$example" missing
 expect_text err 'no such file or folder'
 
 expect_exit 0 "$PROGRAM" --help

@@ -16,6 +16,27 @@ pub type Fault =
   | loaded_late(vehicle: Text, after: Text)
   | over_limit(port: Text, moment_kg_mm: i128)
 
+pub Fault is Shown {
+  fn text(self) -> Text {
+    match self {
+      :unknown_vehicle(id) => "the sailing has no vehicle named {id}"
+      :unknown_lane(id) => "the sailing has no lane named {id}"
+      :not_listed(id) => "{id} is neither aboard nor ashore"
+      :listed_again(id) => "{id} is listed more than once"
+      :too_tall(vehicle, lane) => "{vehicle} is too tall for lane {lane}"
+      :overhangs(vehicle, lane) => "{vehicle} sticks out past the end of lane {lane}"
+      :too_close(vehicle, other) => "{vehicle} is too close to {other}"
+      :stuck(vehicle, behind) => "{vehicle} is stuck behind {behind}, which stays for a later port"
+      :loaded_late(vehicle, after) =>
+        "{vehicle} has to be loaded before {after}, which is in its way"
+      :over_limit(port, moment_kg_mm) => {
+        side = if moment_kg_mm < 0 { "port" } else { "starboard" }
+        "on the leg to {port}, the list moment is over the limit, at {moment_kg_mm.abs()} kg·mm to {side}"
+      }
+    }
+  }
+}
+
 // Returns no faults if the plan is safe. If a vehicle aboard or its lane is unknown, the deck can't
 // be measured, so only the names are checked.
 pub fn find_faults(sailing: Sailing, plan: Plan) -> List<Fault> {

@@ -4,6 +4,7 @@
 pub module
 
 import ./faults
+import ./parked { leg_moment, park_all }
 import ./plan
 import ./rules
 import ./sailing
@@ -30,4 +31,11 @@ pub fn find_faults(sailing: Sailing, plan: Plan) -> List<Fault> {
   claim result.is_empty() == rules.is_safe(sailing, plan)
 
   faults.find_faults(sailing, plan)
+}
+
+// Returns the list moment in kg·mm on the leg to each port, positive to starboard. Returns none if
+// the plan places a vehicle or uses a lane that the sailing doesn't have.
+pub fn leg_moments(sailing: Sailing, plan: Plan) -> List<i128>? {
+  deck = try park_all(sailing, plan.aboard)
+  List.filled_by(sailing.ports.size, leg => leg_moment(deck, leg))
 }

@@ -1,0 +1,53 @@
+// What the command prints for people to read. None of it ends with a line break.
+import ferry { Fault, Plan, Sailing }
+import printf
+import unicode
+
+pub fn fault_list(faults: [Fault]) -> Text {
+  lines = faults.map(fault => printf.replace_control_chars("- {fault}"))
+  "The plan isn't safe:\n{lines.join("\n")}"
+}
+
+// The plan must have no faults.
+pub fn loading_sheet(sailing: Sailing, plan: Plan) -> Text {
+  var sections: List<Text> = [
+    "The plan is safe: {plan.aboard.size} aboard and {plan.ashore.size} ashore.\n",
+  ]
+  if not plan.aboard.is_empty() { sections.push(aboard_table(sailing, plan)) }
+  if not plan.ashore.is_empty() { sections.push(ashore_table(plan)) }
+  sections.push(moment_table(sailing, plan))
+  sections.join("\n").trim_end()
+}
+
+fn aboard_table(sailing: Sailing, plan: Plan) -> Text {
+  var rows: List<List<Text>> = [["Load", "Vehicle", "Lane", "From exit (mm)", "Destination"]]
+  for turn, placed in plan.aboard {
+    vehicle = sailing.find_vehicle(placed.vehicle) else panic("a safe plan has no unknown vehicle")
+    destination = sailing.vehicles[vehicle].destination
+    rows.push([
+      "{turn + 1}",
+      placed.vehicle,
+      placed.lane,
+      placed.position_mm.with_commas(),
+      destination,
+    ])
+  }
+
+  unicode.format_table(rows, [:right, :left, :left, :right])
+}
+
+fn ashore_table(plan: Plan) -> Text {
+  var rows: List<List<Text>> = [["Ashore"]]
+  for left in plan.ashore { rows.push([left.vehicle]) }
+  unicode.format_table(rows, [])
+}
+
+fn moment_table(sailing: Sailing, plan: Plan) -> Text {
+  moments = ferry.leg_moments(sailing, plan) else panic("a safe plan has no unknown name")
+  var rows: List<List<Text>> = [["Leg to", "List moment (kg·mm)"]]
+
+  // Each moment is within the limit, so it fits in an Int.
+  for leg, moment in moments { rows.push([sailing.ports[leg], Int(moment).with_commas()]) }
+  rows.push(["(limit)", sailing.moment_limit_kg_mm.with_commas()])
+  unicode.format_table(rows, [:left, :right])
+}
