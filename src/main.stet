@@ -10,6 +10,7 @@ import ./report
 data Options { command: Command }
 
 type Command =
+  | pack(sailing: cli.File)                   // print a plan as JSON
   | check(sailing: cli.File, plan: cli.File)  // print a plan's loading sheet, or else its faults
 
 Options is cli.Cli { command as "COMMAND" }
@@ -41,6 +42,10 @@ fn check_plan(sailing: Sailing, plan: Plan) -> u8 {
 
 fn run(command: Command) -> u8 {
   match command {
+    :pack(sailing) => {
+      Console.print(report.plan_json(ferry.pack(read_sailing(sailing))))
+      0
+    }
     :check(sailing, plan) => check_plan(read_sailing(sailing), read_json<Plan>(plan))
   }
 }

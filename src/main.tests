@@ -19,7 +19,7 @@ fn refusal(message: Str) -> CommandResult {
 // Runs the command on the example, with one piece of its text replaced.
 fn run_edited(before: Str, after: Str) -> CommandResult {
   write_file("edited.json", islands.replace(before, after))
-  run_command("check edited.json plan.json")
+  run_command("pack edited.json")
 }
 
 // Checks the hand-made plan, with one piece of its text replaced.
@@ -31,6 +31,15 @@ fn check_edited(before: Str, after: Str) -> CommandResult {
 fn unsafe_plan(faults: [Str]) -> CommandResult {
   lines = faults.map(fault => "- {fault}\n").join("")
   CommandResult { exit_code: 1, stdout: "The plan isn't safe:\n{lines}" }
+}
+
+test "what pack prints passes the check" with scenarios {
+  with_tool(() => {
+    packed = run_command("pack islands.json")
+    expect packed.exit_code == 0 and packed.stderr == ""
+    write_file("packed.json", packed.stdout)
+    expect run_command("check islands.json packed.json").stdout.starts_with("The plan is safe")
+  })
 }
 
 test "a safe plan is printed as a loading sheet" with scenarios {
@@ -99,8 +108,7 @@ test "a plan that can't be read is refused" with scenarios {
 
 test "a sailing that can't be used is refused, with the place and the reason" with scenarios {
   with_tool(() => {
-    expect run_command("check missing.json plan.json")
-      == refusal("missing.json: no such file or folder")
+    expect run_command("pack missing.json") == refusal("missing.json: no such file or folder")
     expect run_edited("6500", "0")
       == refusal(`edited.json: "vehicles[0].length_mm": must be 1 to 2147483647`)
     expect run_edited("gap_mm", "gap") == refusal(

@@ -1,7 +1,19 @@
-// What the command prints for people to read. None of it ends with a line break.
+// What the command prints. None of it ends with a line break.
 import ferry { Fault, Plan, Sailing }
+import json
 import printf
 import unicode
+
+// Writes each vehicle on a line of its own, so that it's easy to move by hand.
+pub fn plan_json(plan: Plan) -> Text {
+  "\{\n  \"aboard\": {json_lines(plan.aboard)},\n  \"ashore\": {json_lines(plan.ashore)}\n}"
+}
+
+fn json_lines<T: json.Json>(items: [T]) -> Text {
+  if items.is_empty() { return "[]" }
+  lines = items.map(item => "    {json.encode(item)}")
+  "[\n{lines.join(",\n")}\n  ]"
+}
 
 pub fn fault_list(faults: [Fault]) -> Text {
   lines = faults.map(fault => printf.replace_control_chars("- {fault}"))

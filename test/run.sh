@@ -21,7 +21,9 @@ expect_text() {
   grep -qF -- "$2" "$1" || { echo "expected '$2' in $1, but got: $(cat "$1")"; exit 1; }
 }
 
-expect_exit 0 "$PROGRAM" check "$example" "$here/hand-plan.json"
+expect_exit 0 "$PROGRAM" pack "$example"
+mv out plan.json
+expect_exit 0 "$PROGRAM" check "$example" plan.json
 expect_text out 'The plan is safe'
 
 sed s/7000/6999/ "$here/hand-plan.json" > edited.json

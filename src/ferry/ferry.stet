@@ -4,10 +4,12 @@
 pub module
 
 import ./faults
+import ./layout
 import ./parked { leg_moment, park_all }
 import ./plan
 import ./rules
 import ./sailing
+import ./search
 
 pub type Name = sailing.Name
 pub type Millimeters = sailing.Millimeters
@@ -25,6 +27,20 @@ pub type Placement = plan.Placement
 pub type Ashore = plan.Ashore
 pub type Plan = plan.Plan
 pub type Fault = faults.Fault
+
+// Makes a safe plan. The same sailing always gets the same one.
+pub fn pack(sailing: Sailing) -> Plan {
+  claim rules.is_safe(sailing, result)
+
+  stowage = search.choose_lanes(sailing)
+  ashore = stowage.occupants[stowage.ashore()].sorted()
+    .map(vehicle => Ashore { vehicle: sailing.vehicles[vehicle].id })
+  plan = Plan { aboard: layout.lay_out(stowage), ashore }
+
+  // The search and the layout aren't proved, so the proved check has the last word.
+  if not find_faults(sailing, plan).is_empty() { panic("the search made an unsafe plan") }
+  plan
+}
 
 // Checks a plan, such as one that was edited by hand. It has no faults if it's safe to sail with.
 pub fn find_faults(sailing: Sailing, plan: Plan) -> List<Fault> {

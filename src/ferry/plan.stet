@@ -17,4 +17,6 @@ pub data Plan {
   ashore: List<Ashore> = [],
 }
 
+pub Placement is Json
+pub Ashore is Json
 pub Plan is Json

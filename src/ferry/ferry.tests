@@ -1,0 +1,68 @@
+import ./samples { SmallSailing, car, lane, sailing_of, truck }
+
+fn left_ashore(sailing: Sailing) -> List<Text> {
+  pack(sailing).ashore.map(left => copy left.vehicle)
+}
+
+// Plays out the voyage with each lane as a row of 500 mm cells, using none of the library's rules.
+fn sail(sailing: Sailing, plan: Plan) {
+  var cells = sailing.lanes.map(each_lane => List.filled(each_lane.length_mm / 500, false))
+  var aboard = List<(Vehicle, Size, Int, Int)>()
+  for placed in plan.aboard {
+    vehicle = sailing.vehicles.first_where(v => v.id == placed.vehicle) else panic("not booked")
+    row = sailing.lanes.find_where(l => l.id == placed.lane) else panic("no such lane")
+    expect vehicle.height_mm <= sailing.lanes[row].headroom_mm and placed.position_mm % 500 == 0
+
+    // The way in has to be clear, and so does one more cell beyond the vehicle.
+    first = placed.position_mm / 500
+    end = first + vehicle.length_mm / 500
+    enters_by_exit =
+      sailing.lanes[row].entry is none or sailing.lanes[row].entry == sailing.lanes[row].exit
+    way_in = if enters_by_exit {
+      cells[row].first_items(end + 1)
+    } else {
+      cells[row][max(first - 1, 0)..]
+    }
+
+    expect not way_in.has(true)
+    for cell in first..end { cells[row][cell] = true }
+    aboard.push((vehicle, row, first, end))
+  }
+
+  for port in sailing.ports {
+    moment = aboard.sum(((vehicle, row, _, _)) => vehicle.weight_kg * sailing.lanes[row].offset_mm)
+    expect moment.abs() <= sailing.moment_limit_kg_mm
+    for (vehicle, row, first, end) in aboard.sorted_by(entry => entry.2) {
+      if vehicle.destination != port { continue }
+      expect not cells[row][..first].has(true)
+      for cell in first..end { cells[row][cell] = false }
+    }
+
+    aboard.retain(entry => entry.0.destination != port)
+  }
+
+  expect aboard.is_empty()
+}
+
+test "every plan can be driven on, sailed and driven off" (small: SmallSailing) {
+  sailing = small.build()
+  plan = pack(sailing)
+  sail(sailing, plan)
+  listed = plan.aboard.map(placed => placed.vehicle) + plan.ashore.map(left => left.vehicle)
+  expect listed.sorted() == sailing.vehicles.map(vehicle => vehicle.id).sorted()
+}
+
+test "a sailing with no vehicles has an empty plan" {
+  expect pack(sailing_of([lane("A", 9000)], [])) == Plan { aboard: [] }
+}
+
+test "a lane can be filled to the millimeter" {
+  cars = [car("x"), car("y"), car("z")]
+  expect left_ashore(sailing_of([lane("A", 13_000)], cars)) == []
+  expect left_ashore(sailing_of([lane("A", 12_999)], cars)) == ["z"]
+}
+
+test "a car leaves the high lane for a truck" {
+  lanes = [lane("high", 12_000), lane("low", 12_000, headroom_mm: 2000)]
+  expect left_ashore(sailing_of(lanes, [car("x"), truck("y")])) == []
+}
