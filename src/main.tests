@@ -42,7 +42,7 @@ test "what pack prints passes the check" with scenarios {
   })
 }
 
-test "a safe plan is printed as a loading sheet" with scenarios {
+test "a safe plan is printed as a loading sheet, with up-to-date reasons" with scenarios {
   sheet = """
     The plan is safe: 3 aboard and 6 ashore.
 
@@ -51,13 +51,13 @@ test "a safe plan is printed as a loading sheet" with scenarios {
        2  milk-tanker  starboard               0  Tiree
        3  ambulance    port                    0  Mull
 
-    Ashore
-    crane
-    gravel-truck
-    red-car
-    blue-car
-    post-van
-    camper
+    Ashore        Reason
+    crane         it's too tall for every lane
+    gravel-truck  wherever there's room, it would put the list over the limit
+    red-car       none: it could still board
+    blue-car      none: it could still board
+    post-van      none: it could still board
+    camper        none: it could still board
 
     Leg to   List moment (kg·mm)
     Mull              -7,500,000

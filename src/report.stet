@@ -26,7 +26,7 @@ pub fn loading_sheet(sailing: Sailing, plan: Plan) -> Text {
     "The plan is safe: {plan.aboard.size} aboard and {plan.ashore.size} ashore.\n",
   ]
   if not plan.aboard.is_empty() { sections.push(aboard_table(sailing, plan)) }
-  if not plan.ashore.is_empty() { sections.push(ashore_table(plan)) }
+  if not plan.ashore.is_empty() { sections.push(ashore_table(sailing, plan)) }
   sections.push(moment_table(sailing, plan))
   sections.join("\n").trim_end()
 }
@@ -48,9 +48,13 @@ fn aboard_table(sailing: Sailing, plan: Plan) -> Text {
   unicode.format_table(rows, [:right, :left, :left, :right])
 }
 
-fn ashore_table(plan: Plan) -> Text {
-  var rows: List<List<Text>> = [["Ashore"]]
-  for left in plan.ashore { rows.push([left.vehicle]) }
+fn ashore_table(sailing: Sailing, plan: Plan) -> Text {
+  explained = ferry.with_reasons(sailing, plan) else panic("a safe plan has no unknown name")
+  var rows: List<List<Text>> = [["Ashore", "Reason"]]
+  for left in explained.ashore {
+    rows.push([left.vehicle, left.reason?.explanation else "none: it could still board"])
+  }
+
   unicode.format_table(rows, [])
 }
 

@@ -7,7 +7,7 @@
   "ashore": [
     {"vehicle": "crane"},
     {"vehicle": "gravel-truck"},
-    {"vehicle": "red-car"},
+    {"vehicle": "red-car", "reason": "no_room"},
     {"vehicle": "blue-car"},
     {"vehicle": "post-van"},
     {"vehicle": "camper"}

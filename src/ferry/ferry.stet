@@ -7,6 +7,7 @@ import ./faults
 import ./layout
 import ./parked { leg_moment, park_all }
 import ./plan
+import ./reasons
 import ./rules
 import ./sailing
 import ./search
@@ -24,21 +25,25 @@ pub type Sailing = sailing.Sailing
 pub type InvalidSailing = sailing.InvalidSailing
 pub type Position = plan.Position
 pub type Placement = plan.Placement
+pub type Reason = plan.Reason
 pub type Ashore = plan.Ashore
 pub type Plan = plan.Plan
 pub type Fault = faults.Fault
 
 // Makes a safe plan. The same sailing always gets the same one.
 pub fn pack(sailing: Sailing) -> Plan {
-  claim rules.is_safe(sailing, result)
+  claim rules.is_safe(sailing, result) and rules.reasons_are_true(sailing, result)
+  claim every left in result.ashore { left.reason is not none }
 
   stowage = search.choose_lanes(sailing)
   ashore = stowage.occupants[stowage.ashore()].sorted()
     .map(vehicle => Ashore { vehicle: sailing.vehicles[vehicle].id })
-  plan = Plan { aboard: layout.lay_out(stowage), ashore }
+  plan = with_reasons(sailing, Plan { aboard: layout.lay_out(stowage), ashore })
+    else panic("the search made up a name")
 
   // The search and the layout aren't proved, so the proved check has the last word.
   if not find_faults(sailing, plan).is_empty() { panic("the search made an unsafe plan") }
+  if plan.ashore.any(left => left.reason is none) { panic("the search left a vehicle that fits") }
   plan
 }
 
@@ -47,6 +52,14 @@ pub fn find_faults(sailing: Sailing, plan: Plan) -> List<Fault> {
   claim result.is_empty() == rules.is_safe(sailing, plan)
 
   faults.find_faults(sailing, plan)
+}
+
+// Returns the plan with each reason worked out afresh, since an edit can leave one out of date. A
+// vehicle that could board gets none. Returns none if the plan has a name that the sailing doesn't.
+pub fn with_reasons(sailing: Sailing, plan: Plan) -> Plan? {
+  claim if result is some(explained) { rules.reasons_are_true(sailing, explained) }
+
+  reasons.with_reasons(sailing, plan)
 }
 
 // Returns the list moment in kg·mm on the leg to each port, positive to starboard. Returns none if

@@ -10,7 +10,16 @@ pub data Placement {
   position_mm: Position,  // From the lane's exit end to the vehicle's nearer bumper.
 }
 
-pub data Ashore { vehicle: Name }
+// Why a vehicle can't join the ones that are aboard.
+pub table Reason | explanation: Str {
+  too_tall       | "it's too tall for every lane"
+  too_long       | "it's too long for every lane that's high enough"
+  no_room        | "the lanes that it fits are too full"
+  unbalanced     | "wherever there's room, it would put the list over the limit"
+}
+
+// `pack` always gives a reason. A plan that's edited by hand may leave it out.
+pub data Ashore { vehicle: Name, reason: Reason? = none }
 
 pub data Plan {
   aboard: List<Placement>,  // In loading order.

@@ -1,8 +1,8 @@
-// What makes a plan safe. These definitions are only for claims, and share only the lookup of
-// names with the check that's proved against them.
+// What makes a plan safe, and a reason true. These definitions are only for claims, and share only
+// the lookup of names with the code that's proved against them.
 import ./parked { Parked, park_all }
-import ./plan { Plan }
-import ./sailing { Sailing }
+import ./plan { Ashore, Plan, Reason }
+import ./sailing { Lane, Sailing, Vehicle }
 
 pub spec fn is_safe(sailing: Sailing, plan: Plan) -> Bool {
   park_all(sailing, plan.aboard) is some(deck)
@@ -77,6 +77,62 @@ pub spec fn is_balanced(sailing: Sailing, deck: [Parked]) -> Bool {
 pub spec fn moment_on(deck: [Parked], leg: Int) -> Int {
   deck.sum(parked => if parked.stop >= leg {
     parked.vehicle.weight_kg * parked.lane.offset_mm
+  } else {
+    0
+  })
+}
+
+pub spec fn reasons_are_true(sailing: Sailing, plan: Plan) -> Bool {
+  park_all(sailing, plan.aboard) is some(deck)
+    and every left in plan.ashore { is_explained(sailing, deck, left) }
+}
+
+pub spec fn is_explained(sailing: Sailing, deck: [Parked], left: Ashore) -> Bool {
+  sailing.find_vehicle(left.vehicle) is some(number)
+    and is_true_reason(sailing, deck, sailing.vehicles[number], sailing.stops[number], left.reason)
+}
+
+// Each reason rules out the others, and having none means that the vehicle could board.
+pub spec fn is_true_reason(
+  sailing: Sailing,
+  deck: [Parked],
+  vehicle: Vehicle,
+  stop: Int,
+  reason: Reason?,
+) -> Bool {
+  clears_a_lane = any lane in sailing.lanes { vehicle.height_mm <= lane.headroom_mm }
+  suits_a_lane = any lane in sailing.lanes { has_room(vehicle, lane, 0) }
+  finds_room = any number, lane in sailing.lanes {
+    has_room(vehicle, lane, taken_mm(deck, number, sailing.gap_mm))
+  }
+
+  could_board = any number, lane in sailing.lanes {
+    has_room(vehicle, lane, taken_mm(deck, number, sailing.gap_mm))
+      and not would_tip(sailing, deck, vehicle.weight_kg * lane.offset_mm, stop)
+  }
+
+  match reason {
+    some(:too_tall) => not clears_a_lane
+    some(:too_long) => clears_a_lane and not suits_a_lane
+    some(:no_room) => suits_a_lane and not finds_room
+    some(:unbalanced) => finds_room and not could_board
+    none => could_board
+  }
+}
+
+spec fn has_room(vehicle: Vehicle, lane: Lane, taken: Int) -> Bool {
+  vehicle.height_mm <= lane.headroom_mm and taken + vehicle.length_mm <= lane.length_mm
+}
+
+pub spec fn would_tip(sailing: Sailing, deck: [Parked], added: Int, stop: Int) -> Bool {
+  any leg in 0..=stop {
+    not (-sailing.moment_limit_kg_mm <= moment_on(deck, leg) + added <= sailing.moment_limit_kg_mm)
+  }
+}
+
+pub spec fn taken_mm(deck: [Parked], lane_number: Int, gap_mm: Int) -> Int {
+  deck.sum(parked => if parked.lane_number == lane_number {
+    parked.vehicle.length_mm + gap_mm
   } else {
     0
   })

@@ -1,0 +1,73 @@
+// Says why a vehicle can't join the ones that a plan puts aboard.
+import ./parked { Parked, leg_moment, park_all }
+import ./plan { Ashore, Plan, Reason }
+import ./rules
+import ./sailing { Millimeters, Sailing, Vehicle }
+
+// Returns the plan with its reasons worked out afresh, or none if it has an unknown name.
+pub fn with_reasons(sailing: Sailing, plan: Plan) -> Plan? {
+  claim if result is some(explained) { rules.reasons_are_true(sailing, explained) }
+
+  deck = try park_all(sailing, plan.aboard)
+  load = Load {
+    sailing,
+    deck,
+    taken_mm: List.filled_by(sailing.lanes.size, lane => taken_in(deck, lane, sailing.gap_mm)),
+    moments: List.filled_by(sailing.ports.size, leg => leg_moment(deck, leg)),
+  }
+
+  var ashore = List<Ashore>()
+  for left in plan.ashore {
+    invariant every done in ashore { rules.is_explained(sailing, deck, done) }
+
+    number = try sailing.find_vehicle(left.vehicle)
+    reason = load.reason_against(sailing.vehicles[number], sailing.stops[number])
+    ashore.push(Ashore { vehicle: left.vehicle, reason })
+  }
+
+  Plan { aboard: plan.aboard, ashore }
+}
+
+// The totals of what's aboard, which are worked out once for all the vehicles ashore.
+type Load { sailing: read Sailing, deck: [Parked], taken_mm: List<Int>, moments: List<i128> }
+  claim @taken_mm.size == @sailing.lanes.size and @moments.size == @sailing.ports.size
+  claim every lane, taken in @taken_mm { taken == rules.taken_mm(@deck, lane, @sailing.gap_mm) }
+  claim every leg, moment in @moments { moment == rules.moment_on(@deck, leg) }
+
+// Returns how much of a lane is taken, with a gap after each vehicle.
+fn taken_in(deck: [Parked], lane_number: Size, gap_mm: Millimeters) -> Int {
+  claim result == rules.taken_mm(deck, lane_number, gap_mm)
+
+  deck.sum(parked => if parked.lane_number == lane_number {
+    parked.vehicle.length_mm + gap_mm
+  } else {
+    0
+  })
+}
+
+// Returns none if the vehicle could board.
+fn Load.reason_against(self, vehicle: Vehicle, stop: Size) -> Reason? {
+  claim rules.is_true_reason(@sailing, @deck, vehicle, stop, result)
+
+  // The reason comes from whichever lane passes the most of these tests.
+  var is_low_enough = false, is_short_enough = false, has_room = false
+  for number, lane in @sailing.lanes {
+    if vehicle.height_mm > lane.headroom_mm { continue }
+    is_low_enough = true
+    if vehicle.length_mm > lane.length_mm { continue }
+    is_short_enough = true
+    if @taken_mm[number] + vehicle.length_mm > lane.length_mm { continue }
+    has_room = true
+    if not @would_tip(vehicle.moment_in(lane), stop) { return none }
+  }
+
+  if has_room { return :unbalanced }
+  if is_short_enough { return :no_room }
+  if is_low_enough { :too_long } else { :too_tall }
+}
+
+fn Load.would_tip(self, added: Int, stop: Size) -> Bool {
+  claim result == rules.would_tip(@sailing, @deck, added, stop)
+
+  @moments[..stop + 1].any(moment => (moment + added).abs() > @sailing.moment_limit_kg_mm)
+}

@@ -1,0 +1,35 @@
+import ./samples { car, lane, plan_of, sailing_of, truck }
+
+// Returns the reason for the one vehicle that the plan leaves ashore.
+fn reason_in(sailing: Sailing, plan: Plan) -> Reason? {
+  explained = with_reasons(sailing, plan) else panic("unknown name")
+  explained.ashore[0].reason
+}
+
+test "a vehicle that suits no lane is too tall or too long" {
+  low = lane("low", 30_000, headroom_mm: 3999)
+  short = lane("short", 11_999)
+  plan = plan_of([], ["x"])
+  expect reason_in(sailing_of([low], [truck("x")]), plan) == :too_tall
+  expect reason_in(sailing_of([low, short], [truck("x")]), plan) == :too_long
+}
+
+test "room has to include the gap" {
+  cars = [car("x"), car("y")]
+  plan = plan_of([("x", "A", 0)], ["y"])
+  expect reason_in(sailing_of([lane("A", 8499)], cars), plan) == :no_room
+  expect reason_in(sailing_of([lane("A", 8500)], cars), plan) is none
+}
+
+test "a vehicle is unbalanced if it would tip the ship on any leg that it sails" {
+  lanes = [lane("P", 4000, -1000), lane("S", 4000, 2000)]
+  plan = plan_of([("x", "P", 0)], ["y"])
+  expect reason_in(sailing_of(lanes, [car("x"), car("y", "Mull")], 1_000_000), plan) is none
+  expect reason_in(sailing_of(lanes, [car("x"), car("y", "Coll")], 1_000_000), plan) == :unbalanced
+}
+
+test "a plan with an unknown name can't be explained" {
+  sailing = sailing_of([lane("A", 9000)], [car("x")])
+  expect with_reasons(sailing, plan_of([], ["z"])) is none
+  expect with_reasons(sailing, plan_of([("x", "B", 0)])) is none
+}
