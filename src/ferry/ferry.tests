@@ -66,3 +66,69 @@ test "a car leaves the high lane for a truck" {
   lanes = [lane("high", 12_000), lane("low", 12_000, headroom_mm: 2000)]
   expect left_ashore(sailing_of(lanes, [car("x"), truck("y")])) == []
 }
+
+test "two trucks sail together when neither could alone" {
+  lanes = [lane("P", 12_000, -3000), lane("S", 12_000, 3000)]
+  expect left_ashore(sailing_of(lanes, [truck("x"), truck("y")], limit: 0)) == []
+}
+
+test "a counterweight that leaves first is no counterweight" {
+  lanes = [lane("P", 12_000, -3000), lane("S", 12_000, 3000)]
+  plan = pack(sailing_of(lanes, [truck("x", "Mull"), truck("y", "Coll")], limit: 59_999_999))
+  expect plan.ashore.map(left => left.reason) == [some(:unbalanced), some(:unbalanced)]
+}
+
+test "an earlier booking keeps its place, even against two later ones" {
+  lanes = [lane("A", 12_000)]
+  expect left_ashore(sailing_of(lanes, [truck("t"), car("x"), car("y")])) == ["x", "y"]
+  expect left_ashore(sailing_of(lanes, [car("x"), truck("t"), car("y")])) == ["t"]
+}
+
+// Says whether the vehicles can sail in these lanes, where a number past the last lane is ashore.
+fn is_workable(sailing: Sailing, lane_of: [Int]) -> Bool {
+  var moments = [0, 0, 0]
+  for number, each_lane in sailing.lanes {
+    var queue_mm = -500
+    for at, vehicle in sailing.vehicles {
+      if lane_of[at] != number { continue }
+      queue_mm += 500 + vehicle.length_mm
+      if queue_mm > each_lane.length_mm or vehicle.height_mm > each_lane.headroom_mm {
+        return false
+      }
+
+      for leg, port in sailing.ports {
+        moments[leg] += vehicle.weight_kg * each_lane.offset_mm
+        if port == vehicle.destination { break }
+      }
+    }
+  }
+
+  moments.all(moment => moment.abs() <= sailing.moment_limit_kg_mm)
+}
+
+// Counts through every arrangement, and scores each vehicle above all the later ones together.
+fn fairest_left_ashore(sailing: Sailing) -> List<Text> {
+  places = sailing.lanes.size + 1
+  count = sailing.vehicles.size
+  var best_score = -1, best = List<Text>()
+  for arrangement in 0..places.pow(count) {
+    lane_of = List.filled_by(count, at => arrangement / places.pow(at) % places)
+    var score = 0
+    for place in lane_of {
+      score = 2 * score + if place < sailing.lanes.size { 1 } else { 0 }
+    }
+
+    if score <= best_score or not is_workable(sailing, lane_of) { continue }
+    best_score = score
+    best.clear()
+    for at, place in lane_of {
+      if place == sailing.lanes.size { best.push(sailing.vehicles[at].id) }
+    }
+  }
+
+  best
+}
+
+test "on a small sailing, priority is followed exactly" (small: SmallSailing) {
+  expect left_ashore(small.build()) == fairest_left_ashore(small.build())
+}

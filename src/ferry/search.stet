@@ -1,12 +1,32 @@
 // Chooses who sails, and in which lane.
+//
+// Vehicles are taken in order of priority. To get one aboard, the search may move anyone to another
+// lane, and may bring later vehicles aboard or send them back, but it never sends an earlier one
+// back.
+import ./exhaustive
 import ./sailing { Sailing }
 import ./stowage { Stowage }
 
 // Returns a safe stowage, to which nobody ashore can be added without moving others.
 pub fn choose_lanes(sailing: Sailing) -> Stowage {
   var stowage = Stowage(sailing)
+  for newcomer in 0..sailing.vehicles.size {
+    if stowage.is_aboard(newcomer) or board_directly(edit stowage, newcomer) { continue }
+    if not exhaustive.is_practical(sailing) { continue }
+    if exhaustive.find_stowage(sailing, who_must_sail(stowage, newcomer)) is some(found) {
+      stowage = found
+    }
+  }
+
   top_up(edit stowage)
   stowage
+}
+
+fn who_must_sail(stowage: Stowage, newcomer: Size) -> List<Bool> {
+  List.filled_by(
+    stowage.place_of.size,
+    vehicle => vehicle == newcomer or (vehicle < newcomer and stowage.is_aboard(vehicle)),
+  )
 }
 
 // Boards everyone who fits as things stand. One vehicle can be the counterweight that an earlier

@@ -1,0 +1,33 @@
+// Finds lanes by trying every arrangement, which is only practical on a small sailing.
+import ./sailing { Sailing }
+import ./stowage { Stowage }
+
+// This is enough for 10 vehicles in 3 lanes, or 12 in 2.
+const max_arrangements = 1 << 20
+
+pub fn is_practical(sailing: Sailing) -> Bool {
+  (sailing.lanes.size + 1).checked_pow(sailing.vehicles.size) is some(arrangements)
+    and arrangements <= max_arrangements
+}
+
+// Returns a safe stowage with everyone aboard who must sail, if there is one. The others may be
+// aboard too, as counterweights.
+pub fn find_stowage(sailing: Sailing, must_sail: [Bool]) -> Stowage? {
+  var stowage = Stowage(sailing)
+  if place_from(edit stowage, 0, must_sail) { stowage } else { none }
+}
+
+// Places this vehicle and those after it, or leaves them all ashore and returns false.
+fn place_from(edit stowage: Stowage, vehicle: Size, must_sail: [Bool]) -> Bool {
+  if vehicle >= must_sail.size { return stowage.is_safe() }
+  if not must_sail[vehicle] and place_from(edit stowage, vehicle + 1, must_sail) { return true }
+
+  for lane in 0..stowage.sailing.lanes.size {
+    if not stowage.has_room(vehicle, lane) { continue }
+    stowage.move(vehicle, lane)
+    if place_from(edit stowage, vehicle + 1, must_sail) { return true }
+    stowage.move(vehicle, stowage.ashore())
+  }
+
+  false
+}
