@@ -1,4 +1,4 @@
-import ./samples { SmallSailing, car, lane, sailing_of, truck }
+import ./samples { SmallSailing, car, full_sailing, lane, sailing_of, truck }
 
 fn left_ashore(sailing: Sailing) -> List<Text> {
   pack(sailing).ashore.map(left => copy left.vehicle)
@@ -131,4 +131,24 @@ fn fairest_left_ashore(sailing: Sailing) -> List<Text> {
 
 test "on a small sailing, priority is followed exactly" (small: SmallSailing) {
   expect left_ashore(small.build()) == fairest_left_ashore(small.build())
+}
+
+test "a large sailing is filled with the earliest bookings, when they only just fit" {
+  sailing = full_sailing(u64(each(0..10)), each(3, 8), latecomers: 30)
+  expect left_ashore(sailing) == List.filled_by(30, number => "late{number}")
+}
+
+test "a large sailing finds a counterweight at the back of the queue" {
+  lanes = [lane("P", 12_000, -3000), lane("C", 200_000, 0, 2000), lane("S", 12_000, 3000)]
+  cars = List.filled_by(30, number => car("car{number}"))
+  expect left_ashore(sailing_of(lanes, [truck("x")] + cars + [truck("y")], limit: 0)) == []
+}
+
+test "a long queue for one lane boards in order" {
+  cars = List.filled_by(30, number => car("car{number}"))
+  expect left_ashore(sailing_of([lane("A", 28 * 4500)], cars)) == ["car28", "car29"]
+}
+
+test "the same sailing always gets the same plan" {
+  expect pack(full_sailing(1, 5, 10)) == pack(full_sailing(1, 5, 10))
 }

@@ -1,4 +1,5 @@
 // Short ways for the tests to describe a sailing.
+import random
 import ./plan { Ashore, Placement, Plan }
 import ./sailing { Description, End, Lane, Sailing, Vehicle }
 
@@ -77,4 +78,48 @@ pub fn SmallSailing.build(self) -> Sailing {
   }
 
   sailing_of(lanes, vehicles, [0, 3_000_000, 12_000_000][@limit])
+}
+
+// Fills each lane with 8 random vehicles and 200 mm to spare, and sets the limit to just what that
+// load needs, so they can all sail. Their bookings are shuffled, and `latecomers` more follow them.
+pub fn full_sailing(seed: u64, lane_count: Int, latecomers: Int) -> Sailing {
+  var rng = random.new(seed), lanes = List<Lane>(), vehicles = List<Vehicle>(), moments = [0, 0, 0]
+  for number in 0..lane_count {
+    is_high = number % 3 != 1
+    offset_mm = 3000 * number - 1500 * (lane_count - 1)
+    var length_mm = 200 - 500
+    for _ in 0..8 {
+      stop = rng.below(3)
+      vehicle = random_vehicle(edit rng, "V{vehicles.size}", is_high, stop)
+      length_mm += vehicle.length_mm + 500
+      for leg in 0..=stop { moments[leg] += vehicle.weight_kg * offset_mm }
+      vehicles.push(vehicle)
+    }
+
+    lanes.push(lane("L{number}", length_mm, offset_mm, if is_high { 4500 } else { 2100 }))
+  }
+
+  rng.shuffle(edit vehicles)
+  for number in 0..latecomers {
+    vehicles.push(random_vehicle(edit rng, "late{number}", true, number % 3))
+  }
+
+  sailing_of(lanes, vehicles, max(moments[0].abs(), max(moments[1].abs(), moments[2].abs())))
+}
+
+fn random_vehicle(edit rng: random.Rng, id: Str, may_be_truck: Bool, stop: Int) -> Vehicle {
+  destination = ["Mull", "Coll", "Tiree"][stop]
+  if may_be_truck and rng.below(3) == 0 {
+    Vehicle {
+      ..truck(id, destination),
+      length_mm: rng.between(7000, 18_000),
+      weight_kg: rng.between(5000, 44_000),
+    }
+  } else {
+    Vehicle {
+      ..car(id, destination),
+      length_mm: rng.between(3600, 5200),
+      weight_kg: rng.between(900, 2400),
+    }
+  }
 }

@@ -4,18 +4,25 @@
 // lane, and may bring later vehicles aboard or send them back, but it never sends an earlier one
 // back.
 import ./exhaustive
+import ./repair { Repairer }
 import ./sailing { Sailing }
 import ./stowage { Stowage }
 
 // Returns a safe stowage, to which nobody ashore can be added without moving others.
 pub fn choose_lanes(sailing: Sailing) -> Stowage {
-  var stowage = Stowage(sailing)
+  var stowage = Stowage(sailing), repairer = Repairer()
   for newcomer in 0..sailing.vehicles.size {
     if stowage.is_aboard(newcomer) or board_directly(edit stowage, newcomer) { continue }
-    if not exhaustive.is_practical(sailing) { continue }
-    if exhaustive.find_stowage(sailing, who_must_sail(stowage, newcomer)) is some(found) {
-      stowage = found
+
+    must_sail = who_must_sail(stowage, newcomer)
+    if is_out_of_room(stowage, newcomer, must_sail) { continue }
+    found = if exhaustive.is_practical(sailing) {
+      exhaustive.find_stowage(sailing, must_sail)
+    } else {
+      repairer.board(stowage, newcomer, must_sail)
     }
+
+    if found is some(better) { stowage = better }
   }
 
   top_up(edit stowage)
@@ -27,6 +34,31 @@ fn who_must_sail(stowage: Stowage, newcomer: Size) -> List<Bool> {
     stowage.place_of.size,
     vehicle => vehicle == newcomer or (vehicle < newcomer and stowage.is_aboard(vehicle)),
   )
+}
+
+// Says whether no arrangement could hold those who must sail: above some height that the newcomer
+// exceeds, there's a greater length of vehicles than of lanes.
+fn is_out_of_room(stowage: Stowage, newcomer: Size, must_sail: [Bool]) -> Bool {
+  sailing = stowage.sailing
+  var heights_mm = Set<Int>.of([0])
+  for lane in sailing.lanes {
+    if lane.headroom_mm < sailing.vehicles[newcomer].height_mm { heights_mm.add(lane.headroom_mm) }
+  }
+
+  heights_mm.any(height_mm => {
+    var spare_mm = 0
+    for lane in sailing.lanes {
+      if lane.headroom_mm > height_mm { spare_mm += lane.length_mm + sailing.gap_mm }
+    }
+
+    for number, vehicle in sailing.vehicles {
+      if must_sail[number] and vehicle.height_mm > height_mm {
+        spare_mm -= stowage.space_mm(number)
+      }
+    }
+
+    spare_mm < 0
+  })
 }
 
 // Boards everyone who fits as things stand. One vehicle can be the counterweight that an earlier

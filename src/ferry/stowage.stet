@@ -11,7 +11,7 @@ pub type Stowage {
   pub readonly place_of: List<Size>,         // By vehicle.
   pub readonly occupants: List<List<Size>>,  // By place, in no order.
   slot_of: List<Size>,                       // Where each vehicle is among its place's occupants.
-  free_mm: List<Int>,                        // By lane. It's negative if the lane is overfull.
+  pub readonly free_mm: List<Int>,           // By lane. It's negative if the lane is overfull.
   pub readonly overflow_mm: Int,             // The total by which lanes are overfull.
   moments: List<i128>,                       // By leg.
 }
@@ -51,6 +51,8 @@ pub fn Stowage.suits(self, vehicle: Size, lane: Size) -> Bool {
 pub fn Stowage.has_room(self, vehicle: Size, lane: Size) -> Bool {
   @suits(vehicle, lane) and @space_mm(vehicle) <= @free_mm[lane]
 }
+
+pub fn Stowage.is_overfull(self, lane: Size) -> Bool { @free_mm[lane] < 0 }
 
 // Returns the total by which the legs' moments are over the limit.
 pub fn Stowage.excess_moment(self) -> i128 {

@@ -1,0 +1,114 @@
+// Makes way for one more vehicle on a sailing that's too large to search exhaustively. It forces
+// the vehicle aboard, and then makes random exchanges until no lane is overfull and the ship is
+// balanced.
+import ./exchange { Exchanger, Terms }
+import ./stowage { Stowage }
+
+// The repairs share one budget, so that a long queue for a full ship doesn't take long.
+const starting_steps = 4_000_000
+const steps_per_repair = 5000
+
+pub type Repairer { exchanger: Exchanger, steps_in_hand: Int }
+
+pub fn Repairer.new(steps: Int = starting_steps) -> Repairer {
+  Repairer { exchanger: Exchanger(), steps_in_hand: steps }
+}
+
+// Returns a safe stowage with everyone aboard who must sail, or none if it gives up. The newcomer
+// must be the only one of them who's ashore.
+pub fn Repairer.board(
+  edit self,
+  take start: Stowage,
+  newcomer: Size,
+  must_sail: [Bool],
+) -> Stowage? {
+  @steps_in_hand += steps_per_repair
+  scale = Scale(start, newcomer)
+  var stowage = start
+  stowage.move(newcomer, try roomiest_lane(stowage, newcomer))
+
+  // Vehicles from further down the queue are useful counterweights while there's room. When room is
+  // short, random exchanges seldom win theirs back for those ahead of them, so try without them
+  // first.
+  if stowage.overflow_mm > 0 {
+    for vehicle, is_needed in must_sail {
+      if not is_needed and stowage.is_aboard(vehicle) { stowage.move(vehicle, stowage.ashore()) }
+    }
+
+    @settle(edit stowage, Terms { must_sail, may_use_shore: false }, scale)
+  }
+
+  @settle(edit stowage, Terms { must_sail, may_use_shore: true }, scale)
+  if stowage.is_safe() { stowage } else { none }
+}
+
+// Stops when the stowage is safe, or when it has used an eighth of the budget. Short rounds settle
+// the easy cases quickly, and longer ones get out of deeper dead ends.
+fn Repairer.settle(edit self, edit stowage: Stowage, terms: Terms, scale: Scale) {
+  reserve = @steps_in_hand - @steps_in_hand / 8
+  var memory = 1
+  while @steps_in_hand > reserve and not stowage.is_safe() {
+    @steps_in_hand -= @descend(edit stowage, terms, scale, memory, @steps_in_hand - reserve)
+    memory *= 2
+  }
+}
+
+// One round of late acceptance hill climbing: an exchange is kept if the strain is no worse than it
+// is now, or than it was `memory` steps ago. Ends when it's safe, stalled or out of steps, and
+// returns the steps taken.
+fn Repairer.descend(
+  edit self,
+  edit stowage: Stowage,
+  terms: Terms,
+  scale: Scale,
+  memory: Int,
+  max_steps: Int,
+) -> Int {
+  var strain = scale.strain(stowage), last_change = 0
+  var history = List.filled(memory, strain + if memory > 1 { scale.newcomer_strain } else { 0 })
+  patience = 20 * stowage.sailing.lanes.size + 5 * memory
+  for step in 0..max_steps {
+    if strain == 0 or step - last_change > patience { return step }
+    @exchanger.exchange(edit stowage, terms)
+    tried = scale.strain(stowage)
+    if tried <= max(strain, history[step % memory]) {
+      if tried != strain { last_change = step }
+      strain = tried
+    } else {
+      @exchanger.undo(edit stowage)
+    }
+
+    history[step % memory] = min(history[step % memory], strain)
+  }
+
+  max_steps
+}
+
+fn roomiest_lane(stowage: Stowage, vehicle: Size) -> Size? {
+  var best: Size? = none
+  for lane, free_mm in stowage.free_mm {
+    if stowage.suits(vehicle, lane)
+        and (best is not some(other) or free_mm > stowage.free_mm[other]) {
+      best = lane
+    }
+  }
+
+  best
+}
+
+// Puts overflow and excess moment on one scale, on which the newcomer's length counts for about as
+// much as its moment in the outermost lane.
+data Scale { moment_per_mm: Int, newcomer_strain: i128 }
+
+fn Scale.new(stowage: Stowage, newcomer: Size) -> Scale {
+  vehicle = stowage.sailing.vehicles[newcomer]
+  var moment = 0
+  for lane in stowage.sailing.lanes { moment = max(moment, vehicle.moment_in(lane).abs()) }
+  moment_per_mm = moment / vehicle.length_mm + 1
+  Scale { moment_per_mm, newcomer_strain: i128(moment_per_mm) * vehicle.length_mm }
+}
+
+// Says how far a stowage is from being safe, which is 0 if it is.
+fn Scale.strain(self, stowage: Stowage) -> i128 {
+  i128(stowage.overflow_mm) * @moment_per_mm + stowage.excess_moment()
+}
