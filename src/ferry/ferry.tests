@@ -152,3 +152,10 @@ test "a long queue for one lane boards in order" {
 test "the same sailing always gets the same plan" {
   expect pack(full_sailing(1, 5, 10)) == pack(full_sailing(1, 5, 10))
 }
+
+test "the ship is leveled even when the limit doesn't ask for it" {
+  // Taken one at a time, both cars would go in the low lane.
+  lanes = [lane("P", 9000, -3000, 2000), lane("S", 9000, 3000)]
+  sailing = sailing_of(lanes, [car("x"), car("y")])
+  expect leg_moments(sailing, pack(sailing)) == [0, 0, 0]
+}

@@ -3,10 +3,13 @@
 // Vehicles are taken in order of priority. To get one aboard, the search may move anyone to another
 // lane, and may bring later vehicles aboard or send them back, but it never sends an earlier one
 // back.
+import ./exchange { Exchanger, Terms }
 import ./exhaustive
 import ./repair { Repairer }
 import ./sailing { Sailing }
 import ./stowage { Stowage }
+
+const leveling_steps_per_vehicle = 200
 
 // Returns a safe stowage, to which nobody ashore can be added without moving others.
 pub fn choose_lanes(sailing: Sailing) -> Stowage {
@@ -25,6 +28,7 @@ pub fn choose_lanes(sailing: Sailing) -> Stowage {
     if found is some(better) { stowage = better }
   }
 
+  level(edit stowage)
   top_up(edit stowage)
   stowage
 }
@@ -59,6 +63,21 @@ fn is_out_of_room(stowage: Stowage, newcomer: Size, must_sail: [Bool]) -> Bool {
 
     spare_mm < 0
   })
+}
+
+// The search stops as soon as the list is within the limit. This takes off what more it easily can,
+// without changing who's aboard.
+fn level(edit stowage: Stowage) {
+  var exchanger = Exchanger(), worst = stowage.worst_moment()
+  for _ in 0..leveling_steps_per_vehicle * stowage.place_of.size {
+    if worst == 0 { return }
+    exchanger.exchange(edit stowage, Terms { must_sail: [], may_use_shore: false })
+    if stowage.overflow_mm == 0 and stowage.worst_moment() <= worst {
+      worst = stowage.worst_moment()
+    } else {
+      exchanger.undo(edit stowage)
+    }
+  }
 }
 
 // Boards everyone who fits as things stand. One vehicle can be the counterweight that an earlier
