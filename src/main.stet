@@ -10,10 +10,15 @@ import ./report
 data Options { command: Command }
 
 type Command =
-  | pack(sailing: cli.File)                   // print a plan as JSON
+  | pack(sailing: cli.File, PackOptions)      // print a plan as JSON
   | check(sailing: cli.File, plan: cli.File)  // print a plan's loading sheet, or else its faults
 
+data PackOptions {
+  effort: ferry.Effort = ferry.default_effort,  // how hard to search on a large sailing
+}
+
 Options is cli.Cli { command as "COMMAND" }
+PackOptions is cli.Cli { effort as "--effort N" }
 
 // An input file that can't be used, with the message for the user.
 data BadInput { message: Text }
@@ -42,8 +47,8 @@ fn check_plan(sailing: Sailing, plan: Plan) -> u8 {
 
 fn run(command: Command) -> u8 {
   match command {
-    :pack(sailing) => {
-      Console.print(report.plan_json(ferry.pack(read_sailing(sailing))))
+    :pack(sailing, options) => {
+      Console.print(report.plan_json(ferry.pack(read_sailing(sailing), options.effort)))
       0
     }
     :check(sailing, plan) => check_plan(read_sailing(sailing), read_json<Plan>(plan))

@@ -42,6 +42,13 @@ test "what pack prints passes the check" with scenarios {
   })
 }
 
+test "the effort can be set, and makes no difference to a small sailing" with scenarios {
+  with_tool(() => {
+    expect run_command("pack islands.json --effort 0") == run_command("pack islands.json")
+    expect run_command("pack islands.json --effort -1").exit_code == 2
+  })
+}
+
 test "a safe plan is printed as a loading sheet, with up-to-date reasons" with scenarios {
   sheet = """
     The plan is safe: 3 aboard and 6 ashore.

@@ -8,6 +8,7 @@ import ./layout
 import ./parked { leg_moment, park_all }
 import ./plan
 import ./reasons
+import ./repair
 import ./rules
 import ./sailing
 import ./search
@@ -29,13 +30,17 @@ pub type Reason = plan.Reason
 pub type Ashore = plan.Ashore
 pub type Plan = plan.Plan
 pub type Fault = faults.Fault
+pub type Effort = repair.Effort
 
-// Makes a safe plan. The same sailing always gets the same one.
-pub fn pack(sailing: Sailing) -> Plan {
+pub const default_effort = 10
+
+// Makes a safe plan. The same arguments always give the same one. More effort may get
+// more vehicles aboard a large sailing that's very tight.
+pub fn pack(sailing: Sailing, effort: Effort = default_effort) -> Plan {
   claim rules.is_safe(sailing, result) and rules.reasons_are_true(sailing, result)
   claim every left in result.ashore { left.reason is not none }
 
-  stowage = search.choose_lanes(sailing)
+  stowage = search.choose_lanes(sailing, effort)
   ashore = stowage.occupants[stowage.ashore()].sorted()
     .map(vehicle => Ashore { vehicle: sailing.vehicles[vehicle].id })
   plan = with_reasons(sailing, Plan { aboard: layout.lay_out(stowage), ashore })

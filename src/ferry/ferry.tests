@@ -159,3 +159,8 @@ test "the ship is leveled even when the limit doesn't ask for it" {
   sailing = sailing_of(lanes, [car("x"), car("y")])
   expect leg_moments(sailing, pack(sailing)) == [0, 0, 0]
 }
+
+test "with no effort, a large sailing is still safe, but takes fewer" {
+  sailing = full_sailing(1, 8, latecomers: 0)
+  expect pack(sailing).ashore.is_empty() and not pack(sailing, effort: 0).ashore.is_empty()
+}

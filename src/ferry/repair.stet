@@ -4,14 +4,18 @@
 import ./exchange { Exchanger, Terms }
 import ./stowage { Stowage }
 
-// The repairs share one budget, so that a long queue for a full ship doesn't take long.
-const starting_steps = 4_000_000
-const steps_per_repair = 5000
+// The repairs share one budget, so that a long queue for a full ship doesn't take long. These are
+// for each unit of effort.
+const starting_steps = 400_000
+const steps_per_repair = 500
 
-pub type Repairer { exchanger: Exchanger, steps_in_hand: Int }
+// How long to search before giving up on a vehicle. Twice the effort allows twice the steps.
+pub type Effort = Int where 0 <= it <= 2_147_483_647
 
-pub fn Repairer.new(steps: Int = starting_steps) -> Repairer {
-  Repairer { exchanger: Exchanger(), steps_in_hand: steps }
+pub type Repairer { effort: Effort, exchanger: Exchanger, steps_in_hand: Int }
+
+pub fn Repairer.new(effort: Effort) -> Repairer {
+  Repairer { effort, exchanger: Exchanger(), steps_in_hand: starting_steps * effort }
 }
 
 // Returns a safe stowage with everyone aboard who must sail, or none if it gives up. The newcomer
@@ -22,7 +26,7 @@ pub fn Repairer.board(
   newcomer: Size,
   must_sail: [Bool],
 ) -> Stowage? {
-  @steps_in_hand += steps_per_repair
+  @steps_in_hand += steps_per_repair * @effort
   scale = Scale(start, newcomer)
   var stowage = start
   stowage.move(newcomer, try roomiest_lane(stowage, newcomer))

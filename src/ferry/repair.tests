@@ -11,7 +11,7 @@ test "a repair is safe, and keeps everyone who must sail" (small: SmallSailing, 
   if start.is_aboard(number) { return }
 
   must_sail = List.filled_by(sailing.vehicles.size, vehicle => vehicle <= number)
-  var repairer = Repairer(steps: 0)
+  var repairer = Repairer { effort: 10, exchanger: Exchanger(), steps_in_hand: 0 }
   repaired = repairer.board(start, number, must_sail) else return
   expect repaired.is_safe()
   for vehicle, place in repaired.place_of {

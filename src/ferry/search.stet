@@ -5,15 +5,15 @@
 // back.
 import ./exchange { Exchanger, Terms }
 import ./exhaustive
-import ./repair { Repairer }
+import ./repair { Effort, Repairer }
 import ./sailing { Sailing }
 import ./stowage { Stowage }
 
 const leveling_steps_per_vehicle = 200
 
 // Returns a safe stowage, to which nobody ashore can be added without moving others.
-pub fn choose_lanes(sailing: Sailing) -> Stowage {
-  var stowage = Stowage(sailing), repairer = Repairer()
+pub fn choose_lanes(sailing: Sailing, effort: Effort) -> Stowage {
+  var stowage = Stowage(sailing), repairer = Repairer(effort)
   for newcomer in 0..sailing.vehicles.size {
     if stowage.is_aboard(newcomer) or board_directly(edit stowage, newcomer) { continue }
 
