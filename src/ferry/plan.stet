@@ -11,11 +11,12 @@ pub data Placement {
 }
 
 // Why a vehicle can't join the ones that are aboard.
-pub table Reason | explanation: Str {
-  too_tall       | "it's too tall for every lane"
-  too_long       | "it's too long for every lane that's high enough"
-  no_room        | "the lanes that it fits are too full"
-  unbalanced     | "wherever there's room, it would put the list over the limit"
+pub table Reason         | explanation: Str {
+  too_tall               | "it's too tall for every lane"
+  too_long               | "it's too long for every lane that's high enough"
+  no_room                | "the lanes that it fits are too full"
+  unbalanced             | "wherever there's room, it would put the list over the limit"
+  no_room_and_unbalanced | "the lanes that it fits are too full, and it would tip the ship in each"
 }
 
 // `pack` always gives a reason. A plan that's edited by hand may leave it out.

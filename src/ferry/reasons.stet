@@ -49,21 +49,27 @@ fn taken_in(deck: [Parked], lane_number: Size, gap_mm: Millimeters) -> Int {
 fn Load.reason_against(self, vehicle: Vehicle, stop: Size) -> Reason? {
   claim rules.is_true_reason(@sailing, @deck, vehicle, stop, result)
 
-  // The reason comes from whichever lane passes the most of these tests.
-  var is_low_enough = false, is_short_enough = false, has_room = false
+  var clears_a_lane = false, suits_a_lane = false, finds_room = false, finds_balance = false
   for number, lane in @sailing.lanes {
+    invariant finds_room
+      == any at, seen in @sailing.lanes[..number] { rules.has_room(vehicle, seen, @taken_mm[at]) }
+
     if vehicle.height_mm > lane.headroom_mm { continue }
-    is_low_enough = true
+    clears_a_lane = true
     if vehicle.length_mm > lane.length_mm { continue }
-    is_short_enough = true
-    if @taken_mm[number] + vehicle.length_mm > lane.length_mm { continue }
-    has_room = true
-    if not @would_tip(vehicle.moment_in(lane), stop) { return none }
+    suits_a_lane = true
+
+    has_room = @taken_mm[number] + vehicle.length_mm <= lane.length_mm
+    is_balanced = not @would_tip(vehicle.moment_in(lane), stop)
+    if has_room and is_balanced { return none }
+    if has_room { finds_room = true }
+    if is_balanced { finds_balance = true }
   }
 
-  if has_room { return :unbalanced }
-  if is_short_enough { return :no_room }
-  if is_low_enough { :too_long } else { :too_tall }
+  if not clears_a_lane { return :too_tall }
+  if not suits_a_lane { return :too_long }
+  if finds_room { return :unbalanced }
+  if finds_balance { :no_room } else { :no_room_and_unbalanced }
 }
 
 fn Load.would_tip(self, added: Int, stop: Size) -> Bool {

@@ -28,6 +28,11 @@ test "a vehicle is unbalanced if it would tip the ship on any leg that it sails"
   expect reason_in(sailing_of(lanes, [car("x"), car("y", "Coll")], 1_000_000), plan) == :unbalanced
 }
 
+test "a truck that's too heavy isn't told only that a later car took its room" {
+  sailing = sailing_of([lane("S", 12_000, 3000)], [truck("x"), car("y")], 3_000_000)
+  expect reason_in(sailing, plan_of([("y", "S", 0)], ["x"])) == :no_room_and_unbalanced
+}
+
 test "a plan with an unknown name can't be explained" {
   sailing = sailing_of([lane("A", 9000)], [car("x")])
   expect with_reasons(sailing, plan_of([], ["z"])) is none

@@ -102,6 +102,11 @@ pub spec fn is_true_reason(
 ) -> Bool {
   clears_a_lane = any lane in sailing.lanes { vehicle.height_mm <= lane.headroom_mm }
   suits_a_lane = any lane in sailing.lanes { has_room(vehicle, lane, 0) }
+  balances_in_a_lane = any lane in sailing.lanes {
+    has_room(vehicle, lane, 0)
+      and not would_tip(sailing, deck, vehicle.weight_kg * lane.offset_mm, stop)
+  }
+
   finds_room = any number, lane in sailing.lanes {
     has_room(vehicle, lane, taken_mm(deck, number, sailing.gap_mm))
   }
@@ -114,13 +119,14 @@ pub spec fn is_true_reason(
   match reason {
     some(:too_tall) => not clears_a_lane
     some(:too_long) => clears_a_lane and not suits_a_lane
-    some(:no_room) => suits_a_lane and not finds_room
+    some(:no_room) => balances_in_a_lane and not finds_room
     some(:unbalanced) => finds_room and not could_board
+    some(:no_room_and_unbalanced) => suits_a_lane and not finds_room and not balances_in_a_lane
     none => could_board
   }
 }
 
-spec fn has_room(vehicle: Vehicle, lane: Lane, taken: Int) -> Bool {
+pub spec fn has_room(vehicle: Vehicle, lane: Lane, taken: Int) -> Bool {
   vehicle.height_mm <= lane.headroom_mm and taken + vehicle.length_mm <= lane.length_mm
 }
 
