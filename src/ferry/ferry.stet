@@ -62,7 +62,9 @@ pub fn find_faults(sailing: Sailing, plan: Plan) -> List<Fault> {
 // Returns the plan with each reason worked out afresh, since an edit can leave one out of date. A
 // vehicle that could board gets none. Returns none if the plan has a name that the sailing doesn't.
 pub fn with_reasons(sailing: Sailing, plan: Plan) -> Plan? {
-  claim if result is some(explained) { rules.reasons_are_true(sailing, explained) }
+  claim if result is some(explained) {
+    explained.aboard == plan.aboard and rules.reasons_are_true(sailing, explained)
+  }
 
   reasons.with_reasons(sailing, plan)
 }
@@ -70,6 +72,12 @@ pub fn with_reasons(sailing: Sailing, plan: Plan) -> Plan? {
 // Returns the list moment in kg·mm on the leg to each port, positive to starboard. Returns none if
 // the plan places a vehicle or uses a lane that the sailing doesn't have.
 pub fn leg_moments(sailing: Sailing, plan: Plan) -> List<i128>? {
+  claim if park_all(sailing, plan.aboard) is some(deck) {
+    result is some(moments)
+      and moments.size == sailing.ports.size
+      and every leg, moment in moments { moment == rules.moment_on(deck, leg) }
+  }
+
   deck = try park_all(sailing, plan.aboard)
   List.filled_by(sailing.ports.size, leg => leg_moment(deck, leg))
 }

@@ -6,7 +6,9 @@ import ./sailing { Millimeters, Sailing, Vehicle }
 
 // Returns the plan with its reasons worked out afresh, or none if it has an unknown name.
 pub fn with_reasons(sailing: Sailing, plan: Plan) -> Plan? {
-  claim if result is some(explained) { rules.reasons_are_true(sailing, explained) }
+  claim if result is some(explained) {
+    explained.aboard == plan.aboard and rules.reasons_are_true(sailing, explained)
+  }
 
   deck = try park_all(sailing, plan.aboard)
   load = Load {

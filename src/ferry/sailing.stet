@@ -83,6 +83,7 @@ pub type Sailing {
   claim every at, stop in @stops {
     stop < @ports.size and @ports[stop] == @vehicles[at].destination
   }
+  claim every at, port in @ports { not @ports[..at].has(port) }
   claim every at, lane in @lanes { @lane_numbers.get(lane.id) == at }
   claim every id, at in @lane_numbers { at < @lanes.size and @lanes[at].id == id }
   claim every at, vehicle in @vehicles { @vehicle_numbers.get(vehicle.id) == at }
