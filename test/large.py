@@ -1,0 +1,68 @@
+#!/usr/bin/env python3
+# Packs sailings as large as any ship's, and the largest numbers, with the built program in $PROGRAM.
+import json
+import os
+import random
+import subprocess
+
+PROGRAM = os.environ["PROGRAM"]
+PORTS = [f"P{number}" for number in range(8)]
+rng = random.Random(1)
+
+
+def pack_and_check(sailing):
+    with open("sailing.json", "w") as file:
+        json.dump(sailing, file)
+    with open("plan.json", "w") as file:
+        subprocess.run([PROGRAM, "pack", "sailing.json"], stdout=file, check=True)
+    subprocess.run([PROGRAM, "check", "sailing.json", "plan.json"], stdout=subprocess.DEVNULL, check=True)
+    with open("plan.json") as file:
+        return json.load(file)
+
+
+def vehicle(may_be_truck):
+    is_truck = may_be_truck and rng.random() < 0.25
+    return {
+        "length_mm": rng.randint(9000, 18000) if is_truck else rng.randint(3600, 5200),
+        "height_mm": rng.randint(3200, 4200) if is_truck else rng.randint(1400, 1950),
+        "weight_kg": rng.randint(8000, 44000) if is_truck else rng.randint(900, 2400),
+        "destination": rng.choice(PORTS),
+    }
+
+
+def lane(number, length_mm, headroom_mm, offset_mm):
+    return {"id": f"L{number}", "length_mm": length_mm, "headroom_mm": headroom_mm, "offset_mm": offset_mm, "exit": "bow"}
+
+
+def sailing_of(lanes, vehicles, limit):
+    named = [{"id": str(number), **each} for number, each in enumerate(vehicles)]
+    return {"ports": PORTS, "moment_limit_kg_mm": limit, "lanes": lanes, "vehicles": named}
+
+
+# The first 9,000 bookings fill 200 lanes with half a meter to spare in each, and 1,000 more follow.
+lanes, vehicles = [], []
+for number in range(200):
+    is_high = number % 3 != 1
+    queue = [vehicle(is_high) for _ in range(45)]
+    length_mm = sum(each["length_mm"] + 500 for each in queue)
+    lanes.append(lane(number, length_mm, 4500 if is_high else 2100, 3000 * (number % 10) - 13500))
+    vehicles += queue
+rng.shuffle(vehicles)
+vehicles += [vehicle(True) for _ in range(1000)]
+plan = pack_and_check(sailing_of(lanes, vehicles, 50_000_000))
+first_refused = min(int(left["vehicle"]) for left in plan["ashore"])
+assert first_refused >= 9000, f"booking {first_refused} was left ashore"
+
+# The search has to give up in good time when hardly anything can be balanced.
+pack_and_check(sailing_of(lanes[:30], vehicles[:1500], 0))
+
+# Nothing overflows at the ends of the ranges.
+most = 2**31 - 1
+lanes = [lane(number, most, most, (-1) ** number * most) for number in range(6)]
+vehicles = [
+    {**vehicle(False), "length_mm": rng.choice([1, most // 3, most]), "height_mm": most, "weight_kg": rng.choice([1, most])}
+    for _ in range(60)
+]
+for limit in [0, 2**63 - 1]:
+    for gap_mm in [1, most]:
+        assert pack_and_check({**sailing_of(lanes, vehicles, limit), "gap_mm": gap_mm})["aboard"]
