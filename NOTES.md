@@ -23,3 +23,7 @@
 - Vehicles never change lanes, and lanes never block each other. Two lanes may have the same offset, as on two decks.
 - Names are compared exactly, and can't be empty. A route that calls at a port twice needs a different name for each call.
 - A sailing needs a lane and a port, but may have no vehicles.
+- Each lane is packed from its exit, so spare room is at the far end. Vehicles for the same port line up in booking order.
+- Once it's settled who sails, the search evens out the list further where it easily can. The loading order alternates between lanes to keep the list small at the quay. Neither is a guarantee.
+- A file with a field that we don't know is refused, so that a misspelled `gap_mm` can't pass unnoticed.
+- The check names at most one other vehicle for each vehicle and kind of fault. If a vehicle aboard or its lane is unknown, it reports only faults in the names.

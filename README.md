@@ -1,3 +1,59 @@
 # lanepack
 
-A library, with a small command, that packs vehicles into ferry lanes so that they fit, can leave at their ports and keep the ship balanced.
+A library, with a small command, that packs vehicles into ferry lanes so that they fit, can leave at their ports and keep the ship balanced. It also checks a plan that someone has edited by hand.
+
+## The command
+
+    stet build
+    tmp/main pack examples/islands.json > tmp/plan.json
+    tmp/main check examples/islands.json tmp/plan.json
+
+`pack` prints a plan. `check` prints a plan's loading sheet if it's safe, and otherwise lists its faults and exits with 1. Both exit with 2 if a file can't be used. `pack` exits with 0 even if it leaves vehicles ashore.
+
+**A sailing** is a JSON file like [examples/islands.json](examples/islands.json). Measurements are whole millimeters and kilograms, up to 2,147,483,647.
+
+| Field | Meaning |
+|-|-|
+| `ports` | The ports of call in order, after the one where everybody boards |
+| `moment_limit_kg_mm` | The most list moment allowed to either side. One tonne-meter is 1,000,000 |
+| `gap_mm` | The least room between bumpers, 500 if it's left out |
+| `lanes` | Each has `id`, `length_mm`, `headroom_mm`, `offset_mm` from the centerline (negative to port), and `exit`, which is `bow` or `stern`. Vehicles drive on by the exit, unless `entry` names the other end |
+| `vehicles` | Each has `id`, `length_mm`, `height_mm`, `weight_kg` and `destination`. Their order is their priority |
+
+**A plan** lists the vehicles `aboard` in loading order, each with its `lane` and `position_mm`, which is the distance from the lane's exit to the nearer bumper. To edit it, change a line or move one. It lists the rest as `ashore`, each with a `reason`:
+
+| Reason | Meaning |
+|-|-|
+| `too_tall` | No lane is high enough |
+| `too_long` | No lane that's high enough is long enough |
+| `no_room` | The lanes that it fits are too full |
+| `unbalanced` | Wherever there's room, it would put the list over the limit on some leg |
+| `no_room_and_unbalanced` | The lanes that it fits are too full, and it would put the list over the limit in each |
+
+A reason says why the vehicle can't be added to the finished plan. You can leave it out of an edited plan, since `check` works it out afresh.
+
+## The library
+
+The library is the folder src/ferry, and [ferry.stet](src/ferry/ferry.stet) lists what it offers. It reads no files. Add it to a program with `stet add PATH/src/ferry ships/ferry`, and write `import ships/ferry`. [examples/demo.stet](examples/demo.stet) is a whole program to start from.
+
+| Call | Gives |
+|-|-|
+| `ferry.Sailing(description)` | A sailing, or fails if a name is repeated or a destination is unknown |
+| `ferry.pack(sailing)` | A safe plan, and always the same one for the same sailing |
+| `ferry.find_faults(sailing, plan)` | What's wrong with a plan, which is nothing if it's safe |
+| `ferry.with_reasons(sailing, plan)` | The plan, with its reasons brought up to date |
+| `ferry.leg_moments(sailing, plan)` | The list moment on the leg to each port |
+
+## Who sails
+
+The first vehicle in the list gets a place if any safe plan has one for it, then the second if it can join the first, and so on. So put ambulances first. A later vehicle may use room that an earlier one couldn't, or come along as its counterweight.
+
+Up to about a million arrangements, such as 10 vehicles in 3 lanes, the search tries them all and follows that rule exactly. Beyond that it makes random exchanges between lanes, and may give up on a vehicle that could have sailed. That's most likely when the deck is full to the last few centimeters, or the limit is well under one car's moment. Then try a larger `--effort` than the usual 10, or pass `effort` to `ferry.pack`. A sailing of 1,400 vehicles takes about a second or less, and one of 10,000 a few seconds.
+
+## What's proved
+
+A plan is *safe* if it lists each vehicle once, everyone fits their lane with the gap between bumpers, nobody is behind a vehicle for a later port, the loading order can be driven, and the list is within its limit on every leg. [rules.stet](src/ferry/rules.stet) has the exact terms.
+
+- **Proved:** `find_faults` finds nothing if a plan is safe, and finds something if it isn't. In a plan with no faults, no two vehicles touch, nobody who's staying is in the way of anyone driving off, and those left after any port don't tip the ship. Each reason from `pack` or `with_reasons` is true of its plan, and `leg_moments` is exact.
+- **Checked on every call:** `pack` puts its own plan through that check, and makes sure that everyone ashore has a reason. It's proved that it would panic before it returned a plan that failed.
+- **Only tested:** that `pack` never does panic; who gets priority, and how full the deck gets; which faults are named; which sailings are refused; and the command's reading and printing.
