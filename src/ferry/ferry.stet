@@ -62,8 +62,9 @@ pub fn find_faults(sailing: Sailing, plan: Plan) -> List<Fault> {
 // Returns the plan with each reason worked out afresh, since an edit can leave one out of date. A
 // vehicle that could board gets none. Returns none if the plan has a name that the sailing doesn't.
 pub fn with_reasons(sailing: Sailing, plan: Plan) -> Plan? {
+  claim (result is not none) == rules.knows_every_name(sailing, plan)
   claim if result is some(explained) {
-    explained.aboard == plan.aboard and rules.reasons_are_true(sailing, explained)
+    rules.differs_only_in_reasons(explained, plan) and rules.reasons_are_true(sailing, explained)
   }
 
   reasons.with_reasons(sailing, plan)
@@ -72,6 +73,7 @@ pub fn with_reasons(sailing: Sailing, plan: Plan) -> Plan? {
 // Returns the list moment in kg·mm on the leg to each port, positive to starboard. Returns none if
 // the plan places a vehicle or uses a lane that the sailing doesn't have.
 pub fn leg_moments(sailing: Sailing, plan: Plan) -> List<i128>? {
+  claim (result is none) == (park_all(sailing, plan.aboard) is none)
   claim if park_all(sailing, plan.aboard) is some(deck) {
     result is some(moments)
       and moments.size == sailing.ports.size

@@ -6,8 +6,9 @@ import ./sailing { Millimeters, Sailing, Vehicle }
 
 // Returns the plan with its reasons worked out afresh, or none if it has an unknown name.
 pub fn with_reasons(sailing: Sailing, plan: Plan) -> Plan? {
+  claim (result is not none) == rules.knows_every_name(sailing, plan)
   claim if result is some(explained) {
-    explained.aboard == plan.aboard and rules.reasons_are_true(sailing, explained)
+    rules.differs_only_in_reasons(explained, plan) and rules.reasons_are_true(sailing, explained)
   }
 
   deck = try park_all(sailing, plan.aboard)
@@ -19,7 +20,9 @@ pub fn with_reasons(sailing: Sailing, plan: Plan) -> Plan? {
   }
 
   var ashore = List<Ashore>()
-  for left in plan.ashore {
+  for at, left in plan.ashore {
+    invariant ashore.size == at
+      and every i, done in ashore { done.vehicle == plan.ashore[i].vehicle }
     invariant every done in ashore { rules.is_explained(sailing, deck, done) }
 
     number = try sailing.find_vehicle(left.vehicle)

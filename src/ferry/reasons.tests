@@ -33,6 +33,15 @@ test "a truck that's too heavy isn't told only that a later car took its room" {
   expect reason_in(sailing, plan_of([("y", "S", 0)], ["x"])) == :no_room_and_unbalanced
 }
 
+test "only the reasons change, even if those ashore are out of order or repeated" {
+  sailing = sailing_of([lane("A", 8500)], [car("x"), truck("y"), car("z")])
+  aboard = plan_of([("x", "A", 0)]).aboard
+  stale = Ashore { vehicle: "z", reason: :no_room }
+  fresh = Ashore { vehicle: "z" }
+  expect with_reasons(sailing, Plan { aboard, ashore: [stale, Ashore { vehicle: "y" }, stale] })
+    == Plan { aboard, ashore: [fresh, Ashore { vehicle: "y", reason: :too_long }, fresh] }
+}
+
 test "a plan with an unknown name can't be explained" {
   sailing = sailing_of([lane("A", 9000)], [car("x")])
   expect with_reasons(sailing, plan_of([], ["z"])) is none

@@ -1,6 +1,6 @@
 // What makes a plan safe, and a reason true. These definitions are only for claims, and share only
 // the lookup of names with the code that's proved against them.
-import ./parked { Parked, park_all }
+import ./parked { Parked, is_known, park_all }
 import ./plan { Ashore, Plan, Reason }
 import ./sailing { Lane, Sailing, Vehicle }
 
@@ -80,6 +80,18 @@ pub spec fn moment_on(deck: [Parked], leg: Int) -> Int {
   } else {
     0
   })
+}
+
+pub spec fn knows_every_name(sailing: Sailing, plan: Plan) -> Bool {
+  (every placed in plan.aboard { is_known(sailing, placed) })
+    and every left in plan.ashore { sailing.find_vehicle(left.vehicle) is not none }
+}
+
+// Both plans have the same placements, and the same vehicles ashore in the same order.
+pub spec fn differs_only_in_reasons(a: Plan, b: Plan) -> Bool {
+  a.aboard == b.aboard
+    and a.ashore.size == b.ashore.size
+    and every at, left in a.ashore { left.vehicle == b.ashore[at].vehicle }
 }
 
 pub spec fn reasons_are_true(sailing: Sailing, plan: Plan) -> Bool {
