@@ -35,6 +35,14 @@ test "bumpers need the whole gap between them" {
   expect find_faults(two_cars(), plan_of([("x", "A", 0), ("y", "B", 0)])) == []
 }
 
+test "the gap between bumpers is the sailing's own" {
+  gap_mm = each(1, 2500)
+  sailing = sailing_of([lane("A", 20_000)], [car("x"), car("y")], gap_mm: gap_mm)
+  expect find_faults(sailing, plan_of([("x", "A", 4000 + gap_mm), ("y", "A", 0)])) == []
+  expect find_faults(sailing, plan_of([("x", "A", 3999 + gap_mm), ("y", "A", 0)]))
+    == [:too_close("y", "x")]
+}
+
 test "a vehicle can't be behind one for a later port" {
   sailing = sailing_of([lane("A", 8500)], [car("early", "Coll"), car("late", "Tiree")])
   expect find_faults(sailing, plan_of([("late", "A", 4500), ("early", "A", 0)])) == []

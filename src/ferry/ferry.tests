@@ -4,52 +4,62 @@ fn left_ashore(sailing: Sailing) -> List<Text> {
   pack(sailing).ashore.map(left => copy left.vehicle)
 }
 
-// Plays out the voyage with each lane as a row of 500 mm cells, using none of the library's rules.
+// A vehicle aboard, which covers its lane from `near_mm` to `far_mm`, measured from the exit.
+data Berth { vehicle: Vehicle, lane: Lane, near_mm: Int, far_mm: Int }
+
+// Plays out the voyage, using none of the library's rules.
 fn sail(sailing: Sailing, plan: Plan) {
-  var cells = sailing.lanes.map(each_lane => List.filled(each_lane.length_mm / 500, false))
-  var aboard = List<(Vehicle, Size, Int, Int)>()
+  listed = plan.aboard.map(placed => placed.vehicle) + plan.ashore.map(left => left.vehicle)
+  expect listed.sorted() == sailing.vehicles.map(vehicle => vehicle.id).sorted()
+
+  var aboard = List<Berth>()
   for placed in plan.aboard {
     vehicle = sailing.vehicles.first_where(v => v.id == placed.vehicle) else panic("not booked")
-    row = sailing.lanes.find_where(l => l.id == placed.lane) else panic("no such lane")
-    expect vehicle.height_mm <= sailing.lanes[row].headroom_mm and placed.position_mm % 500 == 0
+    row = sailing.lanes.first_where(l => l.id == placed.lane) else panic("no such lane")
+    near_mm = placed.position_mm
+    far_mm = near_mm + vehicle.length_mm
+    expect vehicle.height_mm <= row.headroom_mm and far_mm <= row.length_mm
 
-    // The way in has to be clear, and so does one more cell beyond the vehicle.
-    first = placed.position_mm / 500
-    end = first + vehicle.length_mm / 500
-    enters_by_exit =
-      sailing.lanes[row].entry is none or sailing.lanes[row].entry == sailing.lanes[row].exit
-    way_in = if enters_by_exit {
-      cells[row].first_items(end + 1)
+    // The way in has to be clear, and so does one gap beyond the vehicle.
+    expect if row.entry is none or row.entry == row.exit {
+      is_clear(aboard, row, 0, far_mm + sailing.gap_mm)
     } else {
-      cells[row][max(first - 1, 0)..]
+      is_clear(aboard, row, near_mm - sailing.gap_mm, row.length_mm)
     }
 
-    expect not way_in.has(true)
-    for cell in first..end { cells[row][cell] = true }
-    aboard.push((vehicle, row, first, end))
+    aboard.push(Berth { vehicle, lane: row, near_mm, far_mm })
   }
 
   for port in sailing.ports {
-    moment = aboard.sum(((vehicle, row, _, _)) => vehicle.weight_kg * sailing.lanes[row].offset_mm)
+    moment = aboard.sum(berth => berth.vehicle.weight_kg * berth.lane.offset_mm)
     expect moment.abs() <= sailing.moment_limit_kg_mm
-    for (vehicle, row, first, end) in aboard.sorted_by(entry => entry.2) {
-      if vehicle.destination != port { continue }
-      expect not cells[row][..first].has(true)
-      for cell in first..end { cells[row][cell] = false }
-    }
-
-    aboard.retain(entry => entry.0.destination != port)
+    leaving = aboard.filter(berth => berth.vehicle.destination == port)
+    aboard.retain(berth => berth.vehicle.destination != port)
+    expect leaving.all(berth => is_clear(aboard, berth.lane, 0, berth.far_mm))
   }
 
   expect aboard.is_empty()
 }
 
+fn is_clear(aboard: [Berth], row: Lane, from_mm: Int, to_mm: Int) -> Bool {
+  aboard.all(berth => berth.lane.id != row.id or berth.far_mm <= from_mm or to_mm <= berth.near_mm)
+}
+
 test "every plan can be driven on, sailed and driven off" (small: SmallSailing) {
+  sail(small.build(), pack(small.build()))
+}
+
+test "each lane is packed from its exit, by port and then by booking" (small: SmallSailing) {
   sailing = small.build()
   plan = pack(sailing)
-  sail(sailing, plan)
-  listed = plan.aboard.map(placed => placed.vehicle) + plan.ashore.map(left => left.vehicle)
-  expect listed.sorted() == sailing.vehicles.map(vehicle => vehicle.id).sorted()
+  var next_mm = Map<Text, Int>()
+  for port in sailing.ports {
+    for vehicle in sailing.vehicles.filter(v => v.destination == port) {
+      placed = plan.aboard.first_where(p => p.vehicle == vehicle.id) else continue
+      expect placed.position_mm == (next_mm.get(placed.lane) else 0)
+      next_mm[placed.lane] = placed.position_mm + vehicle.length_mm + sailing.gap_mm
+    }
+  }
 }
 
 test "a sailing with no vehicles has an empty plan" {
@@ -58,8 +68,16 @@ test "a sailing with no vehicles has an empty plan" {
 
 test "a lane can be filled to the millimeter" {
   cars = [car("x"), car("y"), car("z")]
-  expect left_ashore(sailing_of([lane("A", 13_000)], cars)) == []
-  expect left_ashore(sailing_of([lane("A", 12_999)], cars)) == ["z"]
+  gap_mm = each(1, 500, 9000)
+  full_mm = 12_000 + 2 * gap_mm
+  expect left_ashore(sailing_of([lane("A", full_mm)], cars, gap_mm: gap_mm)) == []
+  expect left_ashore(sailing_of([lane("A", full_mm - 1)], cars, gap_mm: gap_mm)) == ["z"]
+}
+
+test "a vehicle that's alone in its lane needs no gap, however wide" {
+  lanes = [lane("A", 4000), lane("B", 12_000)]
+  vehicles = [car("x"), truck("y"), car("z")]
+  expect left_ashore(sailing_of(lanes, vehicles, gap_mm: 2_147_483_647)) == ["z"]
 }
 
 test "a car leaves the high lane for a truck" {
@@ -88,10 +106,10 @@ test "an earlier booking keeps its place, even against two later ones" {
 fn is_workable(sailing: Sailing, lane_of: [Int]) -> Bool {
   var moments = [0, 0, 0]
   for number, each_lane in sailing.lanes {
-    var queue_mm = -500
+    var queue_mm = -sailing.gap_mm
     for at, vehicle in sailing.vehicles {
       if lane_of[at] != number { continue }
-      queue_mm += 500 + vehicle.length_mm
+      queue_mm += sailing.gap_mm + vehicle.length_mm
       if queue_mm > each_lane.length_mm or vehicle.height_mm > each_lane.headroom_mm {
         return false
       }
@@ -138,6 +156,11 @@ test "a large sailing is filled with the earliest bookings, when they only just 
   expect left_ashore(sailing) == List.filled_by(30, number => "late{number}")
 }
 
+test "a large sailing is filled with the earliest bookings, whatever the gap" {
+  sailing = full_sailing(u64(each(0..3)), 5, latecomers: 10, gap_mm: each(1, 2500))
+  expect left_ashore(sailing) == List.filled_by(10, number => "late{number}")
+}
+
 test "a large sailing finds a counterweight at the back of the queue" {
   lanes = [lane("P", 12_000, -3000), lane("C", 200_000, 0, 2000), lane("S", 12_000, 3000)]
   cars = List.filled_by(30, number => car("car{number}"))
@@ -146,7 +169,9 @@ test "a large sailing finds a counterweight at the back of the queue" {
 
 test "a long queue for one lane boards in order" {
   cars = List.filled_by(30, number => car("car{number}"))
-  expect left_ashore(sailing_of([lane("A", 28 * 4500)], cars)) == ["car28", "car29"]
+  gap_mm = each(1, 500, 2500)
+  sailing = sailing_of([lane("A", 28 * (4000 + gap_mm))], cars, gap_mm: gap_mm)
+  expect left_ashore(sailing) == ["car28", "car29"]
 }
 
 test "the same sailing always gets the same plan" {

@@ -17,8 +17,9 @@ test "a vehicle that suits no lane is too tall or too long" {
 test "room has to include the gap" {
   cars = [car("x"), car("y")]
   plan = plan_of([("x", "A", 0)], ["y"])
-  expect reason_in(sailing_of([lane("A", 8499)], cars), plan) == :no_room
-  expect reason_in(sailing_of([lane("A", 8500)], cars), plan) is none
+  gap_mm = each(1, 500, 2500)
+  expect reason_in(sailing_of([lane("A", 7999 + gap_mm)], cars, gap_mm: gap_mm), plan) == :no_room
+  expect reason_in(sailing_of([lane("A", 8000 + gap_mm)], cars, gap_mm: gap_mm), plan) is none
 }
 
 test "a vehicle is unbalanced if it would tip the ship on any leg that it sails" {

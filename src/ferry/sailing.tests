@@ -14,6 +14,10 @@ test "a sailing needs a port and a lane, but no vehicles" {
   expect Sailing(Description { ..empty, lanes: [] }) fails :no_lanes
 }
 
+test "the gap is 500 mm unless the description sets it" {
+  expect Sailing(describe([lane("A", 9000)], [])).gap_mm == 500
+}
+
 test "each name has to mean one thing" {
   a = lane("A", 9000)
   twice_to_mull = Description { ..describe([a], []), ports: ["Mull", "Coll", "Mull"] }

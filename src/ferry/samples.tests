@@ -15,7 +15,7 @@ pub fn truck(id: Str, destination: Str = "Mull") -> Vehicle {
   Vehicle { id, length_mm: 12_000, height_mm: 4000, weight_kg: 20_000, destination }
 }
 
-// The route is Mull, Coll and then Tiree, and the gap is 500 mm.
+// The route is Mull, Coll and then Tiree, and the gap is the default.
 pub fn describe(lanes: [Lane], vehicles: [Vehicle], limit: Int = 1_000_000_000) -> Description {
   Description {
     ports: ["Mull", "Coll", "Tiree"],
@@ -25,8 +25,13 @@ pub fn describe(lanes: [Lane], vehicles: [Vehicle], limit: Int = 1_000_000_000) 
   }
 }
 
-pub fn sailing_of(lanes: [Lane], vehicles: [Vehicle], limit: Int = 1_000_000_000) -> Sailing {
-  Sailing(describe(lanes, vehicles, limit))
+pub fn sailing_of(
+  lanes: [Lane],
+  vehicles: [Vehicle],
+  limit: Int = 1_000_000_000,
+  gap_mm: Int = 500,
+) -> Sailing {
+  Sailing(Description { ..describe(lanes, vehicles, limit), gap_mm })
 }
 
 // Each placement is a vehicle, a lane and a position.
@@ -52,14 +57,16 @@ pub data SmallSailing {
   other_lanes: List<SmallLane>,
   vehicles: List<SmallVehicle>,
   limit: Grade,
+  gap: Grade,
 } where other_lanes.size <= 2 and vehicles.size <= 6
 
 pub fn SmallSailing.build(self) -> Sailing {
+  gap_mm = [500, 1, 2500][@gap]
   var lanes = List<Lane>(), vehicles = List<Vehicle>()
   for number, small in [@first_lane] + @other_lanes {
     lanes.push(Lane {
       id: "L{number}",
-      length_mm: [8500, 13_000, 19_000][small.length],
+      length_mm: [8000 + gap_mm, 12_000 + 2 * gap_mm, 18_000 + 2 * gap_mm][small.length],
       headroom_mm: [4000, 2000, 4500][small.headroom],
       offset_mm: 1500 * small.side,
       exit: small.exit,
@@ -77,21 +84,21 @@ pub fn SmallSailing.build(self) -> Sailing {
     })
   }
 
-  sailing_of(lanes, vehicles, [0, 3_000_000, 12_000_000][@limit])
+  sailing_of(lanes, vehicles, [0, 3_000_000, 12_000_000][@limit], gap_mm)
 }
 
 // Fills each lane with 8 random vehicles and 200 mm to spare, and sets the limit to just what that
 // load needs, so they can all sail. Their bookings are shuffled, and `latecomers` more follow them.
-pub fn full_sailing(seed: u64, lane_count: Int, latecomers: Int) -> Sailing {
+pub fn full_sailing(seed: u64, lane_count: Int, latecomers: Int, gap_mm: Int = 500) -> Sailing {
   var rng = random.new(seed), lanes = List<Lane>(), vehicles = List<Vehicle>(), moments = [0, 0, 0]
   for number in 0..lane_count {
     is_high = number % 3 != 1
     offset_mm = 3000 * number - 1500 * (lane_count - 1)
-    var length_mm = 200 - 500
+    var length_mm = 200 - gap_mm
     for _ in 0..8 {
       stop = rng.below(3)
       vehicle = random_vehicle(edit rng, "V{vehicles.size}", is_high, stop)
-      length_mm += vehicle.length_mm + 500
+      length_mm += vehicle.length_mm + gap_mm
       for leg in 0..=stop { moments[leg] += vehicle.weight_kg * offset_mm }
       vehicles.push(vehicle)
     }
@@ -104,7 +111,8 @@ pub fn full_sailing(seed: u64, lane_count: Int, latecomers: Int) -> Sailing {
     vehicles.push(random_vehicle(edit rng, "late{number}", true, number % 3))
   }
 
-  sailing_of(lanes, vehicles, max(moments[0].abs(), max(moments[1].abs(), moments[2].abs())))
+  limit = max(moments[0].abs(), max(moments[1].abs(), moments[2].abs()))
+  sailing_of(lanes, vehicles, limit, gap_mm)
 }
 
 fn random_vehicle(edit rng: random.Rng, id: Str, may_be_truck: Bool, stop: Int) -> Vehicle {
