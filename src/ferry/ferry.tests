@@ -1,4 +1,5 @@
-import ./samples { SmallSailing, car, full_sailing, lane, sailing_of, truck }
+import ./exhaustive
+import ./samples { SmallSailing, car, full_sailing, lane, random_sailing, sailing_of, truck }
 
 fn left_ashore(sailing: Sailing) -> List<Text> {
   pack(sailing).ashore.map(left => copy left.vehicle)
@@ -47,6 +48,16 @@ fn is_clear(aboard: [Berth], row: Lane, from_mm: Int, to_mm: Int) -> Bool {
 
 test "every plan can be driven on, sailed and driven off" (small: SmallSailing) {
   sail(small.build(), pack(small.build()))
+}
+
+// Even 21 vehicles in one lane are too many for the exhaustive search.
+type LaneCount = Int where 1 <= it <= 8
+type LongQueue = Int where 21 <= it <= 60
+
+test "so can the plan for a large sailing" (seed: u64, lanes: LaneCount, vehicles: LongQueue) {
+  sailing = random_sailing(seed, lanes, vehicles)
+  expect not exhaustive.is_practical(sailing)
+  sail(sailing, pack(sailing, effort: 1))
 }
 
 test "each lane is packed from its exit, by port and then by booking" (small: SmallSailing) {

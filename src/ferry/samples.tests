@@ -87,6 +87,31 @@ pub fn SmallSailing.build(self) -> Sailing {
   sailing_of(lanes, vehicles, [0, 3_000_000, 12_000_000][@limit], gap_mm)
 }
 
+// Draws a sailing with no known answer. The lanes hold from 60% to 120% of the queue, the deck may
+// be lopsided, and the limit runs from nothing to a truck's moment.
+pub fn random_sailing(seed: u64, lane_count: Int, vehicle_count: Int) -> Sailing {
+  var rng = random.new(seed)
+  gap_mm = [1, 500, 2500][rng.below(3)]
+  vehicles = List.filled_by(
+    vehicle_count,
+    number => random_vehicle(edit rng, "V{number}", true, rng.below(3)),
+  )
+  queue_mm = vehicles.sum(vehicle => vehicle.length_mm + gap_mm)
+  share_mm = queue_mm * rng.between(60, 120) / 100 / lane_count
+  shift_mm = [0, 0, 700][rng.below(3)]
+  lanes = List.filled_by(lane_count, number => Lane {
+    id: "L{number}",
+    length_mm: share_mm * rng.between(70, 130) / 100,
+    headroom_mm: [2100, 4000, 4500][rng.below(3)],
+    offset_mm: 3000 * number - 1500 * (lane_count - 1) + shift_mm,
+    exit: End.all[rng.below(2)],
+    entry: [none, some(End.bow), some(End.stern)][rng.below(3)],
+  })
+
+  limit = [0, 1_000_000, 5_000_000, 20_000_000, 100_000_000][rng.below(5)]
+  sailing_of(lanes, vehicles, limit, gap_mm)
+}
+
 // Fills each lane with 8 random vehicles and 200 mm to spare, and sets the limit to just what that
 // load needs, so they can all sail. Their bookings are shuffled, and `latecomers` more follow them.
 pub fn full_sailing(seed: u64, lane_count: Int, latecomers: Int, gap_mm: Int = 500) -> Sailing {
