@@ -1,4 +1,5 @@
 import ./exhaustive
+import ./fairest { fairest_ashore }
 import ./samples { SmallSailing, car, full_sailing, lane, random_sailing, sailing_of, truck }
 
 fn left_ashore(sailing: Sailing) -> List<Text> {
@@ -160,6 +161,47 @@ fn fairest_left_ashore(sailing: Sailing) -> List<Text> {
 
 test "on a small sailing, priority is followed exactly" (small: SmallSailing) {
   expect left_ashore(small.build()) == fairest_left_ashore(small.build())
+}
+
+test "the quicker model agrees with counting through every arrangement" (small: SmallSailing) {
+  expect fairest_ashore(small.build()) == fairest_left_ashore(small.build())
+}
+
+// The numbers of lanes and vehicles at which the exhaustive search first stops being used.
+const just_too_large = [(1, 21), (2, 13), (3, 11), (4, 9), (5, 8)]
+
+test "the exhaustive search takes every sailing up to about a million arrangements" {
+  for (lanes, vehicles) in just_too_large {
+    expect exhaustive.is_practical(random_sailing(0, lanes, vehicles - 1))
+    expect not exhaustive.is_practical(random_sailing(0, lanes, vehicles))
+  }
+}
+
+// Returns the seeds for which `pack` leaves anyone ashore but those whom the exact rule does.
+fn unfair_seeds(lanes: Int, vehicles: Int, seeds: Int, effort: Effort) -> List<Int> {
+  var unfair = List<Int>()
+  for seed in 0..seeds {
+    sailing = random_sailing(u64(seed), lanes, vehicles)
+    plan = pack(sailing, effort)
+    sail(sailing, plan)
+    if plan.ashore.map(left => copy left.vehicle) != fairest_ashore(sailing) { unfair.push(seed) }
+  }
+
+  unfair
+}
+
+test "just beyond the exhaustive search, the usual effort follows priority on these sailings" {
+  set_time_limit(120s)
+  (lanes, vehicles) = just_too_large[each(0..just_too_large.size)]
+  expect unfair_seeds(lanes, vehicles, 10, default_effort) == []
+}
+
+// The random search isn't exact. When this was written it missed 2 of these 200, and with no effort
+// at all it missed 76.
+test "just beyond the exhaustive search, a tenth of that effort misses at most 1 sailing in 50" {
+  set_time_limit(120s)
+  unfair = just_too_large.flat_map(((lanes, vehicles)) => unfair_seeds(lanes, vehicles, 40, 1))
+  expect unfair.size <= 4
 }
 
 test "a large sailing is filled with the earliest bookings, when they only just fit" {

@@ -1,0 +1,67 @@
+// Works out exactly who should sail, on sailings that are too large to count through. It shares no
+// code with the library's search.
+import ./sailing { Sailing }
+
+// Returns the ids of those whom the order of priority leaves ashore.
+pub fn fairest_ashore(sailing: Sailing) -> List<Text> {
+  var trial = Trial {
+    sailing,
+    queues_mm: List.filled(sailing.lanes.size, -sailing.gap_mm),
+    moments: List.filled(sailing.ports.size, 0),
+  }
+
+  trial.extend(0, 0)
+  last = sailing.vehicles.size - 1
+  var ashore = List<Text>()
+  for at, vehicle in sailing.vehicles {
+    if (trial.best_score >> (last - at)) % 2 == 0 { ashore.push(vehicle.id) }
+  }
+
+  ashore
+}
+
+// A score has one bit for each vehicle that's aboard, and the first booking has the highest.
+type Trial { sailing: read Sailing, queues_mm: List<Int>, moments: List<Int>, best_score: Int = 0 }
+
+// Tries every way to place the vehicles from `at` on that could beat the best score.
+fn Trial.extend(edit self, at: Int, score: Int) {
+  sailing = @sailing
+  left = sailing.vehicles.size - at
+  if ((score + 1) << left) - 1 <= @best_score or not @could_balance(at) { return }
+  if left == 0 {
+    @best_score = score
+    return
+  }
+
+  vehicle = sailing.vehicles[at]
+  space_mm = sailing.gap_mm + vehicle.length_mm
+  for number, lane in sailing.lanes {
+    if vehicle.height_mm > lane.headroom_mm or @queues_mm[number] + space_mm > lane.length_mm {
+      continue
+    }
+
+    @queues_mm[number] += space_mm
+    for leg in 0..=sailing.stops[at] { @moments[leg] += vehicle.weight_kg * lane.offset_mm }
+    @extend(at + 1, 2 * score + 1)
+    for leg in 0..=sailing.stops[at] { @moments[leg] -= vehicle.weight_kg * lane.offset_mm }
+    @queues_mm[number] -= space_mm
+  }
+
+  @extend(at + 1, 2 * score)
+}
+
+// Says whether the vehicles from `at` on are heavy enough to bring every leg within the limit.
+fn Trial.could_balance(self, at: Int) -> Bool {
+  var reach_mm = 0
+  for lane in @sailing.lanes { reach_mm = max(reach_mm, lane.offset_mm.abs()) }
+  for leg, moment in @moments {
+    var weight_kg = 0
+    for later in at..@sailing.vehicles.size {
+      if @sailing.stops[later] >= leg { weight_kg += @sailing.vehicles[later].weight_kg }
+    }
+
+    if moment.abs() > @sailing.moment_limit_kg_mm + weight_kg * reach_mm { return false }
+  }
+
+  true
+}
