@@ -39,19 +39,26 @@ def sailing_of(lanes, vehicles, limit):
     return {"ports": PORTS, "moment_limit_kg_mm": limit, "lanes": lanes, "vehicles": named}
 
 
-# The first 9,000 bookings fill 200 lanes with half a meter to spare in each, and 1,000 more follow.
-lanes, vehicles = [], []
-for number in range(200):
-    is_high = number % 3 != 1
-    queue = [vehicle(is_high) for _ in range(45)]
-    length_mm = sum(each["length_mm"] + 500 for each in queue)
-    lanes.append(lane(number, length_mm, 4500 if is_high else 2100, 3000 * (number % 10) - 13500))
-    vehicles += queue
-rng.shuffle(vehicles)
-vehicles += [vehicle(True) for _ in range(1000)]
-plan = pack_and_check(sailing_of(lanes, vehicles, 50_000_000))
-first_refused = min(int(left["vehicle"]) for left in plan["ashore"])
-assert first_refused >= 9000, f"booking {first_refused} was left ashore"
+# Returns lanes that 45 bookings each fill with half a meter to spare, and then the late bookings.
+def full_deck(lane_count, latecomers, gap_mm):
+    lanes, vehicles = [], []
+    for number in range(lane_count):
+        is_high = number % 3 != 1
+        queue = [vehicle(is_high) for _ in range(45)]
+        length_mm = sum(each["length_mm"] + gap_mm for each in queue) - gap_mm + 500
+        lanes.append(lane(number, length_mm, 4500 if is_high else 2100, 3000 * (number % 10) - 13500))
+        vehicles += queue
+    rng.shuffle(vehicles)
+    return lanes, vehicles + [vehicle(True) for _ in range(latecomers)]
+
+
+def first_refused(plan):
+    return min(int(left["vehicle"]) for left in plan["ashore"])
+
+
+lanes, vehicles = full_deck(200, 1000, 500)
+refused = first_refused(pack_and_check(sailing_of(lanes, vehicles, 50_000_000)))
+assert refused >= 9000, f"booking {refused} was left ashore"
 
 # The search has to give up in good time when hardly anything can be balanced.
 pack_and_check(sailing_of(lanes[:30], vehicles[:1500], 0))
@@ -66,3 +73,13 @@ vehicles = [
 for limit in [0, 2**63 - 1]:
     for gap_mm in [1, most]:
         assert pack_and_check({**sailing_of(lanes, vehicles, limit), "gap_mm": gap_mm})["aboard"]
+
+# The widest gap leaves room for one vehicle in each lane, so just the first six sail.
+plan = pack_and_check({**sailing_of(lanes, vehicles, 2**63 - 1), "gap_mm": most})
+assert sorted(int(placed["vehicle"]) for placed in plan["aboard"]) == list(range(6)), plan["aboard"]
+
+# A real ferry's load follows priority with a narrow gap and with a wide one.
+for gap_mm in [1, 1200]:
+    lanes, vehicles = full_deck(30, 50, gap_mm)
+    refused = first_refused(pack_and_check({**sailing_of(lanes, vehicles, 50_000_000), "gap_mm": gap_mm}))
+    assert refused >= 1350, f"booking {refused} was left ashore with a gap of {gap_mm} mm"
