@@ -2,6 +2,7 @@
 //
 // The search needn't think about positions or exits. Any vehicles that are short enough together
 // can share a lane, since they can be lined up in the order of their ports.
+import ./places { can_sail, is_arrangement, lane_load, leg_load, legs_balance, one_move }
 import ./sailing { Sailing }
 
 // A place is a lane's number, or the number after the last lane, which means ashore. A stowage may
@@ -15,9 +16,30 @@ pub type Stowage {
   pub readonly overflow_mm: Int,             // The total by which lanes are overfull.
   moments: List<i128>,                       // By leg.
 }
+  claim is_arrangement(@sailing, @place_of)
+  claim @slot_of.size == @place_of.size and @occupants.size == @sailing.lanes.size + 1
+  claim @free_mm.size == @sailing.lanes.size and @moments.size == @sailing.ports.size
+  // Each vehicle is among its own place's occupants, once, and no other's.
+  claim every vehicle, place in @place_of {
+    @slot_of[vehicle] < @occupants[place].size and @occupants[place][@slot_of[vehicle]] == vehicle
+  }
+  claim every place in 0..@occupants.size {
+    every slot, vehicle in @occupants[place] {
+      vehicle < @place_of.size and @place_of[vehicle] == place and @slot_of[vehicle] == slot
+    }
+  }
+  // The running totals are what a recount would give.
+  claim every lane, free in @free_mm {
+    free == @sailing.lanes[lane].length_mm + @sailing.gap_mm - lane_load(@sailing, @place_of, lane)
+  }
+  claim @overflow_mm == @free_mm.sum(free => max(-free, 0))
+  claim every leg, moment in @moments { moment == leg_load(@sailing, @place_of, leg) }
 
 // Starts with every vehicle ashore.
 pub fn Stowage.new(sailing: Sailing) -> Stowage {
+  claim identical(result.sailing, sailing) and can_sail(sailing, result.place_of)
+  claim every place in result.place_of { place == sailing.lanes.size }
+
   everyone: List<Size> = List.filled_by(sailing.vehicles.size, vehicle => vehicle)
   var occupants = List.filled(sailing.lanes.size, List<Size>())
   occupants.push(everyone)
@@ -56,38 +78,68 @@ pub fn Stowage.is_overfull(self, lane: Size) -> Bool { @free_mm[lane] < 0 }
 
 // Returns the total by which the legs' moments are over the limit.
 pub fn Stowage.excess_moment(self) -> i128 {
+  claim result >= 0 and (result == 0) == legs_balance(@sailing, @place_of)
+
   @moments.sum(moment => max(moment.abs() - @sailing.moment_limit_kg_mm, 0))
 }
 
 pub fn Stowage.worst_moment(self) -> i128 {
+  claim (result <= @sailing.moment_limit_kg_mm) == legs_balance(@sailing, @place_of)
+
   var worst: i128 = 0
   for moment in @moments { worst = max(worst, moment.abs()) }
   worst
 }
 
-pub fn Stowage.is_safe(self) -> Bool { @overflow_mm == 0 and @excess_moment() == 0 }
+pub fn Stowage.is_safe(self) -> Bool {
+  claim result == can_sail(@sailing, @place_of)
+
+  @overflow_mm == 0 and @excess_moment() == 0
+}
 
 pub fn Stowage.move(edit self, vehicle: Size, place: Size) {
+  claim identical(@sailing, old @sailing)
+  claim @place_of == (old @place_of).with_item_at(vehicle, place)
+  require vehicle < @place_of.size and place <= @sailing.lanes.size
+  require place == @sailing.lanes.size
+    or @sailing.vehicles[vehicle].height_mm <= @sailing.lanes[place].headroom_mm
+
+  proof one_move(@sailing, @place_of, vehicle, place)
   origin = @place_of[vehicle]
+  shore = @ashore()
+  space_mm = @space_mm(vehicle)
+  booking = @sailing.vehicles[vehicle]
+  stop = @sailing.stops[vehicle]
+
   slot = @slot_of[vehicle]
   _ = @occupants[origin].swap_remove(slot)
   if @occupants[origin].get(slot) is some(shifted) { @slot_of[shifted] = slot }
-  @add_load(vehicle, origin, -1)
+  if origin != shore {
+    take_room(edit @free_mm, edit @overflow_mm, origin, -space_mm)
+    add_moment(edit @moments, stop, -booking.moment_in(@sailing.lanes[origin]))
+  }
 
   @place_of[vehicle] = place
   @slot_of[vehicle] = @occupants[place].size
   @occupants[place].push(vehicle)
-  @add_load(vehicle, place, 1)
+  if place != shore {
+    take_room(edit @free_mm, edit @overflow_mm, place, space_mm)
+    add_moment(edit @moments, stop, booking.moment_in(@sailing.lanes[place]))
+  }
 }
 
-// Adds the vehicle to the totals, or takes it off them if `sign` is -1.
-fn Stowage.add_load(edit self, vehicle: Size, place: Size, sign: Int) {
-  if place == @ashore() { return }
+// This and the next take fields and not a Stowage, since its claims don't hold in mid-move.
+fn take_room(edit free_mm: List<Int>, edit overflow_mm: Int, lane: Size, taken_mm: Int) {
+  overflow_mm -= max(-free_mm[lane], 0)
+  free_mm[lane] -= taken_mm
+  overflow_mm += max(-free_mm[lane], 0)
+}
 
-  @overflow_mm -= max(-@free_mm[place], 0)
-  @free_mm[place] -= sign * @space_mm(vehicle)
-  @overflow_mm += max(-@free_mm[place], 0)
+fn add_moment(edit moments: List<i128>, stop: Size, added: Int) {
+  claim moments.size == old moments.size
+  claim every leg, moment in moments {
+    moment == (old moments)[leg] + if leg <= stop { added } else { 0 }
+  }
 
-  moment = sign * @sailing.vehicles[vehicle].moment_in(@sailing.lanes[place])
-  for leg in 0..=@sailing.stops[vehicle] { @moments[leg] += moment }
+  for leg in 0..=stop { moments[leg] += added }
 }

@@ -1,0 +1,102 @@
+// What a choice of lanes adds up to, counted afresh. These definitions are only for claims.
+//
+// `places` has a number for each vehicle: its lane's, or the one after the last lane if it's
+// ashore.
+import ./sailing { Sailing }
+
+pub spec fn is_aboard(sailing: Sailing, places: [Size], vehicle: Int) -> Bool {
+  0 <= vehicle < sailing.vehicles.size
+    and vehicle < places.size
+    and places[vehicle] < sailing.lanes.size
+}
+
+// Each vehicle takes up its length and one gap.
+pub spec fn space_of(sailing: Sailing, vehicle: Int) -> Int {
+  claim result >= 0
+
+  if 0 <= vehicle < sailing.vehicles.size {
+    sailing.vehicles[vehicle].length_mm + sailing.gap_mm
+  } else {
+    0
+  }
+}
+
+pub spec fn space_in(sailing: Sailing, places: [Size], vehicle: Int, lane: Int) -> Int {
+  if is_aboard(sailing, places, vehicle) and places[vehicle] == lane {
+    space_of(sailing, vehicle)
+  } else {
+    0
+  }
+}
+
+pub spec fn moment_of(sailing: Sailing, places: [Size], vehicle: Int, leg: Int) -> Int {
+  if is_aboard(sailing, places, vehicle) and sailing.stops[vehicle] >= leg {
+    sailing.vehicles[vehicle].weight_kg * sailing.lanes[places[vehicle]].offset_mm
+  } else {
+    0
+  }
+}
+
+pub spec fn lane_load(sailing: Sailing, places: [Size], lane: Int) -> Int {
+  range_list(0, sailing.vehicles.size).sum(vehicle => space_in(sailing, places, vehicle, lane))
+}
+
+pub spec fn leg_load(sailing: Sailing, places: [Size], leg: Int) -> Int {
+  range_list(0, sailing.vehicles.size).sum(vehicle => moment_of(sailing, places, vehicle, leg))
+}
+
+// The last vehicle in a lane needs no gap, so a lane holds one gap more than its length.
+pub spec fn lanes_hold(sailing: Sailing, places: [Size]) -> Bool {
+  every number, lane in sailing.lanes {
+    lane_load(sailing, places, number) <= lane.length_mm + sailing.gap_mm
+  }
+}
+
+pub spec fn legs_balance(sailing: Sailing, places: [Size]) -> Bool {
+  every leg in 0..sailing.ports.size {
+    -sailing.moment_limit_kg_mm <= leg_load(sailing, places, leg) <= sailing.moment_limit_kg_mm
+  }
+}
+
+// Every vehicle has a place, and those aboard clear their lanes' headroom.
+pub spec fn is_arrangement(sailing: Sailing, places: [Size]) -> Bool {
+  places.size == sailing.vehicles.size and every vehicle, place in places {
+    place == sailing.lanes.size
+      or (place < sailing.lanes.size
+        and sailing.vehicles[vehicle].height_mm <= sailing.lanes[place].headroom_mm)
+  }
+}
+
+pub spec fn can_sail(sailing: Sailing, places: [Size]) -> Bool {
+  is_arrangement(sailing, places) and lanes_hold(sailing, places) and legs_balance(sailing, places)
+}
+
+// Moving one vehicle changes each total by just that vehicle's part.
+pub proof fn one_move(sailing: Sailing, places: [Size], vehicle: Int, place: Size) {
+  require 0 <= vehicle < places.size, places.size == sailing.vehicles.size
+
+  spec moved = places.with_item_at(vehicle, place)
+  claim every lane in 0..sailing.lanes.size {
+    lane_load(sailing, moved, lane) - space_in(sailing, moved, vehicle, lane)
+      == lane_load(sailing, places, lane) - space_in(sailing, places, vehicle, lane)
+  } by {
+    sum_differs_at(
+      range_list(0, places.size),
+      vehicle,
+      v => space_in(sailing, moved, v, lane),
+      v => space_in(sailing, places, v, lane),
+    )
+  }
+
+  claim every leg in 0..sailing.ports.size {
+    leg_load(sailing, moved, leg) - moment_of(sailing, moved, vehicle, leg)
+      == leg_load(sailing, places, leg) - moment_of(sailing, places, vehicle, leg)
+  } by {
+    sum_differs_at(
+      range_list(0, places.size),
+      vehicle,
+      v => moment_of(sailing, moved, v, leg),
+      v => moment_of(sailing, places, v, leg),
+    )
+  }
+}
