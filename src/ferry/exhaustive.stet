@@ -1,4 +1,5 @@
 // Finds lanes by trying every arrangement, which is only practical on a small sailing.
+import ./places { can_sail, is_aboard, takes_all }
 import ./sailing { Sailing }
 import ./stowage { Stowage }
 
@@ -13,16 +14,43 @@ pub fn is_practical(sailing: Sailing) -> Bool {
 // Returns a safe stowage with everyone aboard who must sail, if there is one. The others may be
 // aboard too, as counterweights.
 pub fn find_stowage(sailing: Sailing, must_sail: [Bool]) -> Stowage? {
+  proved require must_sail.size == sailing.vehicles.size
+  claim if result is some(found) {
+    identical(found.sailing, sailing)
+      and can_sail(sailing, found.place_of)
+      and takes_all(sailing, found.place_of, must_sail)
+  }
+
   var stowage = Stowage(sailing)
   if place_from(edit stowage, 0, must_sail) { stowage } else { none }
 }
 
 // Places this vehicle and those after it, or leaves them all ashore and returns false.
 fn place_from(edit stowage: Stowage, vehicle: Size, must_sail: [Bool]) -> Bool {
+  spec sailing = (old stowage).sailing
+  spec start = (old stowage).place_of
+  proved require must_sail.size == stowage.place_of.size
+  proved require every at, place in stowage.place_of {
+    if at >= vehicle {
+      place == stowage.ashore()
+    } else if must_sail[at] {
+      place != stowage.ashore()
+    }
+  }
+
+  claim identical(stowage.sailing, sailing)
+  claim if result {
+    can_sail(sailing, stowage.place_of) and takes_all(sailing, stowage.place_of, must_sail)
+  } else {
+    stowage.place_of == start
+  }
+
   if vehicle >= must_sail.size { return stowage.is_safe() }
   if not must_sail[vehicle] and place_from(edit stowage, vehicle + 1, must_sail) { return true }
 
   for lane in 0..stowage.sailing.lanes.size {
+    invariant identical(stowage.sailing, sailing) and stowage.place_of == start
+
     if not stowage.has_room(vehicle, lane) { continue }
     stowage.move(vehicle, lane)
     if place_from(edit stowage, vehicle + 1, must_sail) { return true }

@@ -58,12 +58,35 @@ pub spec fn legs_balance(sailing: Sailing, places: [Size]) -> Bool {
   }
 }
 
-// Every vehicle has a place, and those aboard clear their lanes' headroom.
-pub spec fn is_arrangement(sailing: Sailing, places: [Size]) -> Bool {
-  places.size == sailing.vehicles.size and every vehicle, place in places {
-    place == sailing.lanes.size
+// A vehicle may go ashore, or in a lane whose headroom it clears.
+pub spec fn may_go(sailing: Sailing, vehicle: Int, place: Size) -> Bool {
+  0 <= vehicle < sailing.vehicles.size
+    and (place == sailing.lanes.size
       or (place < sailing.lanes.size
-        and sailing.vehicles[vehicle].height_mm <= sailing.lanes[place].headroom_mm)
+        and sailing.vehicles[vehicle].height_mm <= sailing.lanes[place].headroom_mm))
+}
+
+pub spec fn is_arrangement(sailing: Sailing, places: [Size]) -> Bool {
+  places.size == sailing.vehicles.size
+    and every vehicle, place in places { may_go(sailing, vehicle, place) }
+}
+
+pub spec fn takes_all(sailing: Sailing, places: [Size], must_sail: [Bool]) -> Bool {
+  every vehicle, is_needed in must_sail {
+    if is_needed { is_aboard(sailing, places, vehicle) }
+  }
+}
+
+// Each of the first `count` vehicles that's aboard in `before` is aboard in `after` too.
+pub spec fn keeps_first(sailing: Sailing, before: [Size], after: [Size], count: Int) -> Bool {
+  every vehicle in 0..count {
+    if is_aboard(sailing, before, vehicle) { is_aboard(sailing, after, vehicle) }
+  }
+}
+
+pub spec fn takes_the_same(sailing: Sailing, a: [Size], b: [Size]) -> Bool {
+  every vehicle in 0..sailing.vehicles.size {
+    is_aboard(sailing, a, vehicle) == is_aboard(sailing, b, vehicle)
   }
 }
 

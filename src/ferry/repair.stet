@@ -2,6 +2,7 @@
 // the vehicle aboard, and then makes random exchanges until no lane is overfull and the ship is
 // balanced.
 import ./exchange { Exchanger, Terms }
+import ./places { can_sail, is_aboard, may_go, takes_all }
 import ./stowage { Stowage }
 
 // The repairs share one budget, so that a long queue for a full ship doesn't take long. These are
@@ -26,6 +27,17 @@ pub fn Repairer.board(
   newcomer: Size,
   must_sail: [Bool],
 ) -> Stowage? {
+  proved require every vehicle, is_needed in must_sail {
+    if is_needed and vehicle != newcomer { is_aboard(start.sailing, start.place_of, vehicle) }
+  }
+
+  spec sailing = (old start).sailing
+  claim if result is some(repaired) {
+    identical(repaired.sailing, sailing)
+      and can_sail(sailing, repaired.place_of)
+      and takes_all(sailing, repaired.place_of, must_sail)
+  }
+
   @steps_in_hand += steps_per_repair * @effort
   scale = Scale(start, newcomer)
   var stowage = start
@@ -36,6 +48,9 @@ pub fn Repairer.board(
   // first.
   if stowage.overflow_mm > 0 {
     for vehicle, is_needed in must_sail {
+      invariant identical(stowage.sailing, sailing)
+        and takes_all(sailing, stowage.place_of, must_sail)
+
       if not is_needed and stowage.is_aboard(vehicle) { stowage.move(vehicle, stowage.ashore()) }
     }
 
@@ -49,9 +64,16 @@ pub fn Repairer.board(
 // Stops when the stowage is safe, or when it has used an eighth of the budget. Short rounds settle
 // the easy cases quickly, and longer ones get out of deeper dead ends.
 fn Repairer.settle(edit self, edit stowage: Stowage, terms: Terms, scale: Scale) {
+  proved require takes_all(stowage.sailing, stowage.place_of, terms.must_sail)
+  claim identical(stowage.sailing, (old stowage).sailing)
+  claim takes_all(stowage.sailing, stowage.place_of, terms.must_sail)
+
   reserve = @steps_in_hand - @steps_in_hand / 8
   var memory = 1
   while @steps_in_hand > reserve and not stowage.is_safe() {
+    invariant identical(stowage.sailing, (old stowage).sailing)
+    invariant takes_all(stowage.sailing, stowage.place_of, terms.must_sail)
+
     @steps_in_hand -= @descend(edit stowage, terms, scale, memory, @steps_in_hand - reserve)
     memory *= 2
   }
@@ -68,10 +90,17 @@ fn Repairer.descend(
   memory: Int,
   max_steps: Int,
 ) -> Int {
+  proved require takes_all(stowage.sailing, stowage.place_of, terms.must_sail)
+  claim identical(stowage.sailing, (old stowage).sailing)
+  claim takes_all(stowage.sailing, stowage.place_of, terms.must_sail)
+
   var strain = scale.strain(stowage), last_change = 0
   var history = List.filled(memory, strain + if memory > 1 { scale.newcomer_strain } else { 0 })
   patience = 20 * stowage.sailing.lanes.size + 5 * memory
   for step in 0..max_steps {
+    invariant identical(stowage.sailing, (old stowage).sailing)
+    invariant takes_all(stowage.sailing, stowage.place_of, terms.must_sail)
+
     if strain == 0 or step - last_change > patience { return step }
     @exchanger.exchange(edit stowage, terms)
     tried = scale.strain(stowage)
@@ -89,6 +118,10 @@ fn Repairer.descend(
 }
 
 fn roomiest_lane(stowage: Stowage, vehicle: Size) -> Size? {
+  claim if result is some(lane) {
+    lane < stowage.ashore() and may_go(stowage.sailing, vehicle, lane)
+  }
+
   var best: Size? = none
   for lane, free_mm in stowage.free_mm {
     if stowage.suits(vehicle, lane)

@@ -5,6 +5,7 @@
 // back.
 import ./exchange { Exchanger, Terms }
 import ./exhaustive
+import ./places { can_sail, is_aboard, keeps_first, may_go, takes_the_same }
 import ./repair { Effort, Repairer }
 import ./sailing { Sailing }
 import ./stowage { Stowage }
@@ -13,24 +14,42 @@ const leveling_steps_per_vehicle = 200
 
 // Returns a safe stowage, to which nobody ashore can be added without moving others.
 pub fn choose_lanes(sailing: Sailing, effort: Effort) -> Stowage {
+  claim identical(result.sailing, sailing) and can_sail(sailing, result.place_of)
+
   var stowage = Stowage(sailing), repairer = Repairer(effort)
   for newcomer in 0..sailing.vehicles.size {
-    if stowage.is_aboard(newcomer) or board_directly(edit stowage, newcomer) { continue }
+    invariant identical(stowage.sailing, sailing) and can_sail(sailing, stowage.place_of)
 
-    must_sail = who_must_sail(stowage, newcomer)
-    if is_out_of_room(stowage, newcomer, must_sail) { continue }
-    found = if exhaustive.is_practical(sailing) {
-      exhaustive.find_stowage(sailing, must_sail)
-    } else {
-      repairer.board(stowage, newcomer, must_sail)
-    }
-
-    if found is some(better) { stowage = better }
+    make_way(edit stowage, edit repairer, sailing, newcomer)
   }
 
   level(edit stowage)
   top_up(edit stowage)
   stowage
+}
+
+// Boards the newcomer if it finds a way.
+fn make_way(edit stowage: Stowage, edit repairer: Repairer, sailing: Sailing, newcomer: Size) {
+  from sailing
+
+  proved require identical(stowage.sailing, sailing) and can_sail(sailing, stowage.place_of)
+  proved require newcomer < sailing.vehicles.size
+  claim identical(stowage.sailing, sailing) and can_sail(sailing, stowage.place_of)
+
+  // Nobody is sent back for a later booking.
+  claim keeps_first(sailing, (old stowage).place_of, stowage.place_of, newcomer)
+
+  if stowage.is_aboard(newcomer) or board_directly(edit stowage, newcomer) { return }
+
+  must_sail = who_must_sail(stowage, newcomer)
+  if is_out_of_room(stowage, newcomer, must_sail) { return }
+  found = if exhaustive.is_practical(sailing) {
+    exhaustive.find_stowage(sailing, must_sail)
+  } else {
+    repairer.board(stowage, newcomer, must_sail)
+  }
+
+  if found is some(better) { stowage = better }
 }
 
 fn who_must_sail(stowage: Stowage, newcomer: Size) -> List<Bool> {
@@ -68,8 +87,17 @@ fn is_out_of_room(stowage: Stowage, newcomer: Size, must_sail: [Bool]) -> Bool {
 // The search stops as soon as the list is within the limit. This takes off what more it easily can,
 // without changing who's aboard.
 fn level(edit stowage: Stowage) {
+  spec sailing = (old stowage).sailing
+  proved require can_sail(stowage.sailing, stowage.place_of)
+  claim identical(stowage.sailing, sailing) and can_sail(sailing, stowage.place_of)
+  claim takes_the_same(sailing, (old stowage).place_of, stowage.place_of)
+
   var exchanger = Exchanger(), worst = stowage.worst_moment()
   for _ in 0..leveling_steps_per_vehicle * stowage.place_of.size {
+    invariant identical(stowage.sailing, sailing) and can_sail(sailing, stowage.place_of)
+    invariant takes_the_same(sailing, (old stowage).place_of, stowage.place_of)
+    invariant worst <= sailing.moment_limit_kg_mm
+
     if worst == 0 { return }
     exchanger.exchange(edit stowage, Terms { must_sail: [], may_use_shore: false })
     if stowage.overflow_mm == 0 and stowage.worst_moment() <= worst {
@@ -83,10 +111,26 @@ fn level(edit stowage: Stowage) {
 // Boards everyone who fits as things stand. One vehicle can be the counterweight that an earlier
 // one lacked, so this goes round again until nobody boards.
 fn top_up(edit stowage: Stowage) {
+  spec sailing = (old stowage).sailing
+  proved require can_sail(stowage.sailing, stowage.place_of)
+  claim identical(stowage.sailing, sailing) and can_sail(sailing, stowage.place_of)
+  claim keeps_first(sailing, (old stowage).place_of, stowage.place_of, sailing.vehicles.size)
+
   var is_changed = true
   while is_changed {
+    invariant identical(stowage.sailing, sailing) and can_sail(sailing, stowage.place_of)
+    invariant keeps_first(sailing, (old stowage).place_of, stowage.place_of, sailing.vehicles.size)
+
     is_changed = false
     for vehicle in 0..stowage.sailing.vehicles.size {
+      invariant identical(stowage.sailing, sailing) and can_sail(sailing, stowage.place_of)
+      invariant keeps_first(
+        sailing,
+        (old stowage).place_of,
+        stowage.place_of,
+        sailing.vehicles.size,
+      )
+
       if not stowage.is_aboard(vehicle) and board_directly(edit stowage, vehicle) {
         is_changed = true
       }
@@ -97,8 +141,25 @@ fn top_up(edit stowage: Stowage) {
 // Boards the vehicle without moving anyone else, or returns false. It takes the lowest lane that it
 // safely can, to save the high ones for tall vehicles.
 fn board_directly(edit stowage: Stowage, vehicle: Size) -> Bool {
+  spec sailing = (old stowage).sailing
+  proved require can_sail(stowage.sailing, stowage.place_of)
+  claim identical(stowage.sailing, sailing) and can_sail(sailing, stowage.place_of)
+  proved require vehicle < stowage.place_of.size and not stowage.is_aboard(vehicle)
+  claim if result {
+    stowage.is_aboard(vehicle)
+      and keeps_first(sailing, (old stowage).place_of, stowage.place_of, sailing.vehicles.size)
+  } else {
+    stowage.place_of == (old stowage).place_of
+  }
+
+  spec start = stowage.place_of
   var choices = List<(Int, i128, Size)>()
   for lane in 0..stowage.sailing.lanes.size {
+    invariant identical(stowage.sailing, sailing) and stowage.place_of == start
+    invariant every choice in choices {
+      choice.2 < sailing.lanes.size and can_sail(sailing, start.with_item_at(vehicle, choice.2))
+    }
+
     if not stowage.has_room(vehicle, lane) { continue }
     stowage.move(vehicle, lane)
     if stowage.is_safe() {

@@ -2,7 +2,7 @@
 //
 // The search needn't think about positions or exits. Any vehicles that are short enough together
 // can share a lane, since they can be lined up in the order of their ports.
-import ./places { can_sail, is_arrangement, lane_load, leg_load, legs_balance, one_move }
+import ./places { can_sail, is_arrangement, lane_load, leg_load, legs_balance, may_go, one_move }
 import ./sailing { Sailing }
 
 // A place is a lane's number, or the number after the last lane, which means ashore. A stowage may
@@ -100,9 +100,7 @@ pub fn Stowage.is_safe(self) -> Bool {
 pub fn Stowage.move(edit self, vehicle: Size, place: Size) {
   claim identical(@sailing, old @sailing)
   claim @place_of == (old @place_of).with_item_at(vehicle, place)
-  require vehicle < @place_of.size and place <= @sailing.lanes.size
-  require place == @sailing.lanes.size
-    or @sailing.vehicles[vehicle].height_mm <= @sailing.lanes[place].headroom_mm
+  proved require may_go(@sailing, vehicle, place)
 
   proof one_move(@sailing, @place_of, vehicle, place)
   origin = @place_of[vehicle]
