@@ -38,6 +38,8 @@ pub spec fn moment_of(sailing: Sailing, places: [Size], vehicle: Int, leg: Int) 
 }
 
 pub spec fn lane_load(sailing: Sailing, places: [Size], lane: Int) -> Int {
+  claim result >= 0
+
   range_list(0, sailing.vehicles.size).sum(vehicle => space_in(sailing, places, vehicle, lane))
 }
 
@@ -92,6 +94,18 @@ pub spec fn takes_the_same(sailing: Sailing, a: [Size], b: [Size]) -> Bool {
 
 pub spec fn can_sail(sailing: Sailing, places: [Size]) -> Bool {
   is_arrangement(sailing, places) and lanes_hold(sailing, places) and legs_balance(sailing, places)
+}
+
+// Says whether the vehicle could go in some lane without anyone else moving.
+pub spec fn can_join(sailing: Sailing, places: [Size], vehicle: Int) -> Bool {
+  0 <= vehicle < places.size
+    and any lane in 0..sailing.lanes.size { can_sail(sailing, places.with_item_at(vehicle, lane)) }
+}
+
+pub spec fn nobody_can_join(sailing: Sailing, places: [Size]) -> Bool {
+  every vehicle in 0..places.size {
+    is_aboard(sailing, places, vehicle) or not can_join(sailing, places, vehicle)
+  }
 }
 
 // Moving one vehicle changes each total by just that vehicle's part.

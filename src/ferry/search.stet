@@ -5,7 +5,7 @@
 // back.
 import ./exchange { Exchanger, Terms }
 import ./exhaustive
-import ./places { can_sail, is_aboard, keeps_first, may_go, takes_the_same }
+import ./places { can_join, can_sail, is_aboard, keeps_first, nobody_can_join, takes_the_same }
 import ./repair { Effort, Repairer }
 import ./sailing { Sailing }
 import ./stowage { Stowage }
@@ -15,6 +15,7 @@ const leveling_steps_per_vehicle = 200
 // Returns a safe stowage, to which nobody ashore can be added without moving others.
 pub fn choose_lanes(sailing: Sailing, effort: Effort) -> Stowage {
   claim identical(result.sailing, sailing) and can_sail(sailing, result.place_of)
+  claim nobody_can_join(sailing, result.place_of)
 
   var stowage = Stowage(sailing), repairer = Repairer(effort)
   for newcomer in 0..sailing.vehicles.size {
@@ -115,11 +116,13 @@ fn top_up(edit stowage: Stowage) {
   proved require can_sail(stowage.sailing, stowage.place_of)
   claim identical(stowage.sailing, sailing) and can_sail(sailing, stowage.place_of)
   claim keeps_first(sailing, (old stowage).place_of, stowage.place_of, sailing.vehicles.size)
+  claim nobody_can_join(sailing, stowage.place_of)
 
   var is_changed = true
   while is_changed {
     invariant identical(stowage.sailing, sailing) and can_sail(sailing, stowage.place_of)
     invariant keeps_first(sailing, (old stowage).place_of, stowage.place_of, sailing.vehicles.size)
+    invariant is_changed or nobody_can_join(sailing, stowage.place_of)
 
     is_changed = false
     for vehicle in 0..stowage.sailing.vehicles.size {
@@ -130,6 +133,10 @@ fn top_up(edit stowage: Stowage) {
         stowage.place_of,
         sailing.vehicles.size,
       )
+      invariant is_changed or every tried in 0..vehicle {
+        is_aboard(sailing, stowage.place_of, tried)
+          or not can_join(sailing, stowage.place_of, tried)
+      }
 
       if not stowage.is_aboard(vehicle) and board_directly(edit stowage, vehicle) {
         is_changed = true
@@ -145,6 +152,7 @@ fn board_directly(edit stowage: Stowage, vehicle: Size) -> Bool {
   proved require can_sail(stowage.sailing, stowage.place_of)
   claim identical(stowage.sailing, sailing) and can_sail(sailing, stowage.place_of)
   proved require vehicle < stowage.place_of.size and not stowage.is_aboard(vehicle)
+  claim result == can_join(sailing, (old stowage).place_of, vehicle)
   claim if result {
     stowage.is_aboard(vehicle)
       and keeps_first(sailing, (old stowage).place_of, stowage.place_of, sailing.vehicles.size)
@@ -156,6 +164,10 @@ fn board_directly(edit stowage: Stowage, vehicle: Size) -> Bool {
   var choices = List<(Int, i128, Size)>()
   for lane in 0..stowage.sailing.lanes.size {
     invariant identical(stowage.sailing, sailing) and stowage.place_of == start
+    invariant if choices.is_empty() {
+      every tried in 0..lane { not can_sail(sailing, start.with_item_at(vehicle, tried)) }
+    }
+
     invariant every choice in choices {
       choice.2 < sailing.lanes.size and can_sail(sailing, start.with_item_at(vehicle, choice.2))
     }

@@ -71,6 +71,14 @@ pub fn Stowage.suits(self, vehicle: Size, lane: Size) -> Bool {
 }
 
 pub fn Stowage.has_room(self, vehicle: Size, lane: Size) -> Bool {
+  proved require vehicle < @place_of.size and lane < @sailing.lanes.size
+
+  // Skipping a lane that has no room loses nothing.
+  claim result
+    or @is_aboard(vehicle)
+    or not can_sail(@sailing, @place_of.with_item_at(vehicle, lane))
+
+  proof one_move(@sailing, @place_of, vehicle, lane)
   @suits(vehicle, lane) and @space_mm(vehicle) <= @free_mm[lane]
 }
 
