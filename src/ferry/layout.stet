@@ -1,23 +1,55 @@
 // Turns a choice of lanes into positions and a loading order.
 part proofs/layout
 
-import ./places { is_aboard, lane_load, lanes_hold, space_in, space_of }
+import ./parked { Parked, park_all, stands_for }
+import ./places {
+  is_aboard, is_arrangement, lane_load, lanes_hold, leg_load, moment_of, space_in, space_of,
+}
 import ./plan { Placement }
+import ./rules
 import ./sailing { Sailing }
 import ./stowage { Stowage }
 
 data Queued { vehicle: Size, position_mm: Int, moment: Int }
 
+// The deck keeps the rules on fit, gaps, exits and loading, and has the totals that the search saw.
+pub spec fn is_layout(sailing: Sailing, places: [Size], deck: [Parked]) -> Bool {
+  rules.everyone_fits(deck)
+    and rules.bumpers_are_apart(deck, sailing.gap_mm)
+    and rules.nobody_is_stuck(deck)
+    and rules.can_be_loaded(deck)
+    and has_totals(sailing, places, deck)
+}
+
+pub spec fn has_totals(sailing: Sailing, places: [Size], deck: [Parked]) -> Bool {
+  (every leg in 0..sailing.ports.size {
+    rules.moment_on(deck, leg) == leg_load(sailing, places, leg)
+  })
+    and every lane in 0..sailing.lanes.size {
+      rules.taken_mm(deck, lane, sailing.gap_mm) == lane_load(sailing, places, lane)
+    }
+}
+
 // Returns the placements in loading order.
 pub fn lay_out(stowage: Stowage) -> List<Placement> {
   proved require lanes_hold(stowage.sailing, stowage.place_of)
+  claim park_all(stowage.sailing, result) is some(deck)
+    and is_layout(stowage.sailing, stowage.place_of, deck)
+  claim every number, vehicle in stowage.sailing.vehicles {
+    result.count(placed => placed.vehicle == vehicle.id)
+      == Int(is_aboard(stowage.sailing, stowage.place_of, number))
+  }
 
   sailing = stowage.sailing
-  loading_order(stowage).map(queued => Placement {
+  order = loading_order(stowage)
+  placements = order.map(queued => Placement {
     vehicle: sailing.vehicles[queued.vehicle].id,
     lane: sailing.lanes[stowage.place_of[queued.vehicle]].id,
     position_mm: queued.position_mm,
   })
+
+  proof names_keep_the_order(sailing, stowage.place_of, order, placements)
+  placements
 }
 
 // The lanes take turns so that the ship stays near upright at the quay: whichever lane's next

@@ -58,6 +58,89 @@ spec fn is_loading_order(sailing: Sailing, places: [Size], order: [Queued]) -> B
     }
 }
 
+// The placements say by name what the order says by number.
+spec fn names(sailing: Sailing, places: [Size], order: [Queued], placements: [Placement]) -> Bool {
+  placements.size == order.size and every at, queued in order {
+    is_aboard(sailing, places, queued.vehicle)
+      and placements[at].vehicle == sailing.vehicles[queued.vehicle].id
+      and placements[at].lane == sailing.lanes[places[queued.vehicle]].id
+      and placements[at].position_mm == queued.position_mm
+  }
+}
+
+// The deck has these vehicles, in this order, each in its own lane.
+spec fn parks(sailing: Sailing, places: [Size], vehicles: [Size], deck: [Parked]) -> Bool {
+  deck.size == vehicles.size and every at, vehicle in vehicles {
+    is_aboard(sailing, places, vehicle)
+      and deck[at].vehicle == sailing.vehicles[vehicle]
+      and deck[at].stop == sailing.stops[vehicle]
+      and deck[at].lane_number == places[vehicle]
+      and deck[at].lane == sailing.lanes[places[vehicle]]
+  }
+}
+
+proof fn names_keep_the_order(
+  sailing: Sailing,
+  places: [Size],
+  order: [Queued],
+  placements: [Placement],
+) {
+  require is_arrangement(sailing, places), is_loading_order(sailing, places, order)
+  require names(sailing, places, order, placements), placements.size <= 1 << 48
+  claim park_all(sailing, placements) is some(deck) and is_layout(sailing, places, deck)
+  claim every number, vehicle in sailing.vehicles {
+    placements.count(placed => placed.vehicle == vehicle.id)
+      == Int(is_aboard(sailing, places, number))
+  } by {
+    prove placements.map(placed => placed.vehicle == vehicle.id)
+      == order.map(queued => queued.vehicle == number)
+    prove placements.count(placed => placed.vehicle == vehicle.id) == times_in(order, number)
+  }
+
+  if park_all(sailing, placements) is some(deck) {
+    vehicles = order.map(queued => queued.vehicle)
+    prove parks(sailing, places, vehicles, deck)
+    prove every at, parked in deck { parked.position_mm == order[at].position_mm }
+    order_keeps_the_rules(sailing, places, order, deck)
+    totals_agree(sailing, places, vehicles, deck)
+  }
+}
+
+proof fn order_keeps_the_rules(sailing: Sailing, places: [Size], order: [Queued], deck: [Parked]) {
+  require is_arrangement(sailing, places), is_loading_order(sailing, places, order)
+  require parks(sailing, places, order.map(queued => queued.vehicle), deck)
+  require every at, parked in deck { parked.position_mm == order[at].position_mm }
+  claim rules.everyone_fits(deck)
+  claim rules.bumpers_are_apart(deck, sailing.gap_mm)
+  claim rules.nobody_is_stuck(deck)
+  claim rules.can_be_loaded(deck)
+}
+
+proof fn totals_agree(sailing: Sailing, places: [Size], vehicles: [Size], deck: [Parked]) {
+  require places.size == sailing.vehicles.size, parks(sailing, places, vehicles, deck)
+  require every vehicle in 0..places.size {
+    if is_aboard(sailing, places, vehicle) { vehicles.count(listed => listed == vehicle) == 1 }
+  }
+
+  claim has_totals(sailing, places, deck)
+
+  prove every leg in 0..sailing.ports.size {
+    rules.moment_on(deck, leg) == leg_load(sailing, places, leg)
+  } by {
+    sum_over_numbers(vehicles, places.size, vehicle => moment_of(sailing, places, vehicle, leg))
+    prove rules.moment_on(deck, leg)
+      == vehicles.sum(vehicle => moment_of(sailing, places, vehicle, leg))
+  }
+
+  prove every lane in 0..sailing.lanes.size {
+    rules.taken_mm(deck, lane, sailing.gap_mm) == lane_load(sailing, places, lane)
+  } by {
+    sum_over_numbers(vehicles, places.size, vehicle => space_in(sailing, places, vehicle, lane))
+    prove rules.taken_mm(deck, lane, sailing.gap_mm)
+      == vehicles.sum(vehicle => space_in(sailing, places, vehicle, lane))
+  }
+}
+
 proof fn occupants_are_listed_once(stowage: Stowage, place: Size, vehicles: [Size]) {
   require place < stowage.occupants.size, is_permutation(vehicles, stowage.occupants[place])
   claim every vehicle in vehicles {
