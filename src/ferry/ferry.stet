@@ -4,14 +4,13 @@
 pub module
 
 import ./faults
-import ./layout
+import ./packing
 import ./parked { leg_moment, park_all }
 import ./plan
 import ./reasons
 import ./repair
 import ./rules
 import ./sailing
-import ./search
 
 pub type Name = sailing.Name
 pub type Millimeters = sailing.Millimeters
@@ -40,13 +39,10 @@ pub fn pack(sailing: Sailing, effort: Effort = default_effort) -> Plan {
   claim rules.is_safe(sailing, result) and rules.reasons_are_true(sailing, result)
   claim every left in result.ashore { left.reason is not none }
 
-  stowage = search.choose_lanes(sailing, effort)
-  ashore = stowage.occupants[stowage.ashore()].sorted()
-    .map(vehicle => Ashore { vehicle: sailing.vehicles[vehicle].id })
-  plan = with_reasons(sailing, Plan { aboard: layout.lay_out(stowage), ashore })
-    else panic("the search made up a name")
+  plan = packing.make_plan(sailing, effort)
 
-  // The search and the layout aren't proved, so the proved check has the last word.
+  // `make_plan` is proved to pass these checks. They stay for a build whose proofs haven't been
+  // run.
   if not find_faults(sailing, plan).is_empty() { panic("the search made an unsafe plan") }
   if plan.ashore.any(left => left.reason is none) { panic("the search left a vehicle that fits") }
   plan

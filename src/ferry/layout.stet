@@ -8,7 +8,7 @@ import ./places {
 import ./plan { Placement }
 import ./rules
 import ./sailing { Sailing }
-import ./stowage { Stowage }
+import ./stowage { Stowage, occupants_are_listed_once }
 
 data Queued { vehicle: Size, position_mm: Int, moment: Int }
 

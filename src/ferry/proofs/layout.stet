@@ -141,17 +141,6 @@ proof fn totals_agree(sailing: Sailing, places: [Size], vehicles: [Size], deck: 
   }
 }
 
-proof fn occupants_are_listed_once(stowage: Stowage, place: Size, vehicles: [Size]) {
-  require place < stowage.occupants.size, is_permutation(vehicles, stowage.occupants[place])
-  claim every vehicle in vehicles {
-    vehicle < stowage.place_of.size and stowage.place_of[vehicle] == place
-  }
-
-  claim every vehicle, its_place in stowage.place_of {
-    vehicles.count(listed => listed == vehicle) == Int(its_place == place)
-  }
-}
-
 // Adding up a list of numbers is the same as adding up all the numbers below `end`, if it lists
 // each one that matters once.
 proof fn sum_over_numbers(numbers: [Size], end: Int, f: fn(Int) -> Int) {

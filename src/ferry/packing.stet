@@ -1,0 +1,88 @@
+// Makes a plan from the search's choice of lanes. Its claims rest on no check of the answer.
+import ./layout { has_totals, lay_out }
+import ./parked { Parked, park_all }
+import ./places { can_join, can_sail, is_aboard, one_move }
+import ./plan { Ashore, Plan }
+import ./reasons { with_reasons }
+import ./repair { Effort }
+import ./rules
+import ./sailing { Sailing }
+import ./search
+import ./stowage { Stowage, occupants_are_listed_once }
+
+pub fn make_plan(sailing: Sailing, effort: Effort) -> Plan {
+  claim rules.is_safe(sailing, result) and rules.reasons_are_true(sailing, result)
+  claim every left in result.ashore { left.reason is not none }
+
+  stowage = search.choose_lanes(sailing, effort)
+  draft = Plan { aboard: lay_out(stowage), ashore: list_ashore(stowage) }
+  prove rules.is_safe(sailing, draft) and rules.knows_every_name(sailing, draft)
+  plan = with_reasons(sailing, draft) else panic("the search made up a name")
+  proof reasons_keep_it_safe(sailing, plan, draft)
+
+  spec deck = park_all(sailing, plan.aboard) else []
+  prove every left in plan.ashore { left.reason is not none } by {
+    if sailing.find_vehicle(left.vehicle) is some(vehicle) {
+      no_reason_means_it_can_join(sailing, stowage.place_of, deck, vehicle)
+    }
+  }
+
+  plan
+}
+
+// Lists those ashore in booking order, with no reasons yet.
+fn list_ashore(stowage: Stowage) -> List<Ashore> {
+  spec sailing = stowage.sailing
+  claim every left in result {
+    sailing.find_vehicle(left.vehicle) is some(number)
+      and not is_aboard(sailing, stowage.place_of, number)
+  }
+
+  claim every number, vehicle in sailing.vehicles {
+    result.count(left => left.vehicle == vehicle.id)
+      == Int(not is_aboard(sailing, stowage.place_of, number))
+  }
+
+  numbers = stowage.occupants[stowage.ashore()].sorted()
+  proof occupants_are_listed_once(stowage, stowage.ashore(), numbers)
+  numbers.map(number => Ashore { vehicle: stowage.sailing.vehicles[number].id })
+}
+
+proof fn reasons_keep_it_safe(sailing: Sailing, explained: Plan, plan: Plan) {
+  require rules.is_safe(sailing, plan), rules.differs_only_in_reasons(explained, plan)
+  claim rules.is_safe(sailing, explained)
+}
+
+proof fn no_reason_means_it_can_join(
+  sailing: Sailing,
+  places: [Size],
+  deck: [Parked],
+  vehicle: Size,
+) {
+  require can_sail(sailing, places), has_totals(sailing, places, deck)
+  require vehicle < places.size, not is_aboard(sailing, places, vehicle)
+  claim if rules.is_true_reason(
+    sailing,
+    deck,
+    sailing.vehicles[vehicle],
+    sailing.stops[vehicle],
+    none,
+  ) {
+    can_join(sailing, places, vehicle)
+  }
+
+  booking = sailing.vehicles[vehicle]
+  prove every number, lane in sailing.lanes {
+    if rules.has_room(booking, lane, rules.taken_mm(deck, number, sailing.gap_mm))
+        and not rules.would_tip(
+          sailing,
+          deck,
+          booking.weight_kg * lane.offset_mm,
+          sailing.stops[vehicle],
+        ) {
+      can_sail(sailing, places.with_item_at(vehicle, number))
+    }
+  } by {
+    one_move(sailing, places, vehicle, number)
+  }
+}
