@@ -1,5 +1,6 @@
 // Finds lanes by trying every arrangement, which is only practical on a small sailing.
-import ./places { can_sail, is_aboard, takes_all }
+import ./places { all_fit, can_sail, cannot_all_sail, fewer_fit, takes_all }
+import ./rules
 import ./sailing { Sailing }
 import ./stowage { Stowage }
 
@@ -7,6 +8,8 @@ import ./stowage { Stowage }
 const max_arrangements = 1 << 20
 
 pub fn is_practical(sailing: Sailing) -> Bool {
+  claim result == rules.is_small(sailing)
+
   (sailing.lanes.size + 1).checked_pow(sailing.vehicles.size) is some(arrangements)
     and arrangements <= max_arrangements
 }
@@ -15,6 +18,7 @@ pub fn is_practical(sailing: Sailing) -> Bool {
 // aboard too, as counterweights.
 pub fn find_stowage(sailing: Sailing, must_sail: [Bool]) -> Stowage? {
   proved require must_sail.size == sailing.vehicles.size
+  claim if result is none { cannot_all_sail(sailing, must_sail) }
   claim if result is some(found) {
     identical(found.sailing, sailing)
       and can_sail(sailing, found.place_of)
@@ -23,6 +27,20 @@ pub fn find_stowage(sailing: Sailing, must_sail: [Bool]) -> Stowage? {
 
   var stowage = Stowage(sailing)
   if place_from(edit stowage, 0, must_sail) { stowage } else { none }
+}
+
+// Says that `other` is a way for those who must sail to do so, with the first `count` vehicles
+// placed as they are in `start`.
+spec fn completes(
+  sailing: Sailing,
+  must_sail: [Bool],
+  start: [Size],
+  count: Int,
+  other: [Size],
+) -> Bool {
+  can_sail(sailing, other) and takes_all(sailing, other, must_sail) and every at, place in start {
+    if at < count { other.get(at) == place }
+  }
 }
 
 // Places this vehicle and those after it, or leaves them all ashore and returns false.
@@ -43,6 +61,7 @@ fn place_from(edit stowage: Stowage, vehicle: Size, must_sail: [Bool]) -> Bool {
     can_sail(sailing, stowage.place_of) and takes_all(sailing, stowage.place_of, must_sail)
   } else {
     stowage.place_of == start
+      and every other: List<Size> { not completes(sailing, must_sail, start, vehicle, other) }
   }
 
   if vehicle >= must_sail.size { return stowage.is_safe() }
@@ -50,6 +69,19 @@ fn place_from(edit stowage: Stowage, vehicle: Size, must_sail: [Bool]) -> Bool {
 
   for lane in 0..stowage.sailing.lanes.size {
     invariant identical(stowage.sailing, sailing) and stowage.place_of == start
+    invariant every other: List<Size> {
+      if completes(sailing, must_sail, start, vehicle, other) {
+        lane <= other[vehicle] < sailing.lanes.size
+      }
+    }
+
+    prove every other: List<Size> {
+      if completes(sailing, must_sail, start, vehicle, other) and other[vehicle] == lane {
+        all_fit(sailing, start.with_item_at(vehicle, lane))
+      }
+    } by {
+      fewer_fit(sailing, start.with_item_at(vehicle, lane), other)
+    }
 
     if not stowage.has_room(vehicle, lane) { continue }
     stowage.move(vehicle, lane)

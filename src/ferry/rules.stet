@@ -82,6 +82,11 @@ pub spec fn moment_on(deck: [Parked], leg: Int) -> Int {
   })
 }
 
+// Each vehicle can go in any lane or stay ashore, and that makes at most about a million ways.
+pub spec fn is_small(sailing: Sailing) -> Bool {
+  (sailing.lanes.size + 1).power(sailing.vehicles.size) <= 1_048_576
+}
+
 pub spec fn knows_every_name(sailing: Sailing, plan: Plan) -> Bool {
   (every placed in plan.aboard { is_known(sailing, placed) })
     and every left in plan.ashore { sailing.find_vehicle(left.vehicle) is not none }

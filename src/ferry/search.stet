@@ -5,8 +5,12 @@
 // back.
 import ./exchange { Exchanger, Terms }
 import ./exhaustive
-import ./places { can_join, can_sail, is_aboard, keeps_first, nobody_can_join, takes_the_same }
+import ./places {
+  can_join, can_sail, cannot_all_sail, follows_priority, need_above, room_above,
+  tall_vehicles_need_high_lanes, takes_all, is_aboard, keeps_first, nobody_can_join, takes_the_same,
+}
 import ./repair { Effort, Repairer }
+import ./rules
 import ./sailing { Sailing }
 import ./stowage { Stowage }
 
@@ -16,10 +20,14 @@ const leveling_steps_per_vehicle = 200
 pub fn choose_lanes(sailing: Sailing, effort: Effort) -> Stowage {
   claim identical(result.sailing, sailing) and can_sail(sailing, result.place_of)
   claim nobody_can_join(sailing, result.place_of)
+  claim if rules.is_small(sailing) {
+    follows_priority(sailing, result.place_of, sailing.vehicles.size)
+  }
 
   var stowage = Stowage(sailing), repairer = Repairer(effort)
   for newcomer in 0..sailing.vehicles.size {
     invariant identical(stowage.sailing, sailing) and can_sail(sailing, stowage.place_of)
+    invariant if rules.is_small(sailing) { follows_priority(sailing, stowage.place_of, newcomer) }
 
     make_way(edit stowage, edit repairer, sailing, newcomer)
   }
@@ -39,6 +47,15 @@ fn make_way(edit stowage: Stowage, edit repairer: Repairer, sailing: Sailing, ne
 
   // Nobody is sent back for a later booking.
   claim keeps_first(sailing, (old stowage).place_of, stowage.place_of, newcomer)
+
+  // On a small sailing, it only gives up if there's no way.
+  claim if rules.is_small(sailing) and not stowage.is_aboard(newcomer) {
+    every other: List<Size> {
+      not (can_sail(sailing, other)
+        and keeps_first(sailing, (old stowage).place_of, other, newcomer)
+        and is_aboard(sailing, other, newcomer))
+    }
+  }
 
   if stowage.is_aboard(newcomer) or board_directly(edit stowage, newcomer) { return }
 
@@ -63,26 +80,43 @@ fn who_must_sail(stowage: Stowage, newcomer: Size) -> List<Bool> {
 // Says whether no arrangement could hold those who must sail: above some height that the newcomer
 // exceeds, there's a greater length of vehicles than of lanes.
 fn is_out_of_room(stowage: Stowage, newcomer: Size, must_sail: [Bool]) -> Bool {
+  claim if result { cannot_all_sail(stowage.sailing, must_sail) }
+
   sailing = stowage.sailing
   var heights_mm = Set<Int>.of([0])
   for lane in sailing.lanes {
     if lane.headroom_mm < sailing.vehicles[newcomer].height_mm { heights_mm.add(lane.headroom_mm) }
   }
 
-  heights_mm.any(height_mm => {
-    var spare_mm = 0
-    for lane in sailing.lanes {
-      if lane.headroom_mm > height_mm { spare_mm += lane.length_mm + sailing.gap_mm }
-    }
+  heights_mm.any(height_mm => spare_above(stowage, must_sail, height_mm) < 0)
+}
 
-    for number, vehicle in sailing.vehicles {
-      if must_sail[number] and vehicle.height_mm > height_mm {
-        spare_mm -= stowage.space_mm(number)
-      }
-    }
+// Returns what's left of the lanes above this height, once they hold the taller ones who must sail.
+fn spare_above(stowage: Stowage, must_sail: [Bool], height_mm: Int) -> Int {
+  claim if result < 0 { cannot_all_sail(stowage.sailing, must_sail) }
 
-    spare_mm < 0
-  })
+  sailing = stowage.sailing
+  spec room = room_above(sailing, sailing.lanes.size, height_mm)
+  var spare_mm = 0
+  for number, lane in sailing.lanes {
+    invariant spare_mm == room_above(sailing, number, height_mm)
+
+    if lane.headroom_mm > height_mm { spare_mm += lane.length_mm + sailing.gap_mm }
+  }
+
+  for number, vehicle in sailing.vehicles {
+    invariant spare_mm == room - need_above(sailing, must_sail, number, height_mm)
+
+    if must_sail[number] and vehicle.height_mm > height_mm { spare_mm -= stowage.space_mm(number) }
+  }
+
+  prove every other: List<Size> {
+    if can_sail(sailing, other) and takes_all(sailing, other, must_sail) { spare_mm >= 0 }
+  } by {
+    tall_vehicles_need_high_lanes(sailing, other, must_sail, height_mm)
+  }
+
+  spare_mm
 }
 
 // The search stops as soon as the list is within the limit. This takes off what more it easily can,

@@ -2,7 +2,9 @@
 //
 // The search needn't think about positions or exits. Any vehicles that are short enough together
 // can share a lane, since they can be lined up in the order of their ports.
-import ./places { can_sail, is_arrangement, lane_load, leg_load, legs_balance, may_go, one_move }
+import ./places {
+  all_fit, can_sail, is_arrangement, lane_load, leg_load, legs_balance, may_go, one_move,
+}
 import ./sailing { Sailing }
 
 // A place is a lane's number, or the number after the last lane, which means ashore. A stowage may
@@ -76,7 +78,7 @@ pub fn Stowage.has_room(self, vehicle: Size, lane: Size) -> Bool {
   // Skipping a lane that has no room loses nothing.
   claim result
     or @is_aboard(vehicle)
-    or not can_sail(@sailing, @place_of.with_item_at(vehicle, lane))
+    or not all_fit(@sailing, @place_of.with_item_at(vehicle, lane))
 
   proof one_move(@sailing, @place_of, vehicle, lane)
   @suits(vehicle, lane) and @space_mm(vehicle) <= @free_mm[lane]
