@@ -1,9 +1,10 @@
 // Turns a choice of lanes into positions and a loading order.
 part proofs/layout
 
-import ./parked { Parked, park_all, stands_for }
+import ./parked { Parked, park_all }
 import ./places {
-  is_aboard, is_arrangement, lane_load, lanes_hold, leg_load, moment_of, space_in, space_of,
+  has_totals, is_aboard, is_arrangement, lane_load, lanes_hold, parks, space_in, space_of,
+  sum_over_numbers, totals_agree,
 }
 import ./plan { Placement }
 import ./rules
@@ -19,15 +20,6 @@ pub spec fn is_layout(sailing: Sailing, places: [Size], deck: [Parked]) -> Bool 
     and rules.nobody_is_stuck(deck)
     and rules.can_be_loaded(deck)
     and has_totals(sailing, places, deck)
-}
-
-pub spec fn has_totals(sailing: Sailing, places: [Size], deck: [Parked]) -> Bool {
-  (every leg in 0..sailing.ports.size {
-    rules.moment_on(deck, leg) == leg_load(sailing, places, leg)
-  })
-    and every lane in 0..sailing.lanes.size {
-      rules.taken_mm(deck, lane, sailing.gap_mm) == lane_load(sailing, places, lane)
-    }
 }
 
 // Returns the placements in loading order.

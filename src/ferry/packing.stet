@@ -1,7 +1,7 @@
 // Makes a plan from the search's choice of lanes. Its claims rest on no check of the answer.
-import ./layout { has_totals, lay_out }
+import ./layout { lay_out }
 import ./parked { Parked, park_all }
-import ./places { can_join, can_sail, is_aboard, one_move }
+import ./places { can_join, can_sail, has_totals, is_aboard, one_move }
 import ./plan { Ashore, Plan }
 import ./reasons { with_reasons }
 import ./repair { Effort }

@@ -2,6 +2,10 @@
 //
 // `places` has a number for each vehicle: its lane's, or the one after the last lane if it's
 // ashore.
+part proofs/places
+
+import ./parked { Parked }
+import ./rules
 import ./sailing { Sailing }
 
 pub spec fn is_aboard(sailing: Sailing, places: [Size], vehicle: Int) -> Bool {
@@ -132,47 +136,6 @@ pub spec fn follows_priority(sailing: Sailing, places: [Size], count: Int) -> Bo
   }
 }
 
-// Moving one vehicle changes each total by just that vehicle's part.
-pub proof fn one_move(sailing: Sailing, places: [Size], vehicle: Int, place: Size) {
-  require 0 <= vehicle < places.size, places.size == sailing.vehicles.size
-
-  spec moved = places.with_item_at(vehicle, place)
-  claim every lane in 0..sailing.lanes.size {
-    lane_load(sailing, moved, lane) - space_in(sailing, moved, vehicle, lane)
-      == lane_load(sailing, places, lane) - space_in(sailing, places, vehicle, lane)
-  } by {
-    sum_differs_at(
-      range_list(0, places.size),
-      vehicle,
-      v => space_in(sailing, moved, v, lane),
-      v => space_in(sailing, places, v, lane),
-    )
-  }
-
-  claim every leg in 0..sailing.ports.size {
-    leg_load(sailing, moved, leg) - moment_of(sailing, moved, vehicle, leg)
-      == leg_load(sailing, places, leg) - moment_of(sailing, places, vehicle, leg)
-  } by {
-    sum_differs_at(
-      range_list(0, places.size),
-      vehicle,
-      v => moment_of(sailing, moved, v, leg),
-      v => moment_of(sailing, places, v, leg),
-    )
-  }
-}
-
-// Sending vehicles ashore never overfills a lane.
-pub proof fn fewer_fit(sailing: Sailing, fewer: [Size], places: [Size]) {
-  require all_fit(sailing, places), fewer.size == places.size
-  require every vehicle, place in fewer { place == sailing.lanes.size or place == places[vehicle] }
-  claim all_fit(sailing, fewer)
-
-  prove every lane in 0..sailing.lanes.size {
-    lane_load(sailing, fewer, lane) <= lane_load(sailing, places, lane)
-  }
-}
-
 // The length of the lanes that are higher than this, with one gap for each.
 pub spec fn room_above(sailing: Sailing, lanes: Int, height_mm: Int) -> Int {
   range_list(0, lanes)
@@ -197,60 +160,22 @@ pub spec fn need_above(sailing: Sailing, must_sail: [Bool], count: Int, height_m
     )
 }
 
-pub proof fn tall_vehicles_need_high_lanes(
-  sailing: Sailing,
-  places: [Size],
-  must_sail: [Bool],
-  height_mm: Int,
-) {
-  require all_fit(sailing, places), takes_all(sailing, places, must_sail)
-  claim need_above(sailing, must_sail, places.size, height_mm)
-    <= room_above(sailing, sailing.lanes.size, height_mm)
-
-  vehicles = range_list(0, places.size)
-  lanes = range_list(0, sailing.lanes.size)
-  sum_by_rows_or_columns(
-    vehicles,
-    lanes,
-    (vehicle, lane) => space_above(sailing, places, vehicle, lane, height_mm),
-    vehicle => lanes.sum(lane => space_above(sailing, places, vehicle, lane, height_mm)),
-    lane => vehicles.sum(vehicle => space_above(sailing, places, vehicle, lane, height_mm)),
-  )
-  prove every vehicle in 0..places.size {
-    if must_sail.get(vehicle) == true and sailing.vehicles[vehicle].height_mm > height_mm {
-      lanes.sum(lane => space_above(sailing, places, vehicle, lane, height_mm))
-        == space_of(sailing, vehicle)
-    }
-  } by {
-    sum_differs_at(
-      lanes,
-      places[vehicle],
-      lane => space_above(sailing, places, vehicle, lane, height_mm),
-      _ => 0,
-    )
-  }
-
-  prove need_above(sailing, must_sail, places.size, height_mm) <= vehicles.sum(
-    vehicle => lanes.sum(lane => space_above(sailing, places, vehicle, lane, height_mm))
-  )
-  prove every number, lane in sailing.lanes {
-    vehicles.sum(vehicle => space_above(sailing, places, vehicle, number, height_mm))
-      == if lane.headroom_mm > height_mm { lane_load(sailing, places, number) } else { 0 }
+// The deck has these vehicles, in this order, each in its own lane.
+pub spec fn parks(sailing: Sailing, places: [Size], vehicles: [Size], deck: [Parked]) -> Bool {
+  deck.size == vehicles.size and every at, vehicle in vehicles {
+    is_aboard(sailing, places, vehicle)
+      and deck[at].vehicle == sailing.vehicles[vehicle]
+      and deck[at].stop == sailing.stops[vehicle]
+      and deck[at].lane_number == places[vehicle]
+      and deck[at].lane == sailing.lanes[places[vehicle]]
   }
 }
 
-spec fn space_above(
-  sailing: Sailing,
-  places: [Size],
-  vehicle: Int,
-  number: Int,
-  height_mm: Int,
-) -> Int {
-  claim result >= 0
-
-  if sailing.lanes.get(number) is some(lane) and lane.headroom_mm > height_mm {
-    space_in(sailing, places, vehicle, number)
-  } else {
-    0
-  }
+pub spec fn has_totals(sailing: Sailing, places: [Size], deck: [Parked]) -> Bool {
+  (every leg in 0..sailing.ports.size {
+    rules.moment_on(deck, leg) == leg_load(sailing, places, leg)
+  })
+    and every lane in 0..sailing.lanes.size {
+      rules.taken_mm(deck, lane, sailing.gap_mm) == lane_load(sailing, places, lane)
+    }
 }

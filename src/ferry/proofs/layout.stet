@@ -68,17 +68,6 @@ spec fn names(sailing: Sailing, places: [Size], order: [Queued], placements: [Pl
   }
 }
 
-// The deck has these vehicles, in this order, each in its own lane.
-spec fn parks(sailing: Sailing, places: [Size], vehicles: [Size], deck: [Parked]) -> Bool {
-  deck.size == vehicles.size and every at, vehicle in vehicles {
-    is_aboard(sailing, places, vehicle)
-      and deck[at].vehicle == sailing.vehicles[vehicle]
-      and deck[at].stop == sailing.stops[vehicle]
-      and deck[at].lane_number == places[vehicle]
-      and deck[at].lane == sailing.lanes[places[vehicle]]
-  }
-}
-
 proof fn names_keep_the_order(
   sailing: Sailing,
   places: [Size],
@@ -114,52 +103,4 @@ proof fn order_keeps_the_rules(sailing: Sailing, places: [Size], order: [Queued]
   claim rules.bumpers_are_apart(deck, sailing.gap_mm)
   claim rules.nobody_is_stuck(deck)
   claim rules.can_be_loaded(deck)
-}
-
-proof fn totals_agree(sailing: Sailing, places: [Size], vehicles: [Size], deck: [Parked]) {
-  require places.size == sailing.vehicles.size, parks(sailing, places, vehicles, deck)
-  require every vehicle in 0..places.size {
-    if is_aboard(sailing, places, vehicle) { vehicles.count(listed => listed == vehicle) == 1 }
-  }
-
-  claim has_totals(sailing, places, deck)
-
-  prove every leg in 0..sailing.ports.size {
-    rules.moment_on(deck, leg) == leg_load(sailing, places, leg)
-  } by {
-    sum_over_numbers(vehicles, places.size, vehicle => moment_of(sailing, places, vehicle, leg))
-    prove rules.moment_on(deck, leg)
-      == vehicles.sum(vehicle => moment_of(sailing, places, vehicle, leg))
-  }
-
-  prove every lane in 0..sailing.lanes.size {
-    rules.taken_mm(deck, lane, sailing.gap_mm) == lane_load(sailing, places, lane)
-  } by {
-    sum_over_numbers(vehicles, places.size, vehicle => space_in(sailing, places, vehicle, lane))
-    prove rules.taken_mm(deck, lane, sailing.gap_mm)
-      == vehicles.sum(vehicle => space_in(sailing, places, vehicle, lane))
-  }
-}
-
-// Adding up a list of numbers is the same as adding up all the numbers below `end`, if it lists
-// each one that matters once.
-proof fn sum_over_numbers(numbers: [Size], end: Int, f: fn(Int) -> Int) {
-  require end >= 0, every number in numbers { number < end }
-  require every number in 0..end {
-    f(number) == 0 or numbers.count(listed => listed == number) == 1
-  }
-
-  claim numbers.sum(number => f(number)) == range_list(0, end).sum(f)
-
-  prove every n in 0..end + 1 {
-    numbers.sum(number => if number < n { f(number) } else { 0 }) == range_list(0, n).sum(f)
-  } by {
-    if n > 0 { one_more_number(numbers, n - 1, f) }
-  }
-}
-
-proof fn one_more_number(numbers: [Size], n: Int, f: fn(Int) -> Int) {
-  claim numbers.sum(number => if number < n + 1 { f(number) } else { 0 })
-    == numbers.sum(number => if number < n { f(number) } else { 0 })
-      + numbers.count(listed => listed == n) * f(n)
 }
