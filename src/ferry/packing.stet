@@ -3,6 +3,7 @@ import ./layout { lay_out }
 import ./parked { Parked, park_all }
 import ./places { can_join, can_sail, has_totals, is_aboard, one_move }
 import ./plan { Ashore, Plan }
+import ./priority { priority_holds_for_plans }
 import ./reasons { with_reasons }
 import ./repair { Effort }
 import ./rules
@@ -13,6 +14,7 @@ import ./stowage { Stowage, occupants_are_listed_once }
 pub fn make_plan(sailing: Sailing, effort: Effort) -> Plan {
   claim rules.is_safe(sailing, result) and rules.reasons_are_true(sailing, result)
   claim every left in result.ashore { left.reason is not none }
+  claim if rules.is_small(sailing) { rules.is_fair(sailing, result) }
 
   stowage = search.choose_lanes(sailing, effort)
   draft = Plan { aboard: lay_out(stowage), ashore: list_ashore(stowage) }
@@ -27,6 +29,7 @@ pub fn make_plan(sailing: Sailing, effort: Effort) -> Plan {
     }
   }
 
+  proof priority_holds_for_plans(sailing, stowage.place_of, plan)
   plan
 }
 

@@ -87,6 +87,26 @@ pub spec fn is_small(sailing: Sailing) -> Bool {
   (sailing.lanes.size + 1).power(sailing.vehicles.size) <= 1_048_576
 }
 
+// No safe plan finds a place for a vehicle that this one leaves, without leaving an earlier booking
+// that this one takes.
+pub spec fn is_fair(sailing: Sailing, plan: Plan) -> Bool {
+  every other: Plan {
+    if is_safe(sailing, other) { is_no_fairer(sailing, other, plan) }
+  }
+}
+
+pub spec fn is_no_fairer(sailing: Sailing, other: Plan, plan: Plan) -> Bool {
+  every at, vehicle in sailing.vehicles {
+    if takes(other, vehicle) and not takes(plan, vehicle) {
+      any earlier in sailing.vehicles[..at] { takes(plan, earlier) and not takes(other, earlier) }
+    }
+  }
+}
+
+pub spec fn takes(plan: Plan, vehicle: Vehicle) -> Bool {
+  any placed in plan.aboard { placed.vehicle == vehicle.id }
+}
+
 pub spec fn knows_every_name(sailing: Sailing, plan: Plan) -> Bool {
   (every placed in plan.aboard { is_known(sailing, placed) })
     and every left in plan.ashore { sailing.find_vehicle(left.vehicle) is not none }
