@@ -89,7 +89,23 @@ pub type Sailing {
   claim every at, vehicle in @vehicles { @vehicle_numbers.get(vehicle.id) == at }
   claim every id, at in @vehicle_numbers { at < @vehicles.size and @vehicles[at].id == id }
 
+spec fn has_no_repeats(names: [Name]) -> Bool {
+  every j, name in names {
+    every i in 0..j { names[i] != name }
+  }
+}
+
+pub spec fn is_valid(description: Description) -> Bool {
+  description.ports.size > 0
+    and description.lanes.size > 0
+    and has_no_repeats(description.ports)
+    and has_no_repeats(description.lanes.map(lane => lane.id))
+    and has_no_repeats(description.vehicles.map(vehicle => vehicle.id))
+    and every vehicle in description.vehicles { description.ports.has(vehicle.destination) }
+}
+
 pub fn Sailing.new(description: Description) -> Sailing fails InvalidSailing {
+  claim succeeds == is_valid(description)
   claim if succeeds {
     result.ports == description.ports
       and result.moment_limit_kg_mm == description.moment_limit_kg_mm
@@ -153,6 +169,7 @@ data RepeatedName { name: Text }
 
 // Maps each name to its position in the list.
 fn number_names(names: [Name]) -> Map<Text, Size> {
+  claim succeeds == has_no_repeats(names)
   claim if succeeds {
     every at, name in names { result.get(name) == at }
   }
@@ -163,6 +180,9 @@ fn number_names(names: [Name]) -> Map<Text, Size> {
 
   var numbers = Map<Text, Size>()
   for at, name in names {
+    invariant every known, earlier in numbers { earlier < at and names[earlier] == known }
+
+    prove if numbers.get(name) is some(earlier) { earlier < at and names[earlier] == name }
     if numbers.has(name) { fail RepeatedName { name } }
     numbers[name] = at
   }
