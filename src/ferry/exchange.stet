@@ -94,7 +94,11 @@ fn Exchanger.pick_first_place(edit self, stowage: Stowage, places: Size) -> Size
   if stowage.overflow_mm == 0 or @rng.below(4) == 0 { return @rng.below(places) }
 
   var lane = @rng.below(lanes)
+  spec overfull = stowage.free_mm.find_where(free => free < 0) else 0
+  prove stowage.is_overfull(overfull)
   while not stowage.is_overfull(lane) {
+    decreases if lane <= overfull { overfull - lane } else { lanes + overfull - lane }
+
     lane = if lane + 1 < lanes { lane + 1 } else { 0 }
   }
 

@@ -39,6 +39,7 @@ pub fn pack(sailing: Sailing, effort: Effort = default_effort) -> Plan {
   claim rules.is_safe(sailing, result) and rules.reasons_are_true(sailing, result)
   claim every left in result.ashore { left.reason is not none }
   claim if rules.is_small(sailing) { rules.is_fair(sailing, result) }
+  claim terminates
 
   plan = packing.make_plan(sailing, effort)
 

@@ -71,6 +71,8 @@ fn loading_order(stowage: Stowage) -> List<Queued> {
       }
     }
 
+    decreases queues.sum(queue => queue.size)
+
     lane = next_lane(queues, moment) else return order
     next = queues[lane].pop() else panic("the next lane has a queue")
     moment += next.moment

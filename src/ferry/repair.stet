@@ -73,6 +73,7 @@ fn Repairer.settle(edit self, edit stowage: Stowage, terms: Terms, scale: Scale)
   while @steps_in_hand > reserve and not stowage.is_safe() {
     invariant identical(stowage.sailing, (old stowage).sailing)
     invariant takes_all(stowage.sailing, stowage.place_of, terms.must_sail)
+    decreases @steps_in_hand - reserve
 
     @steps_in_hand -= @descend(edit stowage, terms, scale, memory, @steps_in_hand - reserve)
     memory *= 2
@@ -93,6 +94,8 @@ fn Repairer.descend(
   proved require takes_all(stowage.sailing, stowage.place_of, terms.must_sail)
   claim identical(stowage.sailing, (old stowage).sailing)
   claim takes_all(stowage.sailing, stowage.place_of, terms.must_sail)
+  claim @steps_in_hand == old @steps_in_hand and result <= max_steps
+  claim if max_steps > 0 and not can_sail(stowage.sailing, (old stowage).place_of) { result > 0 }
 
   var strain = scale.strain(stowage), last_change = 0
   var history = List.filled(memory, strain + if memory > 1 { scale.newcomer_strain } else { 0 })
@@ -100,6 +103,9 @@ fn Repairer.descend(
   for step in 0..max_steps {
     invariant identical(stowage.sailing, (old stowage).sailing)
     invariant takes_all(stowage.sailing, stowage.place_of, terms.must_sail)
+    invariant if step == 0 {
+      last_change == 0 and (strain == 0) == can_sail(stowage.sailing, (old stowage).place_of)
+    }
 
     if strain == 0 or step - last_change > patience { return step }
     @exchanger.exchange(edit stowage, terms)
@@ -135,7 +141,7 @@ fn roomiest_lane(stowage: Stowage, vehicle: Size) -> Size? {
 
 // Puts overflow and excess moment on one scale, on which the newcomer's length counts for about as
 // much as its moment in the outermost lane.
-data Scale { moment_per_mm: Int, newcomer_strain: i128 }
+data Scale { moment_per_mm: Int, newcomer_strain: i128 } where moment_per_mm > 0
 
 fn Scale.new(stowage: Stowage, newcomer: Size) -> Scale {
   vehicle = stowage.sailing.vehicles[newcomer]
@@ -147,5 +153,7 @@ fn Scale.new(stowage: Stowage, newcomer: Size) -> Scale {
 
 // Says how far a stowage is from being safe, which is 0 if it is.
 fn Scale.strain(self, stowage: Stowage) -> i128 {
+  claim (result == 0) == can_sail(stowage.sailing, stowage.place_of)
+
   i128(stowage.overflow_mm) * @moment_per_mm + stowage.excess_moment()
 }

@@ -157,7 +157,9 @@ fn top_up(edit stowage: Stowage) {
     invariant identical(stowage.sailing, sailing) and can_sail(sailing, stowage.place_of)
     invariant keeps_first(sailing, (old stowage).place_of, stowage.place_of, sailing.vehicles.size)
     invariant is_changed or nobody_can_join(sailing, stowage.place_of)
+    decreases stowage.place_of.count(place => place == sailing.lanes.size) + Int(is_changed)
 
+    spec waiting = stowage.place_of.count(place => place == sailing.lanes.size)
     is_changed = false
     for vehicle in 0..stowage.sailing.vehicles.size {
       invariant identical(stowage.sailing, sailing) and can_sail(sailing, stowage.place_of)
@@ -171,6 +173,9 @@ fn top_up(edit stowage: Stowage) {
         is_aboard(sailing, stowage.place_of, tried)
           or not can_join(sailing, stowage.place_of, tried)
       }
+
+      invariant stowage.place_of.count(place => place == sailing.lanes.size) + Int(is_changed)
+        <= waiting
 
       if not stowage.is_aboard(vehicle) and board_directly(edit stowage, vehicle) {
         is_changed = true
@@ -189,7 +194,8 @@ fn board_directly(edit stowage: Stowage, vehicle: Size) -> Bool {
   claim result == can_join(sailing, (old stowage).place_of, vehicle)
   claim if result {
     stowage.is_aboard(vehicle)
-      and keeps_first(sailing, (old stowage).place_of, stowage.place_of, sailing.vehicles.size)
+      and stowage.place_of
+        == (old stowage).place_of.with_item_at(vehicle, stowage.place_of[vehicle])
   } else {
     stowage.place_of == (old stowage).place_of
   }
