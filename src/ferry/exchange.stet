@@ -22,6 +22,7 @@ const trades = [(1, 0), (1, 0), (1, 1), (1, 1), (1, 1), (1, 2), (1, 3), (2, 1), 
 // Moves nobody into a lane that doesn't suit them, and nobody ashore who must sail. It may overfill
 // a lane or tip the ship, and may move nobody at all.
 pub fn Exchanger.exchange(edit self, edit stowage: Stowage, terms: Terms) {
+  proved require not terms.may_use_shore or terms.must_sail.size == stowage.place_of.size
   claim identical(stowage.sailing, (old stowage).sailing)
   claim @start == (old stowage).place_of and @can_undo(stowage)
   claim if takes_all(stowage.sailing, @start, terms.must_sail) {
@@ -87,8 +88,8 @@ pub fn Exchanger.undo(self, edit stowage: Stowage) {
 
 // Favors an overfull lane, since most exchanges between other lanes wouldn't help.
 fn Exchanger.pick_first_place(edit self, stowage: Stowage, places: Size) -> Size {
-  claim @moves == old @moves and @start == old @start
-  claim if places >= stowage.sailing.lanes.size { result < places }
+  proved require places >= stowage.sailing.lanes.size
+  claim @moves == old @moves and @start == old @start and result < places
 
   lanes = stowage.sailing.lanes.size
   if stowage.overflow_mm == 0 or @rng.below(4) == 0 { return @rng.below(places) }
@@ -114,7 +115,12 @@ fn Exchanger.pick_moves(
   origin: Size,
   target: Size,
 ) {
-  proved require terms.may_use_shore or (origin < stowage.ashore() and target < stowage.ashore())
+  proved require if terms.may_use_shore {
+    max(origin, target) <= stowage.ashore() and terms.must_sail.size == stowage.place_of.size
+  } else {
+    max(origin, target) < stowage.ashore()
+  }
+
   proved require every move in @moves { is_allowed(move, stowage, terms) }
   claim every move in @moves { is_allowed(move, stowage, terms) }
   claim @start == old @start

@@ -11,6 +11,8 @@ import ./reasons
 import ./repair
 import ./rules
 import ./sailing
+import ./search
+import ./stowage
 
 pub type Name = sailing.Name
 pub type Millimeters = sailing.Millimeters
@@ -40,6 +42,15 @@ pub fn pack(sailing: Sailing, effort: Effort = default_effort) -> Plan {
   claim every left in result.ashore { left.reason is not none }
   claim if rules.is_small(sailing) { rules.is_fair(sailing, result) }
   claim terminates
+
+  // These three add up lengths, which could only overflow with billions of vehicles or lanes.
+  // The recursion is the exhaustive search's, which goes at most 21 deep.
+  claim never panics except [
+    prelude.Slice.sum,
+    stowage.take_room,
+    search.spare_above,
+    "deep recursion",
+  ]
 
   plan = packing.make_plan(sailing, effort)
 

@@ -37,6 +37,7 @@ pub fn Parked.blocks_entry_of(self, other: Parked) -> Bool {
 // Returns the list moment in kg·mm on the leg that ends at this port. Starboard is positive.
 pub fn leg_moment(deck: [Parked], leg: Size) -> i128 {
   claim result == rules.moment_on(deck, leg)
+  claim -(1 << 120) <= result <= 1 << 120
 
   var moment: i128 = 0
   for parked in deck {

@@ -48,6 +48,15 @@ pub spec fn lane_load(sailing: Sailing, places: [Size], lane: Int) -> Int {
 }
 
 pub spec fn leg_load(sailing: Sailing, places: [Size], leg: Int) -> Int {
+  claim -(1 << 94) <= result <= 1 << 94 by {
+    sum_bounds(
+      range_list(0, sailing.vehicles.size),
+      vehicle => moment_of(sailing, places, vehicle, leg),
+      -(1 << 62),
+      1 << 62,
+    )
+  }
+
   range_list(0, sailing.vehicles.size).sum(vehicle => moment_of(sailing, places, vehicle, leg))
 }
 

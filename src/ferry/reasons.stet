@@ -38,6 +38,7 @@ type Load { sailing: read Sailing, deck: [Parked], taken_mm: List<Int>, moments:
   claim @taken_mm.size == @sailing.lanes.size and @moments.size == @sailing.ports.size
   claim every lane, taken in @taken_mm { taken == rules.taken_mm(@deck, lane, @sailing.gap_mm) }
   claim every leg, moment in @moments { moment == rules.moment_on(@deck, leg) }
+  claim every moment in @moments { -(1 << 120) <= moment <= 1 << 120 }
 
 // Returns how much of a lane is taken, with a gap after each vehicle.
 fn taken_in(deck: [Parked], lane_number: Size, gap_mm: Millimeters) -> Int {
@@ -52,6 +53,7 @@ fn taken_in(deck: [Parked], lane_number: Size, gap_mm: Millimeters) -> Int {
 
 // Returns none if the vehicle could board.
 fn Load.reason_against(self, vehicle: Vehicle, stop: Size) -> Reason? {
+  proved require stop < @sailing.ports.size
   claim rules.is_true_reason(@sailing, @deck, vehicle, stop, result)
 
   var clears_a_lane = false, suits_a_lane = false, finds_room = false, finds_balance = false
@@ -64,7 +66,7 @@ fn Load.reason_against(self, vehicle: Vehicle, stop: Size) -> Reason? {
     if vehicle.length_mm > lane.length_mm { continue }
     suits_a_lane = true
 
-    has_room = @taken_mm[number] + vehicle.length_mm <= lane.length_mm
+    has_room = @taken_mm[number] <= lane.length_mm - vehicle.length_mm
     is_balanced = not @would_tip(vehicle.moment_in(lane), stop)
     if has_room and is_balanced { return none }
     if has_room { finds_room = true }
@@ -78,6 +80,7 @@ fn Load.reason_against(self, vehicle: Vehicle, stop: Size) -> Reason? {
 }
 
 fn Load.would_tip(self, added: Int, stop: Size) -> Bool {
+  proved require stop < @sailing.ports.size
   claim result == rules.would_tip(@sailing, @deck, added, stop)
 
   @moments[..stop + 1].any(moment => (moment + added).abs() > @sailing.moment_limit_kg_mm)

@@ -27,6 +27,7 @@ pub fn Repairer.board(
   newcomer: Size,
   must_sail: [Bool],
 ) -> Stowage? {
+  proved require newcomer < must_sail.size and must_sail.size == start.place_of.size
   proved require every vehicle, is_needed in must_sail {
     if is_needed and vehicle != newcomer { is_aboard(start.sailing, start.place_of, vehicle) }
   }
@@ -38,7 +39,7 @@ pub fn Repairer.board(
       and takes_all(sailing, repaired.place_of, must_sail)
   }
 
-  @steps_in_hand += steps_per_repair * @effort
+  @steps_in_hand = @steps_in_hand.saturating_add(steps_per_repair * @effort)
   scale = Scale(start, newcomer)
   var stowage = start
   stowage.move(newcomer, try roomiest_lane(stowage, newcomer))
@@ -64,6 +65,7 @@ pub fn Repairer.board(
 // Stops when the stowage is safe, or when it has used an eighth of the budget. Short rounds settle
 // the easy cases quickly, and longer ones get out of deeper dead ends.
 fn Repairer.settle(edit self, edit stowage: Stowage, terms: Terms, scale: Scale) {
+  proved require terms.must_sail.size == stowage.place_of.size
   proved require takes_all(stowage.sailing, stowage.place_of, terms.must_sail)
   claim identical(stowage.sailing, (old stowage).sailing)
   claim takes_all(stowage.sailing, stowage.place_of, terms.must_sail)
@@ -73,6 +75,7 @@ fn Repairer.settle(edit self, edit stowage: Stowage, terms: Terms, scale: Scale)
   while @steps_in_hand > reserve and not stowage.is_safe() {
     invariant identical(stowage.sailing, (old stowage).sailing)
     invariant takes_all(stowage.sailing, stowage.place_of, terms.must_sail)
+    invariant 1 <= memory <= 1 << 57
     decreases @steps_in_hand - reserve
 
     @steps_in_hand -= @descend(edit stowage, terms, scale, memory, @steps_in_hand - reserve)
@@ -91,10 +94,13 @@ fn Repairer.descend(
   memory: Int,
   max_steps: Int,
 ) -> Int {
+  proved require 1 <= memory <= 1 << 57 and max_steps >= 0
+  proved require terms.must_sail.size == stowage.place_of.size
   proved require takes_all(stowage.sailing, stowage.place_of, terms.must_sail)
   claim identical(stowage.sailing, (old stowage).sailing)
   claim takes_all(stowage.sailing, stowage.place_of, terms.must_sail)
-  claim @steps_in_hand == old @steps_in_hand and result <= max_steps
+  claim @steps_in_hand == old @steps_in_hand and 0 <= result <= max_steps
+  claim memory <= 1 << 56  // It had room for a history that long.
   claim if max_steps > 0 and not can_sail(stowage.sailing, (old stowage).place_of) { result > 0 }
 
   var strain = scale.strain(stowage), last_change = 0
@@ -124,6 +130,7 @@ fn Repairer.descend(
 }
 
 fn roomiest_lane(stowage: Stowage, vehicle: Size) -> Size? {
+  proved require vehicle < stowage.place_of.size
   claim if result is some(lane) {
     lane < stowage.ashore() and may_go(stowage.sailing, vehicle, lane)
   }
@@ -141,9 +148,12 @@ fn roomiest_lane(stowage: Stowage, vehicle: Size) -> Size? {
 
 // Puts overflow and excess moment on one scale, on which the newcomer's length counts for about as
 // much as its moment in the outermost lane.
-data Scale { moment_per_mm: Int, newcomer_strain: i128 } where moment_per_mm > 0
+data Scale { moment_per_mm: Int, newcomer_strain: i128 }
+  where 0 < moment_per_mm <= 1 << 62 and 0 <= newcomer_strain <= 1 << 100
 
 fn Scale.new(stowage: Stowage, newcomer: Size) -> Scale {
+  proved require newcomer < stowage.place_of.size
+
   vehicle = stowage.sailing.vehicles[newcomer]
   var moment = 0
   for lane in stowage.sailing.lanes { moment = max(moment, vehicle.moment_in(lane).abs()) }
@@ -153,6 +163,7 @@ fn Scale.new(stowage: Stowage, newcomer: Size) -> Scale {
 
 // Says how far a stowage is from being safe, which is 0 if it is.
 fn Scale.strain(self, stowage: Stowage) -> i128 {
+  claim 0 <= result <= 3 << 125
   claim (result == 0) == can_sail(stowage.sailing, stowage.place_of)
 
   i128(stowage.overflow_mm) * @moment_per_mm + stowage.excess_moment()

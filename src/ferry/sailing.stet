@@ -80,6 +80,8 @@ pub type Sailing {
   vehicle_numbers: Map<Text, Size>,
 }
   claim @ports.size > 0 and @lanes.size > 0 and @stops.size == @vehicles.size
+  // A Map holds no more names than this, which keeps the sums of moments within an i128.
+  claim @ports.size < 1 << 32 and @vehicles.size < 1 << 32
   claim every at, stop in @stops {
     stop < @ports.size and @ports[stop] == @vehicles[at].destination
   }
@@ -170,6 +172,7 @@ data RepeatedName { name: Text }
 // Maps each name to its position in the list.
 fn number_names(names: [Name]) -> Map<Text, Size> {
   claim succeeds == has_no_repeats(names)
+  claim if succeeds { names.size < 1 << 32 }
   claim if succeeds {
     every at, name in names { result.get(name) == at }
   }
@@ -180,6 +183,7 @@ fn number_names(names: [Name]) -> Map<Text, Size> {
 
   var numbers = Map<Text, Size>()
   for at, name in names {
+    invariant numbers.size == at
     invariant every known, earlier in numbers { earlier < at and names[earlier] == known }
 
     prove if numbers.get(name) is some(earlier) { earlier < at and names[earlier] == name }

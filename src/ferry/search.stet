@@ -80,6 +80,7 @@ fn who_must_sail(stowage: Stowage, newcomer: Size) -> List<Bool> {
 // Says whether no arrangement could hold those who must sail: above some height that the newcomer
 // exceeds, there's a greater length of vehicles than of lanes.
 fn is_out_of_room(stowage: Stowage, newcomer: Size, must_sail: [Bool]) -> Bool {
+  proved require newcomer < must_sail.size and must_sail.size == stowage.place_of.size
   claim if result { cannot_all_sail(stowage.sailing, must_sail) }
 
   sailing = stowage.sailing
@@ -93,6 +94,7 @@ fn is_out_of_room(stowage: Stowage, newcomer: Size, must_sail: [Bool]) -> Bool {
 
 // Returns what's left of the lanes above this height, once they hold the taller ones who must sail.
 fn spare_above(stowage: Stowage, must_sail: [Bool], height_mm: Int) -> Int {
+  proved require must_sail.size == stowage.place_of.size
   claim if result < 0 { cannot_all_sail(stowage.sailing, must_sail) }
 
   sailing = stowage.sailing

@@ -59,15 +59,23 @@ pub fn Stowage.new(sailing: Sailing) -> Stowage {
 
 pub fn Stowage.ashore(self) -> Size { @sailing.lanes.size }
 
-pub fn Stowage.is_aboard(self, vehicle: Size) -> Bool { @place_of[vehicle] != @ashore() }
+pub fn Stowage.is_aboard(self, vehicle: Size) -> Bool {
+  proved require vehicle < @place_of.size
+
+  @place_of[vehicle] != @ashore()
+}
 
 // Returns how much of a lane the vehicle takes up.
 pub fn Stowage.space_mm(self, vehicle: Size) -> Int {
+  proved require vehicle < @place_of.size
+
   @sailing.vehicles[vehicle].length_mm + @sailing.gap_mm
 }
 
 // Says whether the vehicle would fit in the lane if it were empty.
 pub fn Stowage.suits(self, vehicle: Size, lane: Size) -> Bool {
+  proved require vehicle < @place_of.size and lane < @ashore()
+
   @sailing.vehicles[vehicle].height_mm <= @sailing.lanes[lane].headroom_mm
     and @sailing.vehicles[vehicle].length_mm <= @sailing.lanes[lane].length_mm
 }
@@ -88,8 +96,14 @@ pub fn Stowage.is_overfull(self, lane: Size) -> Bool { @free_mm[lane] < 0 }
 
 // Returns the total by which the legs' moments are over the limit.
 pub fn Stowage.excess_moment(self) -> i128 {
-  claim result >= 0 and (result == 0) == legs_balance(@sailing, @place_of)
+  claim 0 <= result <= 1 << 126 and (result == 0) == legs_balance(@sailing, @place_of)
 
+  proof sum_bounds(
+    @moments,
+    moment => max(moment.abs() - @sailing.moment_limit_kg_mm, 0),
+    0,
+    1 << 94,
+  )
   @moments.sum(moment => max(moment.abs() - @sailing.moment_limit_kg_mm, 0))
 }
 
@@ -138,12 +152,16 @@ pub fn Stowage.move(edit self, vehicle: Size, place: Size) {
 
 // This and the next take fields and not a Stowage, since its claims don't hold in mid-move.
 fn take_room(edit free_mm: List<Int>, edit overflow_mm: Int, lane: Size, taken_mm: Int) {
+  proved require lane < free_mm.size
+
   overflow_mm -= max(-free_mm[lane], 0)
   free_mm[lane] -= taken_mm
   overflow_mm += max(-free_mm[lane], 0)
 }
 
 fn add_moment(edit moments: List<i128>, stop: Size, added: Int) {
+  proved require stop < moments.size
+    and every moment in moments { -(1 << 121) <= moment <= 1 << 121 }
   claim moments.size == old moments.size
   claim every leg, moment in moments {
     moment == (old moments)[leg] + if leg <= stop { added } else { 0 }
