@@ -54,8 +54,7 @@ pub fn pack(sailing: Sailing, effort: Effort = default_effort) -> Plan {
 
   plan = packing.make_plan(sailing, effort)
 
-  // `make_plan` is proved to pass these checks. They stay for a build whose proofs haven't been
-  // run.
+  // These checks are proved to pass. They stay to guard a build whose proofs haven't been run.
   if not find_faults(sailing, plan).is_empty() { panic("the search made an unsafe plan") }
   if plan.ashore.any(left => left.reason is none) { panic("the search left a vehicle that fits") }
   plan

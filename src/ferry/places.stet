@@ -47,6 +47,7 @@ pub spec fn lane_load(sailing: Sailing, places: [Size], lane: Int) -> Int {
   range_list(0, sailing.vehicles.size).sum(vehicle => space_in(sailing, places, vehicle, lane))
 }
 
+// The bound is for 2^32 vehicles with a moment of 2^62 each, and shows that an i128 is enough.
 pub spec fn leg_load(sailing: Sailing, places: [Size], leg: Int) -> Int {
   claim -(1 << 94) <= result <= 1 << 94 by {
     sum_bounds(

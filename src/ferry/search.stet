@@ -6,8 +6,8 @@
 import ./exchange { Exchanger, Terms }
 import ./exhaustive
 import ./places {
-  can_join, can_sail, cannot_all_sail, follows_priority, need_above, room_above,
-  tall_vehicles_need_high_lanes, takes_all, is_aboard, keeps_first, nobody_can_join, takes_the_same,
+  can_join, can_sail, cannot_all_sail, follows_priority, is_aboard, keeps_first, need_above,
+  nobody_can_join, room_above, takes_all, takes_the_same, tall_vehicles_need_high_lanes,
 }
 import ./repair { Effort, Repairer }
 import ./rules
@@ -191,8 +191,8 @@ fn top_up(edit stowage: Stowage) {
 fn board_directly(edit stowage: Stowage, vehicle: Size) -> Bool {
   spec sailing = (old stowage).sailing
   proved require can_sail(stowage.sailing, stowage.place_of)
-  claim identical(stowage.sailing, sailing) and can_sail(sailing, stowage.place_of)
   proved require vehicle < stowage.place_of.size and not stowage.is_aboard(vehicle)
+  claim identical(stowage.sailing, sailing) and can_sail(sailing, stowage.place_of)
   claim result == can_join(sailing, (old stowage).place_of, vehicle)
   claim if result {
     stowage.is_aboard(vehicle)

@@ -83,7 +83,11 @@ pub fn Stowage.suits(self, vehicle: Size, lane: Size) -> Bool {
 pub fn Stowage.has_room(self, vehicle: Size, lane: Size) -> Bool {
   proved require vehicle < @place_of.size and lane < @sailing.lanes.size
 
-  // Skipping a lane that has no room loses nothing.
+  claim if not @is_aboard(vehicle) and all_fit(@sailing, @place_of) {
+    result == all_fit(@sailing, @place_of.with_item_at(vehicle, lane))
+  }
+
+  // Skipping a lane that has no room loses nothing, even while another is overfull.
   claim result
     or @is_aboard(vehicle)
     or not all_fit(@sailing, @place_of.with_item_at(vehicle, lane))
