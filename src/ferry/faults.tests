@@ -20,6 +20,20 @@ test "a name that the sailing doesn't have is a fault" {
   expect find_faults(two_cars(), plan_of([], ["x", "y", "z"])) == [:unknown_vehicle("z")]
 }
 
+test "an unknown name aboard hides the other faults, but one ashore doesn't" {
+  heap = [("x", "A", 0), ("y", "A", 0)]
+  expect find_faults(two_cars(), plan_of([("x", "A", 0), ("y", "A", 0), ("z", "B", 0)]))
+    == [:unknown_vehicle("z")]
+  expect find_faults(two_cars(), plan_of(heap, ["z"]))
+    == [:unknown_vehicle("z"), :too_close("y", "x")]
+}
+
+test "a fault names one other vehicle, however many are in the way" {
+  sailing = sailing_of([lane("A", 20_000)], [car("x", "Coll"), car("y", "Coll"), car("z", "Mull")])
+  expect find_faults(sailing, plan_of([("x", "A", 0), ("y", "A", 0), ("z", "A", 1)]))
+    == [:too_close("y", "x"), :too_close("z", "x"), :stuck("z", "x"), :loaded_late("z", "x")]
+}
+
 test "a vehicle may touch the headroom and the end of its lane, but not pass them" {
   lanes = [lane("exact", 4000, headroom_mm: 1500), lane("low", 4000, headroom_mm: 1499)]
   sailing = sailing_of(lanes, [car("x")])
