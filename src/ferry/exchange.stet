@@ -1,6 +1,6 @@
 // A random trade of a few vehicles between two places, which can be taken back.
 import random { Rng }
-import ./places { is_aboard, may_go, takes_all, takes_the_same }
+import ./places { may_go, takes_all, takes_the_same }
 import ./stowage { Stowage }
 
 data Move { vehicle: Size, origin: Size, target: Size }
@@ -41,15 +41,7 @@ pub fn Exchanger.exchange(edit self, edit stowage: Stowage, terms: Terms) {
   (outgoing, incoming) = trades[@rng.below(trades.size)]
   @pick_moves(stowage, terms, outgoing, first, second)
   @pick_moves(stowage, terms, incoming, second, first)
-  for move in @moves {
-    invariant identical(stowage.sailing, (old stowage).sailing)
-    invariant every vehicle, place in stowage.place_of {
-      place == @start[vehicle]
-        or any made in @moves { made.vehicle == vehicle and made.target == place }
-    }
-
-    stowage.move(move.vehicle, move.target)
-  }
+  for move in @moves { stowage.move(move.vehicle, move.target) }
 }
 
 spec fn is_allowed(move: Move, stowage: Stowage, terms: Terms) -> Bool {
@@ -76,14 +68,7 @@ pub fn Exchanger.undo(self, edit stowage: Stowage) {
   proved require @can_undo(stowage)
   claim identical(stowage.sailing, (old stowage).sailing) and stowage.place_of == @start
 
-  for at, move in @moves {
-    invariant identical(stowage.sailing, (old stowage).sailing)
-    invariant every vehicle, place in stowage.place_of {
-      place == @start[vehicle] or any later in at..@moves.size { @moves[later].vehicle == vehicle }
-    }
-
-    stowage.move(move.vehicle, move.origin)
-  }
+  for move in @moves { stowage.move(move.vehicle, move.origin) }
 }
 
 // Favors an overfull lane, since most exchanges between other lanes wouldn't help.
@@ -96,7 +81,6 @@ fn Exchanger.pick_first_place(edit self, stowage: Stowage, places: Size) -> Size
 
   var lane = @rng.below(lanes)
   spec overfull = stowage.free_mm.find_where(free => free < 0) else 0
-  prove stowage.is_overfull(overfull)
   while not stowage.is_overfull(lane) {
     decreases if lane <= overfull { overfull - lane } else { lanes + overfull - lane }
 

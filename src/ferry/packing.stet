@@ -18,6 +18,8 @@ pub fn make_plan(sailing: Sailing, effort: Effort) -> Plan {
 
   stowage = search.choose_lanes(sailing, effort)
   draft = Plan { aboard: lay_out(stowage), ashore: list_ashore(stowage) }
+
+  // The draft is safe already, and only lacks its reasons.
   prove rules.is_safe(sailing, draft) and rules.knows_every_name(sailing, draft)
   plan = with_reasons(sailing, draft) else panic("the search made up a name")
   proof reasons_keep_it_safe(sailing, plan, draft)

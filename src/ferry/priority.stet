@@ -1,9 +1,7 @@
 // The search only compares choices of lanes. This proves that it overlooks no safe plan by that,
 // however the plan's vehicles are positioned and loaded.
 import ./parked { Parked, park_all }
-import ./places {
-  can_sail, follows_priority, has_totals, is_aboard, keeps_first, parks, totals_agree,
-}
+import ./places { can_sail, follows_priority, is_aboard, parks, totals_agree }
 import ./plan { Plan }
 import ./rules
 import ./sailing { Sailing }
@@ -29,11 +27,6 @@ pub proof fn priority_holds_for_plans(sailing: Sailing, places: [Size], plan: Pl
     }
   } by {
     safe_plan_can_sail(sailing, other)
-    prove every at, vehicle in sailing.vehicles {
-      if rules.takes(other, vehicle) and not rules.takes(plan, vehicle) {
-        not keeps_first(sailing, places, places_in(sailing, other), at)
-      }
-    }
   }
 }
 
@@ -55,18 +48,10 @@ proof fn safe_plan_can_sail(sailing: Sailing, plan: Plan) {
   places = places_in(sailing, plan)
   vehicles: [Size] = plan.aboard.map(placed => sailing.find_vehicle(placed.vehicle) else 0)
   if park_all(sailing, plan.aboard) is some(deck) {
-    prove every number, vehicle in sailing.vehicles {
-      vehicles.count(listed => listed == number)
-          == plan.aboard.count(placed => placed.vehicle == vehicle.id)
-        and vehicles.count(listed => listed == number) <= 1
-    }
-
     prove every j, vehicle in vehicles {
       every i in 0..j { vehicles[i] != vehicle }
     }
 
-    prove every at, vehicle in vehicles { places[vehicle] == deck[at].lane_number }
-    prove parks(sailing, places, vehicles, deck)
     prove takes_just(sailing, plan, places)
     totals_agree(sailing, places, vehicles, deck)
     prove every number, lane in sailing.lanes {
@@ -89,6 +74,8 @@ spec fn space_up_to(parked: Parked, lane: Int, gap_mm: Int, end_mm: Int) -> Int 
   if parked.lane_number == lane and parked.position_mm + space_mm <= end_mm { space_mm } else { 0 }
 }
 
+// If a vehicle's space ends just at `end_mm`, the other spaces all end by where that one starts.
+// Otherwise they all end a millimeter sooner.
 proof fn spaces_do_not_overlap(deck: [Parked], lane: Int, gap_mm: Int, end_mm: Int) {
   require rules.bumpers_are_apart(deck, gap_mm), gap_mm >= 0, end_mm >= 0
   decreases end_mm
@@ -101,14 +88,7 @@ proof fn spaces_do_not_overlap(deck: [Parked], lane: Int, gap_mm: Int, end_mm: I
   if last is some(at) {
     start_mm = deck[at].position_mm
     spaces_do_not_overlap(deck, lane, gap_mm, start_mm)
-    sum_differs_at(
-      deck,
-      at,
-      parked => space_up_to(parked, lane, gap_mm, end_mm),
-      parked => space_up_to(parked, lane, gap_mm, start_mm),
-    )
   } else if end_mm > 0 {
     spaces_do_not_overlap(deck, lane, gap_mm, end_mm - 1)
-    prove taken_up_to(deck, lane, gap_mm, end_mm) == taken_up_to(deck, lane, gap_mm, end_mm - 1)
   }
 }

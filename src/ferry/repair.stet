@@ -49,9 +49,6 @@ pub fn Repairer.board(
   // first.
   if stowage.overflow_mm > 0 {
     for vehicle, is_needed in must_sail {
-      invariant identical(stowage.sailing, sailing)
-        and takes_all(sailing, stowage.place_of, must_sail)
-
       if not is_needed and stowage.is_aboard(vehicle) { stowage.move(vehicle, stowage.ashore()) }
     }
 
@@ -73,9 +70,6 @@ fn Repairer.settle(edit self, edit stowage: Stowage, terms: Terms, scale: Scale)
   reserve = @steps_in_hand - @steps_in_hand / 8
   var memory = 1
   while @steps_in_hand > reserve and not stowage.is_safe() {
-    invariant identical(stowage.sailing, (old stowage).sailing)
-    invariant takes_all(stowage.sailing, stowage.place_of, terms.must_sail)
-    invariant 1 <= memory <= 1 << 57
     decreases @steps_in_hand - reserve
 
     @steps_in_hand -= @descend(edit stowage, terms, scale, memory, @steps_in_hand - reserve)
@@ -107,8 +101,6 @@ fn Repairer.descend(
   var history = List.filled(memory, strain + if memory > 1 { scale.newcomer_strain } else { 0 })
   patience = 20 * stowage.sailing.lanes.size + 5 * memory
   for step in 0..max_steps {
-    invariant identical(stowage.sailing, (old stowage).sailing)
-    invariant takes_all(stowage.sailing, stowage.place_of, terms.must_sail)
     invariant if step == 0 {
       last_change == 0 and (strain == 0) == can_sail(stowage.sailing, (old stowage).place_of)
     }

@@ -186,7 +186,6 @@ fn number_names(names: [Name]) -> Map<Text, Size> {
     invariant numbers.size == at
     invariant every known, earlier in numbers { earlier < at and names[earlier] == known }
 
-    prove if numbers.get(name) is some(earlier) { earlier < at and names[earlier] == name }
     if numbers.has(name) { fail RepeatedName { name } }
     numbers[name] = at
   }

@@ -26,6 +26,7 @@ pub fn choose_lanes(sailing: Sailing, effort: Effort) -> Stowage {
 
   var stowage = Stowage(sailing), repairer = Repairer(effort)
   for newcomer in 0..sailing.vehicles.size {
+    // The ship could sail after any vehicle's turn.
     invariant identical(stowage.sailing, sailing) and can_sail(sailing, stowage.place_of)
     invariant if rules.is_small(sailing) { follows_priority(sailing, stowage.place_of, newcomer) }
 
@@ -132,7 +133,6 @@ fn level(edit stowage: Stowage) {
   var exchanger = Exchanger(), worst = stowage.worst_moment()
   for _ in 0..leveling_steps_per_vehicle * stowage.place_of.size {
     invariant identical(stowage.sailing, sailing) and can_sail(sailing, stowage.place_of)
-    invariant takes_the_same(sailing, (old stowage).place_of, stowage.place_of)
     invariant worst <= sailing.moment_limit_kg_mm
 
     if worst == 0 { return }
@@ -156,21 +156,11 @@ fn top_up(edit stowage: Stowage) {
 
   var is_changed = true
   while is_changed {
-    invariant identical(stowage.sailing, sailing) and can_sail(sailing, stowage.place_of)
-    invariant keeps_first(sailing, (old stowage).place_of, stowage.place_of, sailing.vehicles.size)
-    invariant is_changed or nobody_can_join(sailing, stowage.place_of)
     decreases stowage.place_of.count(place => place == sailing.lanes.size) + Int(is_changed)
 
     spec waiting = stowage.place_of.count(place => place == sailing.lanes.size)
     is_changed = false
     for vehicle in 0..stowage.sailing.vehicles.size {
-      invariant identical(stowage.sailing, sailing) and can_sail(sailing, stowage.place_of)
-      invariant keeps_first(
-        sailing,
-        (old stowage).place_of,
-        stowage.place_of,
-        sailing.vehicles.size,
-      )
       invariant is_changed or every tried in 0..vehicle {
         is_aboard(sailing, stowage.place_of, tried)
           or not can_join(sailing, stowage.place_of, tried)

@@ -88,8 +88,6 @@ proof fn names_keep_the_order(
 
   if park_all(sailing, placements) is some(deck) {
     vehicles = order.map(queued => queued.vehicle)
-    prove parks(sailing, places, vehicles, deck)
-    prove every at, parked in deck { parked.position_mm == order[at].position_mm }
     order_keeps_the_rules(sailing, places, order, deck)
     totals_agree(sailing, places, vehicles, deck)
   }

@@ -36,10 +36,6 @@ pub proof fn fewer_fit(sailing: Sailing, fewer: [Size], places: [Size]) {
   require all_fit(sailing, places), fewer.size == places.size
   require every vehicle, place in fewer { place == sailing.lanes.size or place == places[vehicle] }
   claim all_fit(sailing, fewer)
-
-  prove every lane in 0..sailing.lanes.size {
-    lane_load(sailing, fewer, lane) <= lane_load(sailing, places, lane)
-  }
 }
 
 pub proof fn tall_vehicles_need_high_lanes(
