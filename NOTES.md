@@ -5,6 +5,7 @@
 - **Does the list limit hold at the berth, between one vehicle and the next?** The spec says "on every leg, including after some vehicles have driven off". We read that as: on leaving the first quay, and on leaving each port once all of its vehicles are off. The limit isn't applied while vehicles are driving on or off, since it would then ban any truck that tips the empty ship by itself.
 - **Which end do vehicles drive on by?** The spec gives a lane only an exit end. That's the one end known to be open, so we load through it, unless the lane names another `entry`.
 - **How much room goes between bumpers?** The spec gives no figure. It's 500 mm unless the sailing sets `gap_mm`, and it can't be 0.
+- **Is it acceptable that priority isn't exact on a large sailing?** The spec leaves priority to us. Beyond about a million arrangements, the search can leave a vehicle that could have sailed, even the first in the list, while later ones sail. README.md has the figures.
 
 ## Rules that must always hold
 
@@ -14,6 +15,7 @@
 4. The loading order can be driven: nobody has to pass a vehicle that's already parked.
 5. Every booked vehicle is either aboard once or left ashore, and the reason given for leaving it is true.
 6. A plan edited by hand passes the check if it keeps rules 1 to 4 and accounts for every vehicle, and never otherwise.
+7. A vehicle that's aboard at its turn is never sent back for a later booking. On a small sailing, none is left ashore that could sail with the earlier ones aboard.
 
 ## Other rules that a user would notice
 
