@@ -220,6 +220,39 @@ test "a large sailing finds a counterweight at the back of the queue" {
   expect left_ashore(sailing_of(lanes, [truck("x")] + cars + [truck("y")], limit: 0)) == []
 }
 
+test "a large sailing doesn't leave a car for a later one that's just like it" {
+  lanes = [lane("P", 30_000, -3000), lane("C", 30_000), lane("S", 30_000, 3000)]
+  bookings = [
+    (1500, "Mull"),
+    (1500, "Coll"),
+    (1500, "Mull"),
+    (40_000, "Mull"),
+    (1500, "Mull"),
+    (40_000, "Coll"),
+    (1500, "Coll"),
+    (1500, "Coll"),
+    (1500, "Coll"),
+    (40_000, "Mull"),
+    (1500, "Mull"),
+    (20_000, "Mull"),
+    (1500, "Mull"),
+    (20_000, "Coll"),
+  ]
+  vehicles = List.filled_by(bookings.size, number => {
+    (weight_kg, destination) = bookings[number]
+    if weight_kg == 1500 {
+      Vehicle { ..car("car{number}", destination), length_mm: 4500, weight_kg }
+    } else {
+      Vehicle { ..truck("truck{number}", destination), length_mm: 16_500, weight_kg }
+    }
+  })
+
+  // There's room for only one of car7 and car8.
+  sailing = sailing_of(lanes, vehicles, limit: 50_000_000)
+  expect fairest_ashore(sailing) == ["car8", "car10", "truck11", "car12", "truck13"]
+  expect left_ashore(sailing) == fairest_ashore(sailing)
+}
+
 test "a long queue for one lane boards in order" {
   cars = List.filled_by(30, number => car("car{number}"))
   gap_mm = each(1, 500, 2500)
