@@ -41,6 +41,7 @@ pub fn pack(sailing: Sailing, effort: Effort = default_effort) -> Plan {
   claim rules.is_safe(sailing, result) and rules.reasons_are_true(sailing, result)
   claim every left in result.ashore { left.reason is not none }
   claim if rules.is_small(sailing) { rules.is_fair(sailing, result) }
+  claim rules.nobody_jumps_the_queue(sailing, result)
   claim terminates
 
   // These three add up lengths, which could only overflow with billions of vehicles or lanes.

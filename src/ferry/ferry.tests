@@ -1,6 +1,8 @@
 import ./exhaustive
 import ./fairest { fairest_ashore }
-import ./samples { SmallSailing, car, full_sailing, lane, random_sailing, sailing_of, truck }
+import ./samples {
+  SmallSailing, car, full_sailing, lane, random_sailing, sailing_of, standard_sailing, truck,
+}
 
 fn left_ashore(sailing: Sailing) -> List<Text> {
   pack(sailing).ashore.map(left => copy left.vehicle)
@@ -251,6 +253,16 @@ test "a large sailing doesn't leave a car for a later one that's just like it" {
   sailing = sailing_of(lanes, vehicles, limit: 50_000_000)
   expect fairest_ashore(sailing) == ["car8", "car10", "truck11", "car12", "truck13"]
   expect left_ashore(sailing) == fairest_ashore(sailing)
+}
+
+test "of two vehicles that are alike, the later never sails without the earlier" {
+  sailing = standard_sailing(u64(each(0..10)), each(2, 3, 6), each(21, 60))
+  ashore = pack(sailing, effort: 1).ashore.map(left => copy left.vehicle)
+  for at, earlier in sailing.vehicles {
+    if not ashore.has(earlier.id) { continue }
+    alike = sailing.vehicles[at..].filter(later => Vehicle { ..later, id: earlier.id } == earlier)
+    expect alike.all(later => ashore.has(later.id))
+  }
 }
 
 test "a long queue for one lane boards in order" {

@@ -103,6 +103,40 @@ pub spec fn is_no_fairer(sailing: Sailing, other: Plan, plan: Plan) -> Bool {
   }
 }
 
+// Nobody is left ashore who could take the lane of a later booking, in its stead.
+pub spec fn nobody_jumps_the_queue(sailing: Sailing, plan: Plan) -> Bool {
+  park_all(sailing, plan.aboard) is some(deck) and every at, vehicle in sailing.vehicles {
+    every parked in deck {
+      if not takes(plan, vehicle)
+          and sailing.find_vehicle(parked.vehicle.id) is some(number)
+          and number > at {
+        not could_replace(sailing, deck, vehicle, sailing.stops[at], parked)
+      }
+    }
+  }
+}
+
+pub spec fn could_replace(
+  sailing: Sailing,
+  deck: [Parked],
+  vehicle: Vehicle,
+  stop: Int,
+  parked: Parked,
+) -> Bool {
+  freed_mm = parked.vehicle.length_mm + sailing.gap_mm
+  has_room(vehicle, parked.lane, taken_mm(deck, parked.lane_number, sailing.gap_mm) - freed_mm)
+    and every leg in 0..sailing.ports.size {
+      added = if stop >= leg { vehicle.weight_kg * parked.lane.offset_mm } else { 0 }
+      removed = if parked.stop >= leg {
+        parked.vehicle.weight_kg * parked.lane.offset_mm
+      } else {
+        0
+      }
+
+      (moment_on(deck, leg) + added - removed).abs() <= sailing.moment_limit_kg_mm
+    }
+}
+
 pub spec fn takes(plan: Plan, vehicle: Vehicle) -> Bool {
   any placed in plan.aboard { placed.vehicle == vehicle.id }
 }

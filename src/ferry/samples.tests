@@ -112,6 +112,27 @@ pub fn random_sailing(seed: u64, lane_count: Int, vehicle_count: Int) -> Sailing
   sailing_of(lanes, vehicles, limit, gap_mm)
 }
 
+// Draws a queue for a deck that it may overfill threefold. Its vehicles come in three standard
+// sizes, as a booking system's would, so many are alike.
+pub fn standard_sailing(seed: u64, lane_count: Int, vehicle_count: Int) -> Sailing {
+  var rng = random.new(seed)
+  vehicles = List.filled_by(vehicle_count, number => {
+    destination = ["Mull", "Coll", "Tiree"][rng.below(3)]
+    if rng.below(3) == 0 {
+      Vehicle { ..truck("V{number}", destination), weight_kg: 20_000 * rng.between(1, 2) }
+    } else {
+      car("V{number}", destination)
+    }
+  })
+
+  length_mm = vehicles.sum(vehicle => vehicle.length_mm) * rng.between(33, 100) / 100 / lane_count
+  lanes = List.filled_by(
+    lane_count,
+    number => lane("L{number}", length_mm, 3000 * number - 1500 * (lane_count - 1)),
+  )
+  sailing_of(lanes, vehicles, [2_000_000, 10_000_000, 50_000_000][rng.below(3)])
+}
+
 // Fills each lane with 8 random vehicles and 200 mm to spare, and sets the limit to just what that
 // load needs, so they can all sail. Their bookings are shuffled, and `latecomers` more follow them.
 pub fn full_sailing(seed: u64, lane_count: Int, latecomers: Int, gap_mm: Int = 500) -> Sailing {
