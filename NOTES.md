@@ -15,7 +15,7 @@
 4. The loading order can be driven: nobody has to pass a vehicle that's already parked.
 5. Every booked vehicle is either aboard once or left ashore, and the reason given for leaving it is true.
 6. A plan edited by hand passes the check if it keeps rules 1 to 4 and accounts for every vehicle, and never otherwise.
-7. A vehicle that's aboard at its turn is never sent back for a later booking. On a small sailing, none is left ashore that could sail with the earlier ones aboard.
+7. A vehicle that's aboard at its turn is never sent back for a later booking. None is left ashore that could simply take a later booking's lane in its stead. On a small sailing, none is left ashore that could sail with the earlier ones aboard.
 
 ## Other rules that a user would notice
 
@@ -26,6 +26,6 @@
 - Names are compared exactly, and can't be empty. A route that calls at a port twice needs a different name for each call.
 - A sailing needs a lane and a port, but may have no vehicles.
 - Each lane is packed from its exit, so spare room is at the far end. Vehicles for the same port line up in booking order.
-- Once it's settled who sails, the search evens out the list further where it easily can. The loading order alternates between lanes to keep the list small at the quay. Neither is a guarantee.
+- The search evens out the list further than the limit asks, where it easily can. The loading order alternates between lanes to keep the list small at the quay. Neither is a guarantee.
 - A file with a field that we don't know is refused, so that a misspelled `gap_mm` can't pass unnoticed.
 - The check names at most one other vehicle for each vehicle and kind of fault. If a vehicle aboard or its lane is unknown, it reports only faults in the names.

@@ -48,7 +48,7 @@ The library is the folder src/ferry, and [ferry.stet](src/ferry/ferry.stet) list
 
 The first vehicle in the list gets a place if any safe plan has one for it, then the second if it can join the first, and so on. So put ambulances first. A later vehicle may use room that an earlier one couldn't, or come along as its counterweight.
 
-Up to 1,048,576 arrangements, such as 10 vehicles in 3 lanes, the search tries them all and follows that rule exactly. (Each vehicle has one choice for each lane, and one for staying ashore.) Beyond that it makes random exchanges between lanes, and may give up on a vehicle that could have sailed, even the first. That's most likely when the deck is full to the last few centimeters, or the limit is about one car's moment or less. On 2,500 drawn sailings that were one vehicle too large for the exact search, it differed from the rule on 16. A larger `--effort` than the usual 10, or `effort` in `ferry.pack`, may help: 100 mended 4 of those 16. A sailing of 1,400 vehicles takes about a second or less, and one of 10,000 a few seconds.
+Up to 1,048,576 arrangements, such as 10 vehicles in 3 lanes, the search tries them all and follows that rule exactly. (Each vehicle has one choice for each lane, and one for staying ashore.) Beyond that it makes random exchanges between lanes, and may give up on a vehicle that could have sailed, even the first. That's most likely when the deck is full to the last few centimeters, or the limit is about one car's moment or less. On 2,500 drawn sailings that were one vehicle too large for the exact search, it differed from the rule on 14. A larger `--effort` than the usual 10, or `effort` in `ferry.pack`, may help: 100 mended 3 of those 14. A sailing of 1,400 vehicles takes about a second or less, and one of 10,000 a few seconds.
 
 ## What's proved
 
@@ -58,7 +58,8 @@ A plan is *safe* if it lists each vehicle once, everyone fits their lane with th
 
 - `pack` gives a safe plan, with a true reason for everyone ashore. So nobody is left who could be added without changing anyone else's lane. That's proved of the search, its running totals and the layout themselves. `pack` still checks its plan on every call, and that check is proved never to fail.
 - On a sailing of up to 1,048,576 arrangements, priority is exact: any safe plan that takes a vehicle which `pack` leaves has to leave an earlier booking that `pack` takes.
-- On a sailing of any size, making way for a vehicle never sends an earlier booking back, and the leveling and topping up that follow send nobody back. That's proved of each of those steps, and isn't a claim about the finished plan.
+- On a sailing of any size, nobody is left ashore who could take the lane of one later booking in its stead, with everyone else keeping theirs.
+- Making way for a vehicle never sends an earlier booking back, leveling sends nobody back, and the last step sends a vehicle back only to board an earlier booking. That's proved of each of those steps, and isn't a claim about the finished plan.
 - `pack` always comes to an end, and doesn't panic, with the exceptions below.
 - `find_faults` finds nothing if a plan is safe, and finds something if it isn't. In a plan with no faults, no two vehicles touch, nobody who's staying is in the way of anyone driving off, and those left after any port don't tip the ship.
 - `with_reasons` answers whenever every name is known. It changes only the reasons, and each is true of the plan. `leg_moments` answers whenever the names aboard are known, and is exact.
@@ -67,7 +68,7 @@ A plan is *safe* if it lists each vehicle once, everyone fits their lane with th
 **Where the proofs stop:**
 
 - The proof that `pack` doesn't panic leaves out std's `sum` and two functions that add up lengths, which would overflow with billions of vehicles or lanes. It also leaves out running out of memory or stack, and sets no limit on time.
-- On a larger sailing, nothing proves that the search finds a way to board a vehicle that needs others moved, or needs a counterweight.
+- On a larger sailing, nothing proves that the search finds a way to board a vehicle that needs others moved, several later bookings sent back, or a counterweight.
 - The proofs trust the claims of Stet's own libraries, and don't cover the command.
 
 **Only tested:**

@@ -3,8 +3,8 @@ part proofs/layout
 
 import ./parked { Parked, park_all }
 import ./places {
-  has_totals, is_aboard, is_arrangement, lane_load, lanes_hold, parks, space_in, space_of,
-  sum_over_numbers, totals_agree,
+  has_lanes, has_totals, is_aboard, is_arrangement, lane_load, lanes_hold, parks, space_in,
+  space_of, sum_over_numbers, totals_agree,
 }
 import ./plan { Placement }
 import ./rules
@@ -13,12 +13,14 @@ import ./stowage { Stowage, occupants_are_listed_once }
 
 data Queued { vehicle: Size, position_mm: Int, moment: Int }
 
-// The deck keeps the rules on fit, gaps, exits and loading, and has the totals that the search saw.
+// The deck keeps the rules on fit, gaps, exits and loading, and has the lanes and totals that the
+// search saw.
 pub spec fn is_layout(sailing: Sailing, places: [Size], deck: [Parked]) -> Bool {
   rules.everyone_fits(deck)
     and rules.bumpers_are_apart(deck, sailing.gap_mm)
     and rules.nobody_is_stuck(deck)
     and rules.can_be_loaded(deck)
+    and has_lanes(sailing, places, deck)
     and has_totals(sailing, places, deck)
 }
 

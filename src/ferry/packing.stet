@@ -3,7 +3,7 @@ import ./layout { lay_out }
 import ./parked { Parked, park_all }
 import ./places { can_join, can_sail, has_totals, is_aboard, one_move }
 import ./plan { Ashore, Plan }
-import ./priority { priority_holds_for_plans }
+import ./priority { no_displacing_means_no_jumping, priority_holds_for_plans }
 import ./reasons { with_reasons }
 import ./repair { Effort }
 import ./rules
@@ -15,6 +15,7 @@ pub fn make_plan(sailing: Sailing, effort: Effort) -> Plan {
   claim rules.is_safe(sailing, result) and rules.reasons_are_true(sailing, result)
   claim every left in result.ashore { left.reason is not none }
   claim if rules.is_small(sailing) { rules.is_fair(sailing, result) }
+  claim rules.nobody_jumps_the_queue(sailing, result)
 
   stowage = search.choose_lanes(sailing, effort)
   draft = Plan { aboard: lay_out(stowage), ashore: list_ashore(stowage) }
@@ -32,6 +33,7 @@ pub fn make_plan(sailing: Sailing, effort: Effort) -> Plan {
   }
 
   proof priority_holds_for_plans(sailing, stowage.place_of, plan)
+  proof no_displacing_means_no_jumping(sailing, stowage.place_of, plan, deck)
   plan
 }
 

@@ -100,6 +100,17 @@ pub spec fn keeps_first(sailing: Sailing, before: [Size], after: [Size], count: 
   }
 }
 
+// For each vehicle that has been sent back, an earlier booking has come aboard.
+pub spec fn yields_only_to_earlier(sailing: Sailing, before: [Size], after: [Size]) -> Bool {
+  every vehicle in 0..sailing.vehicles.size {
+    if is_aboard(sailing, before, vehicle) and not is_aboard(sailing, after, vehicle) {
+      any earlier in 0..vehicle {
+        is_aboard(sailing, after, earlier) and not is_aboard(sailing, before, earlier)
+      }
+    }
+  }
+}
+
 pub spec fn takes_the_same(sailing: Sailing, a: [Size], b: [Size]) -> Bool {
   every vehicle in 0..sailing.vehicles.size {
     is_aboard(sailing, a, vehicle) == is_aboard(sailing, b, vehicle)
@@ -124,6 +135,38 @@ pub spec fn nobody_can_join(sailing: Sailing, places: [Size]) -> Bool {
   every vehicle in 0..places.size {
     is_aboard(sailing, places, vehicle) or not can_join(sailing, places, vehicle)
   }
+}
+
+// Says whether the vehicle could have the lane of a later booking, if that one stayed ashore.
+pub spec fn can_displace(sailing: Sailing, places: [Size], vehicle: Int, later: Int) -> Bool {
+  0 <= vehicle < later
+    and is_aboard(sailing, places, later)
+    and can_sail(
+      sailing,
+      places.with_item_at(later, sailing.lanes.size).with_item_at(vehicle, places[later]),
+    )
+}
+
+pub spec fn can_displace_anyone(sailing: Sailing, places: [Size], vehicle: Int) -> Bool {
+  any later in 0..places.size { can_displace(sailing, places, vehicle, later) }
+}
+
+pub spec fn nobody_can_displace(sailing: Sailing, places: [Size]) -> Bool {
+  every vehicle in 0..places.size {
+    is_aboard(sailing, places, vehicle) or not can_displace_anyone(sailing, places, vehicle)
+  }
+}
+
+// Scores those ashore, and an earlier booking higher. It falls when one boards or displaces
+// another.
+pub spec fn priority_ashore(sailing: Sailing, places: [Size]) -> Int {
+  claim result >= 0
+
+  range_list(0, places.size).sum(vehicle => priority_if_ashore(sailing, places, vehicle))
+}
+
+spec fn priority_if_ashore(sailing: Sailing, places: [Size], vehicle: Int) -> Int {
+  if is_aboard(sailing, places, vehicle) { 0 } else { max(places.size - vehicle, 0) }
 }
 
 pub spec fn cannot_all_sail(sailing: Sailing, must_sail: [Bool]) -> Bool {
@@ -178,6 +221,18 @@ pub spec fn parks(sailing: Sailing, places: [Size], vehicles: [Size], deck: [Par
       and deck[at].stop == sailing.stops[vehicle]
       and deck[at].lane_number == places[vehicle]
       and deck[at].lane == sailing.lanes[places[vehicle]]
+  }
+}
+
+// Each vehicle on the deck is in the lane that was chosen for it.
+pub spec fn has_lanes(sailing: Sailing, places: [Size], deck: [Parked]) -> Bool {
+  every parked in deck {
+    sailing.find_vehicle(parked.vehicle.id) is some(number)
+      and is_aboard(sailing, places, number)
+      and parked.vehicle == sailing.vehicles[number]
+      and parked.stop == sailing.stops[number]
+      and parked.lane_number == places[number]
+      and parked.lane == sailing.lanes[places[number]]
   }
 }
 

@@ -1,7 +1,10 @@
 // The search only compares choices of lanes. This proves that it overlooks no safe plan by that,
 // however the plan's vehicles are positioned and loaded.
 import ./parked { Parked, park_all }
-import ./places { can_sail, follows_priority, is_aboard, parks, totals_agree }
+import ./places {
+  can_displace, can_sail, follows_priority, has_lanes, has_totals, is_aboard, nobody_can_displace,
+  one_move, parks, totals_agree,
+}
 import ./plan { Plan }
 import ./rules
 import ./sailing { Sailing }
@@ -28,6 +31,64 @@ pub proof fn priority_holds_for_plans(sailing: Sailing, places: [Size], plan: Pl
   } by {
     safe_plan_can_sail(sailing, other)
   }
+}
+
+pub proof fn no_displacing_means_no_jumping(
+  sailing: Sailing,
+  places: [Size],
+  plan: Plan,
+  deck: List<Parked>,
+) {
+  require can_sail(sailing, places), nobody_can_displace(sailing, places)
+  require park_all(sailing, plan.aboard) == deck
+  require has_lanes(sailing, places, deck), has_totals(sailing, places, deck)
+  require every number, vehicle in sailing.vehicles {
+    plan.aboard.count(placed => placed.vehicle == vehicle.id)
+      == Int(is_aboard(sailing, places, number))
+  }
+
+  claim rules.nobody_jumps_the_queue(sailing, plan)
+
+  prove takes_just(sailing, plan, places)
+  prove every at, vehicle in sailing.vehicles {
+    every parked in deck {
+      if not is_aboard(sailing, places, at)
+          and sailing.find_vehicle(parked.vehicle.id) is some(later)
+          and later > at {
+        not rules.could_replace(sailing, deck, vehicle, sailing.stops[at], parked)
+      }
+    }
+  } by {
+    replacing_is_displacing(sailing, places, deck, at, parked)
+  }
+}
+
+proof fn replacing_is_displacing(
+  sailing: Sailing,
+  places: [Size],
+  deck: [Parked],
+  vehicle: Int,
+  parked: Parked,
+) {
+  require can_sail(sailing, places),
+    has_lanes(sailing, places, [parked]),
+    has_totals(sailing, places, deck)
+  require 0 <= vehicle < places.size, not is_aboard(sailing, places, vehicle)
+
+  spec later = sailing.find_vehicle(parked.vehicle.id) else 0
+  claim if vehicle < later
+      and rules.could_replace(
+        sailing,
+        deck,
+        sailing.vehicles[vehicle],
+        sailing.stops[vehicle],
+        parked,
+      ) {
+    can_displace(sailing, places, vehicle, later)
+  }
+
+  one_move(sailing, places, later, sailing.lanes.size)
+  one_move(sailing, places.with_item_at(later, sailing.lanes.size), vehicle, places[later])
 }
 
 // The choice of lanes that a plan makes.

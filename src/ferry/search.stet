@@ -2,12 +2,13 @@
 //
 // Vehicles are taken in order of priority. To get one aboard, the search may move anyone to another
 // lane, and may bring later vehicles aboard or send them back, but it never sends an earlier one
-// back.
+// back. At the end, anyone who's still ashore takes a later booking's place if they can.
 import ./exchange { Exchanger, Terms }
 import ./exhaustive
 import ./places {
-  can_join, can_sail, cannot_all_sail, follows_priority, is_aboard, keeps_first, need_above,
-  nobody_can_join, room_above, takes_all, takes_the_same, tall_vehicles_need_high_lanes,
+  can_displace_anyone, can_join, can_sail, cannot_all_sail, follows_priority, is_aboard,
+  keeps_first, need_above, nobody_can_displace, nobody_can_join, priority_ashore, room_above,
+  takes_all, takes_the_same, tall_vehicles_need_high_lanes, yields_only_to_earlier,
 }
 import ./repair { Effort, Repairer }
 import ./rules
@@ -16,10 +17,11 @@ import ./stowage { Stowage }
 
 const leveling_steps_per_vehicle = 200
 
-// Returns a safe stowage, to which nobody ashore can be added without moving others.
+// Returns a safe stowage, to which nobody ashore can be added without moving others, even in place
+// of a later booking.
 pub fn choose_lanes(sailing: Sailing, effort: Effort) -> Stowage {
   claim identical(result.sailing, sailing) and can_sail(sailing, result.place_of)
-  claim nobody_can_join(sailing, result.place_of)
+  claim nobody_can_join(sailing, result.place_of) and nobody_can_displace(sailing, result.place_of)
   claim if rules.is_small(sailing) {
     follows_priority(sailing, result.place_of, sailing.vehicles.size)
   }
@@ -145,35 +147,78 @@ fn level(edit stowage: Stowage) {
   }
 }
 
-// Boards everyone who fits as things stand. One vehicle can be the counterweight that an earlier
-// one lacked, so this goes round again until nobody boards.
+// Boards everyone who fits as things stand, or in place of a later booking. Any such change can
+// give another vehicle the room or the balance that it lacked, so this goes round again until
+// nobody boards.
 fn top_up(edit stowage: Stowage) {
   spec sailing = (old stowage).sailing
+  spec start = (old stowage).place_of
   proved require can_sail(stowage.sailing, stowage.place_of)
   claim identical(stowage.sailing, sailing) and can_sail(sailing, stowage.place_of)
-  claim keeps_first(sailing, (old stowage).place_of, stowage.place_of, sailing.vehicles.size)
   claim nobody_can_join(sailing, stowage.place_of)
+  claim nobody_can_displace(sailing, stowage.place_of)
+  claim yields_only_to_earlier(sailing, start, stowage.place_of)
+  claim if follows_priority(sailing, start, sailing.vehicles.size) { stowage.place_of == start }
 
   var is_changed = true
   while is_changed {
-    decreases stowage.place_of.count(place => place == sailing.lanes.size) + Int(is_changed)
+    invariant yields_only_to_earlier(sailing, start, stowage.place_of)
+    invariant if follows_priority(sailing, start, sailing.vehicles.size) {
+      stowage.place_of == start
+    }
 
-    spec waiting = stowage.place_of.count(place => place == sailing.lanes.size)
+    decreases priority_ashore(sailing, stowage.place_of) + Int(is_changed)
+
+    spec waiting = priority_ashore(sailing, stowage.place_of)
     is_changed = false
     for vehicle in 0..stowage.sailing.vehicles.size {
       invariant is_changed or every tried in 0..vehicle {
         is_aboard(sailing, stowage.place_of, tried)
-          or not can_join(sailing, stowage.place_of, tried)
+          or not (can_join(sailing, stowage.place_of, tried)
+            or can_displace_anyone(sailing, stowage.place_of, tried))
       }
 
-      invariant stowage.place_of.count(place => place == sailing.lanes.size) + Int(is_changed)
-        <= waiting
+      invariant priority_ashore(sailing, stowage.place_of) + Int(is_changed) <= waiting
+      invariant yields_only_to_earlier(sailing, start, stowage.place_of)
+      invariant if follows_priority(sailing, start, sailing.vehicles.size) {
+        stowage.place_of == start
+      }
 
-      if not stowage.is_aboard(vehicle) and board_directly(edit stowage, vehicle) {
+      if stowage.is_aboard(vehicle) { continue }
+      if board_directly(edit stowage, vehicle) or displace(edit stowage, vehicle) {
         is_changed = true
       }
     }
   }
+}
+
+// Gives the vehicle the lane of the latest booking that it can safely replace, and sends that one
+// ashore. Returns false if there's none.
+fn displace(edit stowage: Stowage, vehicle: Size) -> Bool {
+  spec sailing = (old stowage).sailing
+  spec start = (old stowage).place_of
+  proved require can_sail(stowage.sailing, stowage.place_of)
+  proved require vehicle < stowage.place_of.size and not stowage.is_aboard(vehicle)
+  claim identical(stowage.sailing, sailing) and can_sail(sailing, stowage.place_of)
+  claim result == can_displace_anyone(sailing, start, vehicle)
+  claim if result {
+    stowage.is_aboard(vehicle)
+      and keeps_first(sailing, start, stowage.place_of, vehicle)
+      and priority_ashore(sailing, stowage.place_of) < priority_ashore(sailing, start)
+  } else {
+    stowage.place_of == start
+  }
+
+  for later in reverse vehicle + 1..stowage.place_of.size {
+    if stowage.can_displace(vehicle, later) {
+      lane = stowage.place_of[later]
+      stowage.move(later, stowage.ashore())
+      stowage.move(vehicle, lane)
+      return true
+    }
+  }
+
+  false
 }
 
 // Boards the vehicle without moving anyone else, or returns false. It takes the lowest lane that it

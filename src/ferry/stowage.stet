@@ -3,7 +3,8 @@
 // The search needn't think about positions or exits. Any vehicles that are short enough together
 // can share a lane, since they can be lined up in the order of their ports.
 import ./places {
-  all_fit, can_sail, is_arrangement, lane_load, leg_load, legs_balance, may_go, one_move,
+  all_fit, can_displace, can_sail, is_arrangement, lane_load, leg_load, legs_balance, may_go,
+  one_move,
 }
 import ./sailing { Sailing }
 
@@ -94,6 +95,36 @@ pub fn Stowage.has_room(self, vehicle: Size, lane: Size) -> Bool {
 
   proof one_move(@sailing, @place_of, vehicle, lane)
   @suits(vehicle, lane) and @space_mm(vehicle) <= @free_mm[lane]
+}
+
+// Says whether a vehicle that's ashore could safely have a later booking's lane, in its stead.
+pub fn Stowage.can_displace(self, vehicle: Size, later: Size) -> Bool {
+  proved require vehicle < later < @place_of.size and not @is_aboard(vehicle)
+  proved require can_sail(@sailing, @place_of)
+  claim result == can_displace(@sailing, @place_of, vehicle, later)
+
+  if not @is_aboard(later) { return false }
+  lane = @place_of[later]
+  proof one_move(@sailing, @place_of, later, @ashore())
+  proof one_move(@sailing, @place_of.with_item_at(later, @ashore()), vehicle, lane)
+  if not @suits(vehicle, lane) or @space_mm(vehicle) - @space_mm(later) > @free_mm[lane] {
+    return false
+  }
+
+  for leg, moment in @moments {
+    changed = moment + @moment_of(vehicle, lane, leg) - @moment_of(later, lane, leg)
+    if changed.abs() > @sailing.moment_limit_kg_mm { return false }
+  }
+
+  true
+}
+
+// Returns what the vehicle would add to a leg's moment from this lane.
+fn Stowage.moment_of(self, vehicle: Size, lane: Size, leg: Size) -> Int {
+  proved require vehicle < @place_of.size and lane < @ashore()
+
+  if leg > @sailing.stops[vehicle] { return 0 }
+  @sailing.vehicles[vehicle].moment_in(@sailing.lanes[lane])
 }
 
 pub fn Stowage.is_overfull(self, lane: Size) -> Bool { @free_mm[lane] < 0 }
