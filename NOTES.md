@@ -2,10 +2,10 @@
 
 ## Open questions about the spec
 
-- **Does the list limit hold at the berth, between one vehicle and the next?** The spec says "on every leg, including after some vehicles have driven off". We read that as: on leaving the first quay, and on leaving each port once all of its vehicles are off. The limit isn't applied while vehicles are driving on or off, since it would then ban any truck that tips the empty ship by itself.
+- **Does the list limit hold at the berth, between one vehicle and the next?** The spec says "on every leg, including after some vehicles have driven off". We read that as: on leaving the first quay, and on leaving each port once all of its vehicles are off. The limit isn't applied while vehicles are driving on or off, since it would then ban any truck that tips the empty ship by itself. This isn't rare: on 639 of 1,000 drawn sailings the loading order went over the limit at the quay, in the worst case to 377 tonne-meters against a limit of 100. Nothing reports it. If it matters, a sailing could set a second limit for the berth.
 - **Which end do vehicles drive on by?** The spec gives a lane only an exit end. That's the one end known to be open, so we load through it, unless the lane names another `entry`.
 - **How much room goes between bumpers?** The spec gives no figure. It's 500 mm unless the sailing sets `gap_mm`, and it can't be 0.
-- **Is it acceptable that priority isn't exact on a large sailing?** The spec leaves priority to us. Beyond about a million arrangements, the search can leave a vehicle that could have sailed, even the first in the list, while later ones sail. README.md has the figures.
+- **Is it acceptable that priority isn't exact on a large sailing?** The spec leaves priority to us. Beyond about a million arrangements, the search can leave a vehicle that could have sailed, even the first in the list, while later ones sail, if boarding it takes more than replacing one of them. With many ports and a very tight limit, the usual effort can leave half of a load that could all sail, and the plan doesn't say that the search gave up. README.md has the figures.
 
 ## Rules that must always hold
 

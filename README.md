@@ -30,7 +30,7 @@ A library, with a small command, that packs vehicles into ferry lanes so that th
 | `unbalanced` | Wherever there's room, it would put the list over the limit on some leg |
 | `no_room_and_unbalanced` | The lanes that it fits are too full, and it would put the list over the limit in each |
 
-A reason says why the vehicle can't be added to the finished plan. You can leave it out of an edited plan, since `check` works it out afresh.
+A reason says why the vehicle can't be added to the finished plan. You can leave it out of an edited plan, since `check` works it out afresh. If `check` says that a vehicle could still board, others in the lane may have to move along to let it in.
 
 ## The library
 
@@ -48,11 +48,15 @@ The library is the folder src/ferry, and [ferry.stet](src/ferry/ferry.stet) list
 
 The first vehicle in the list gets a place if any safe plan has one for it, then the second if it can join the first, and so on. So put ambulances first. A later vehicle may use room that an earlier one couldn't, or come along as its counterweight.
 
-Up to 1,048,576 arrangements, such as 10 vehicles in 3 lanes, the search tries them all and follows that rule exactly. (Each vehicle has one choice for each lane, and one for staying ashore.) Beyond that it makes random exchanges between lanes, and may give up on a vehicle that could have sailed, even the first. That's most likely when the deck is full to the last few centimeters, or the limit is about one car's moment or less. On 2,500 drawn sailings that were one vehicle too large for the exact search, it differed from the rule on 14. A larger `--effort` than the usual 10, or `effort` in `ferry.pack`, may help: 100 mended 3 of those 14. A sailing of 1,400 vehicles takes about a second or less, and one of 10,000 a few seconds.
+Up to 1,048,576 arrangements, such as 10 vehicles in 3 lanes, the search tries them all and follows that rule exactly. (Each vehicle has one choice for each lane, and one for staying ashore.) Beyond that it makes random exchanges between lanes, and may give up on a vehicle that could have sailed, even the first. That's most likely when the deck is full to the last few centimeters, or the limit is about one car's moment or less. On 2,500 drawn sailings that were one vehicle too large for the exact search, it differed from the rule on 14. A larger `--effort` than the usual 10, or `effort` in `ferry.pack`, may help: 100 mended 3 of those 14.
+
+With many ports and a limit below one car's moment, the search can run out of effort long before the deck is full. On a deck that could take all of 960 vehicles, bound for 10 ports with a limit of one tonne-meter, it left over half, and `--effort 100` took them all. So try more effort if many are left as `unbalanced`.
+
+A sailing of 1,400 vehicles usually takes under a second, and one of 10,000 a few seconds. With 35 ports and a tight limit, those sizes took about 4 and 40 seconds.
 
 ## What's proved
 
-A plan is *safe* if it lists each vehicle once, everyone fits their lane with the gap between bumpers, nobody is behind a vehicle for a later port, the loading order can be driven, and the list is within its limit on every leg. [rules.stet](src/ferry/rules.stet) has the exact terms.
+A plan is *safe* if it lists each vehicle once, everyone fits their lane with the gap between bumpers, nobody is behind a vehicle for a later port, the loading order can be driven, and the list is within its limit on every leg. [rules.stet](src/ferry/rules.stet) has the exact terms. It says nothing of the list at the berth, which often goes over the limit while vehicles are driving on or off.
 
 **Proved,** for any gap and any effort:
 
