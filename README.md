@@ -77,7 +77,7 @@ A plan is *safe* if it lists each vehicle once, everyone fits their lane with th
 
 **Only tested:**
 
-- Who sails on a larger sailing. The tests compare it with the exact answer on 200 drawn sailings just too large for the exact search, and fill decks whose answer is known, with up to 10,000 vehicles.
+- The rest of priority on a larger sailing. The tests compare it with the exact answer on 200 drawn sailings just too large for the exact search, and fill decks whose answer is known, with up to 10,000 vehicles.
 - That lanes are packed from the exit with no room wasted, in booking order for each port, and the evening out of the list.
 - Which faults are named, and which reason is given for refusing a description.
 - The command's reading and printing.
