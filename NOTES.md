@@ -2,30 +2,30 @@
 
 ## Open questions about the spec
 
-- **Does the list limit hold at the berth, between one vehicle and the next?** The spec says "on every leg, including after some vehicles have driven off". We read that as: on leaving the first quay, and on leaving each port once all of its vehicles are off. The limit isn't applied while vehicles are driving on or off, since it would then ban any truck that tips the empty ship by itself. This isn't rare: on 639 of 1,000 drawn sailings the loading order went over the limit at the quay, in the worst case to 377 tonne-meters against a limit of 100. Nothing reports it. If it matters, a sailing could set a second limit for the berth.
-- **Which end do vehicles drive on by?** The spec gives a lane only an exit end. That's the one end known to be open, so we load through it, unless the lane names another `entry`.
-- **How much room goes between bumpers?** The spec gives no figure. It's 500 mm unless the sailing sets `gap_mm`, and it can't be 0.
-- **Is it acceptable that priority isn't exact on a large sailing?** The spec leaves priority to us. Beyond about a million arrangements, the search can leave a vehicle that could have sailed, even the first in the list, while later ones sail, if boarding it takes more than replacing one of them. With many ports and a very tight limit, the usual effort can leave half of a load that could all sail, and the plan doesn't say that the search gave up. README.md has the figures.
+None.
 
 ## Rules that must always hold
 
 1. Nobody is stuck behind a vehicle that's staying aboard for a later port.
-2. The ship is within its list limit on every leg, whoever has driven off by then.
-3. Every vehicle aboard fits under its lane's headroom and inside its length, with the gap between bumpers.
-4. The loading order can be driven: nobody has to pass a vehicle that's already parked.
+2. The ship is within its list limit on every leg, whoever has joined or left by then. The limit doesn't apply at the berth.
+3. Every vehicle aboard fits under its lane's headroom and inside its length, with the gap between its bumpers and those of everyone who shares a leg with it.
+4. Every vehicle can drive to its position where it boards: nobody has to pass a vehicle that's parked, wherever that one boarded. It keeps that lane and position for its whole trip.
 5. Every booked vehicle is either aboard once or left ashore, and the reason given for leaving it is true.
-6. A plan edited by hand passes the check if it keeps rules 1 to 4 and accounts for every vehicle, and never otherwise.
-7. A vehicle that's aboard at its turn is never sent back for a later booking. None is left ashore that could simply take a later booking's lane in its stead. On a small sailing, none is left ashore that could sail with the earlier ones aboard.
+6. A plan edited by hand passes the check if it keeps rules 1 to 4 and accounts for every vehicle, and never otherwise. Its order counts only among those who board at the same place.
+7. Priority is the order of the bookings, wherever they board. A vehicle that's aboard at its turn is never sent back for a later booking. None is left ashore that could simply take a later booking's lane in its stead. On a small sailing, none is left ashore that could sail with the earlier ones aboard. On a large one that may happen, and README.md has to give the limits.
 
 ## Other rules that a user would notice
 
-- Every vehicle boards at the quay that the ship starts from. Nobody boards at a later port.
+- At each port, those bound for it drive off before anyone drives on, so their room can be used at once.
 - A vehicle exactly as high as the headroom fits, and a moment exactly at the limit is allowed.
-- No gap is kept between a bumper and the end of its lane.
-- Vehicles never change lanes, and lanes never block each other. Two lanes may have the same offset, as on two decks.
-- Names are compared exactly, and can't be empty. A route that calls at a port twice needs a different name for each call.
+- The gap can't be 0, and none is kept between a bumper and the end of its lane.
+- Lanes never block each other. Two lanes may have the same offset, as on two decks.
+- Names are compared exactly, and can't be empty. A route that calls at a port twice needs a different name for each call. The first quay has no name, so it can't be an `origin`.
 - A sailing needs a lane and a port, but may have no vehicles.
-- Each lane is packed from its exit, so spare room is at the far end. Vehicles for the same port line up in booking order.
-- The search evens out the list further than the limit asks, where it easily can. The loading order alternates between lanes to keep the list small at the quay. Neither is a guarantee.
+- `pack` parks each vehicle as near the exit as the rules allow, given who shares its lane. Those in a lane with the same trip line up from the exit in booking order.
+- The search evens out the list further than the limit asks, where it easily can. The loading order alternates between lanes to keep the list small at each berth. Neither is a guarantee.
 - A file with a field that we don't know is refused, so that a misspelled `gap_mm` can't pass unnoticed.
 - The check names at most one other vehicle for each vehicle and kind of fault. If a vehicle aboard or its lane is unknown, it reports only faults in the names.
+- A vehicle that can't reach its position at a later port gets the same fault, which names the port, whether the one in its way boarded there or earlier.
+- When `with_reasons` is given an unsafe plan, a vehicle that's too tall for its lane only takes up length there. It doesn't deny the lane to everyone else.
+- The sheet has "Boarding at" lines if any booking has an origin, even one that's left ashore.
