@@ -124,3 +124,44 @@ test "a sailing that can't be used is refused, with the place and the reason" wi
     expect run_edited(`"coach"`, `"crane"`) == refusal("edited.json: two vehicles are named crane")
   })
 }
+
+// Writes a sailing with one lane, and a car for each id, origin and destination.
+fn write_route(length_mm: Int, entry: Str, trips: [(Str, Str, Str)]) {
+  cars = trips.map(((id, origin, destination)) => {
+    boards = if origin == "quay" { "" } else { `"origin": "` + origin + `", ` }
+    `{"id": "`
+      + id
+      + `", "length_mm": 4000, "height_mm": 1500, "weight_kg": 1000, `
+      + boards
+      + `"destination": "`
+      + destination
+      + `"}`
+  })
+
+  sailing = """
+    \{
+      "ports": ["Mull", "Coll", "Tiree"],
+      "moment_limit_kg_mm": 3000000,
+      "lanes": [\{
+        "id": "A", "length_mm": {length_mm}, "headroom_mm": 2000, "offset_mm": 0,
+        "exit": "stern", "entry": "{entry}"
+      }],
+      "vehicles": [{cars.join(", ")}]
+    }
+    """
+  write_file("route.json", sailing)
+}
+
+test "a booking whose origin can't be used is refused by name" with scenarios {
+  command = each("pack route.json", "check route.json plan.json")
+  with_tool(() => {
+    for (origin, destination, problem) in [
+      ("Oban", "Tiree", "isn't one of the ports"),
+      ("Coll", "Coll", "doesn't come before its destination, Coll"),
+      ("Tiree", "Mull", "doesn't come before its destination, Mull"),
+    ] {
+      write_route(4000, "stern", [("van", origin, destination)])
+      expect run_command(command) == refusal("route.json: van boards at {origin}, which {problem}")
+    }
+  })
+}

@@ -28,13 +28,14 @@ pub data Vehicle {
   height_mm: Millimeters,
   weight_kg: Kilograms,
   destination: Name,
+  origin: Name? = none,  // The port where it boards, which is the first quay if it's none.
 }
 
 // Returns what this vehicle adds to the list moment while it's in the lane, in kg·mm.
 pub fn Vehicle.moment_in(self, lane: Lane) -> Int { @weight_kg * lane.offset_mm }
 
 pub data Description {
-  ports: List<Name>,  // The ports of call in order, after the one where everybody boards.
+  ports: List<Name>,  // The ports of call in order, after the first quay.
   moment_limit_kg_mm: MomentLimit,
   gap_mm: Millimeters = 500,  // The least room between two bumpers.
   lanes: List<Lane>,
@@ -50,6 +51,8 @@ pub type InvalidSailing =
   | repeated_lane(Text)
   | repeated_vehicle(Text)
   | unknown_destination(vehicle: Text, destination: Text)
+  | unknown_origin(vehicle: Text, origin: Text)
+  | origin_too_late(vehicle: Text, origin: Text, destination: Text)
 
 pub InvalidSailing is Shown {
   fn text(self) -> Text {
@@ -61,21 +64,28 @@ pub InvalidSailing is Shown {
       :repeated_vehicle(id) => "two vehicles are named {id}"
       :unknown_destination(vehicle, destination) =>
         "{vehicle} is bound for {destination}, which isn't one of the ports"
+      :unknown_origin(vehicle, origin) =>
+        "{vehicle} boards at {origin}, which isn't one of the ports"
+      :origin_too_late(vehicle, origin, destination) =>
+        "{vehicle} boards at {origin}, which doesn't come before its destination, {destination}"
     }
   }
 }
 
-// A description in which each name means one thing, and each destination is on the route.
+// A description in which each name means one thing, and each trip goes forward along the route.
 //
 // Ports are numbered from 0, and leg n is the crossing that ends at port n. A vehicle's stop is the
-// number of its destination, so it's aboard for the legs from 0 to its stop.
+// number of its destination, and its start is the leg that leaves its origin, or 0 if it has none.
+// So it's aboard for the legs from its start to its stop.
 pub type Sailing {
   pub readonly ports: List<Name>,
   pub readonly moment_limit_kg_mm: MomentLimit,
   pub readonly gap_mm: Millimeters,
   pub readonly lanes: List<Lane>,
   pub readonly vehicles: List<Vehicle>,
-  pub readonly stops: List<Size>,  // One for each vehicle.
+  pub readonly starts: List<Size>,  // One for each vehicle.
+  pub readonly stops: List<Size>,   // One for each vehicle.
+  pub readonly has_pickups: Bool,   // Whether any booking has an origin.
   lane_numbers: Map<Text, Size>,
   vehicle_numbers: Map<Text, Size>,
 }
@@ -85,11 +95,24 @@ pub type Sailing {
   claim every at, stop in @stops {
     stop < @ports.size and @ports[stop] == @vehicles[at].destination
   }
+  claim @starts.size == @vehicles.size
+  claim every at, start in @starts {
+    start <= @stops[at] and starts_from(@ports, start, @vehicles[at].origin)
+  }
+  claim @has_pickups == any start in @starts { start > 0 }
   claim every at, port in @ports { not @ports[..at].has(port) }
   claim every at, lane in @lanes { @lane_numbers.get(lane.id) == at }
   claim every id, at in @lane_numbers { at < @lanes.size and @lanes[at].id == id }
   claim every at, vehicle in @vehicles { @vehicle_numbers.get(vehicle.id) == at }
   claim every id, at in @vehicle_numbers { at < @vehicles.size and @vehicles[at].id == id }
+
+pub spec fn starts_from(ports: [Name], start: Int, origin: Name?) -> Bool {
+  if origin is some(port) {
+    0 < start <= ports.size and ports[start - 1] == port
+  } else {
+    start == 0
+  }
+}
 
 spec fn has_no_repeats(names: [Name]) -> Bool {
   every j, name in names {
@@ -103,7 +126,13 @@ pub spec fn is_valid(description: Description) -> Bool {
     and has_no_repeats(description.ports)
     and has_no_repeats(description.lanes.map(lane => lane.id))
     and has_no_repeats(description.vehicles.map(vehicle => vehicle.id))
-    and every vehicle in description.vehicles { description.ports.has(vehicle.destination) }
+    and every vehicle in description.vehicles { is_on_the_route(description.ports, vehicle) }
+}
+
+spec fn is_on_the_route(ports: [Name], vehicle: Vehicle) -> Bool {
+  any at, port in ports {
+    port == vehicle.destination and (vehicle.origin is not some(origin) or ports[..at].has(origin))
+  }
 }
 
 pub fn Sailing.new(description: Description) -> Sailing fails InvalidSailing {
@@ -128,10 +157,11 @@ pub fn Sailing.new(description: Description) -> Sailing fails InvalidSailing {
     fail :repeated_vehicle(e.name)
   }
 
-  var stops = List<Size>()
+  var starts = List<Size>(), stops = List<Size>()
   for vehicle in description.vehicles {
     stop = port_numbers.get(vehicle.destination)
       else fail :unknown_destination(vehicle.id, vehicle.destination)
+    starts.push(find_start(port_numbers, vehicle, stop))
     stops.push(stop)
   }
 
@@ -141,10 +171,23 @@ pub fn Sailing.new(description: Description) -> Sailing fails InvalidSailing {
     gap_mm: description.gap_mm,
     lanes: description.lanes,
     vehicles: description.vehicles,
+    starts,
     stops,
+    has_pickups: starts.any(start => start > 0),
     lane_numbers,
     vehicle_numbers,
   }
+}
+
+fn find_start(port_numbers: Map<Text, Size>, vehicle: Vehicle, stop: Size) -> Size
+    fails InvalidSailing {
+  origin = vehicle.origin else return 0
+  port = port_numbers.get(origin) else fail :unknown_origin(vehicle.id, origin)
+  if port >= stop {
+    fail :origin_too_late(vehicle.id, origin, vehicle.destination)
+  }
+
+  port + 1
 }
 
 // Returns the position in `lanes` of the lane with this id.

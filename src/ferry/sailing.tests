@@ -1,4 +1,4 @@
-import ./samples { car, describe, lane, sailing_of }
+import ./samples { car, describe, lane, pickup, sailing_of }
 
 test "names are turned into positions" {
   sailing = sailing_of([lane("A", 9000), lane("B", 9000)], [car("x", "Tiree"), car("y", "Mull")])
@@ -25,4 +25,27 @@ test "each name has to mean one thing" {
   expect sailing_of([a, a], []) fails :repeated_lane("A")
   expect sailing_of([a], [car("x"), car("y"), car("x")]) fails :repeated_vehicle("x")
   expect sailing_of([a], [car("x", "Skye")]) fails :unknown_destination("x", "Skye")
+}
+
+test "a trip starts with the leg that leaves its origin" {
+  lanes = [lane("A", 9000)]
+  sailing =
+    sailing_of(lanes, [car("x"), pickup("y", "Mull", "Tiree"), pickup("z", "Coll", "Tiree")])
+  expect sailing.starts == [0, 1, 2] and sailing.stops == [0, 2, 2] and sailing.has_pickups
+  expect not sailing_of(lanes, [car("x")]).has_pickups
+}
+
+test "an origin has to be a port before the destination" {
+  lanes = [lane("A", 9000)]
+  expect sailing_of(lanes, [pickup("x", "Oban", "Tiree")]) fails :unknown_origin("x", "Oban")
+  expect sailing_of(lanes, [pickup("x", "Coll", "Coll")]) fails :origin_too_late(
+    "x",
+    "Coll",
+    "Coll",
+  )
+  expect sailing_of(lanes, [pickup("x", "Tiree", "Mull")]) fails :origin_too_late(
+    "x",
+    "Tiree",
+    "Mull",
+  )
 }

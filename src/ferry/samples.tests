@@ -11,6 +11,11 @@ pub fn car(id: Str, destination: Str = "Mull") -> Vehicle {
   Vehicle { id, length_mm: 4000, height_mm: 1500, weight_kg: 1000, destination }
 }
 
+// A car that boards at a later port.
+pub fn pickup(id: Str, origin: Str, destination: Str) -> Vehicle {
+  Vehicle { ..car(id, destination), origin: some(copy origin) }
+}
+
 pub fn truck(id: Str, destination: Str = "Mull") -> Vehicle {
   Vehicle { id, length_mm: 12_000, height_mm: 4000, weight_kg: 20_000, destination }
 }
