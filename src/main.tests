@@ -152,6 +152,21 @@ fn write_route(length_mm: Int, entry: Str, trips: [(Str, Str, Str)]) {
   write_file("route.json", sailing)
 }
 
+// Checks a plan for that sailing, with a position for each car that's aboard.
+fn check_route(aboard: [(Str, Int)], ashore: [Str] = []) -> CommandResult {
+  plan = Plan {
+    aboard: aboard.map(((vehicle, position_mm)) => ferry.Placement {
+      vehicle,
+      lane: "A",
+      position_mm,
+    }),
+    ashore: ashore.map(vehicle => ferry.Ashore { vehicle }),
+  }
+
+  write_file("edited.json", json.encode(plan))
+  run_command("check route.json edited.json")
+}
+
 test "a booking whose origin can't be used is refused by name" with scenarios {
   command = each("pack route.json", "check route.json plan.json")
   with_tool(() => {
@@ -163,5 +178,18 @@ test "a booking whose origin can't be used is refused by name" with scenarios {
       write_route(4000, "stern", [("van", origin, destination)])
       expect run_command(command) == refusal("route.json: van boards at {origin}, which {problem}")
     }
+  })
+}
+
+test "a vehicle that can't reach its position at a later port is named, with the port"
+    with scenarios {
+  with_tool(() => {
+    write_route(13_000, "bow", [
+      ("a", "quay", "Mull"),
+      ("b", "quay", "Tiree"),
+      ("c", "Mull", "Tiree"),
+    ])
+    expect check_route([("a", 0), ("b", 4500), ("c", 0)])
+      == unsafe_plan(["c can't reach its position at Mull, since b is in its way"])
   })
 }

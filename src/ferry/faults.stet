@@ -14,6 +14,7 @@ pub type Fault =
   | too_close(vehicle: Text, other: Text)
   | stuck(vehicle: Text, behind: Text)
   | loaded_late(vehicle: Text, after: Text)
+  | cut_off(vehicle: Text, by: Text, port: Text)
   | over_limit(port: Text, moment_kg_mm: i128)
 
 pub Fault is Shown {
@@ -29,6 +30,8 @@ pub Fault is Shown {
       :stuck(vehicle, behind) => "{vehicle} is stuck behind {behind}, which stays for a later port"
       :loaded_late(vehicle, after) =>
         "{vehicle} has to be loaded before {after}, which is in its way"
+      :cut_off(vehicle, other, port) =>
+        "{vehicle} can't reach its position at {port}, since {other} is in its way"
       :over_limit(port, moment_kg_mm) => {
         side = if moment_kg_mm < 0 { "port" } else { "starboard" }
         "on the leg to {port}, the list moment is over the limit, at {moment_kg_mm.abs()} kg·mm to {side}"
@@ -156,12 +159,33 @@ fn loaded_late(deck: [Parked]) -> List<Fault> {
 
   var faults = List<Fault>()
   for at, parked in deck {
-    if deck[..at].first_where(other => other.blocks_entry_of(parked)) is some(other) {
-      faults.push(:loaded_late(parked.vehicle.id, other.vehicle.id))
-    }
+    invariant faults.is_empty() == every done in 0..at { rules.has_a_way_in(deck, done) }
+
+    other = deck[in_the_way(deck, at) else continue]
+    faults.push(match parked.vehicle.origin {
+      some(port) => :cut_off(parked.vehicle.id, other.vehicle.id, port)
+      none => :loaded_late(parked.vehicle.id, other.vehicle.id)
+    })
   }
 
   faults
+}
+
+// Finds a vehicle that's already parked between this one's entry and its position. One that boarded
+// at an earlier place may be anywhere in the list.
+fn in_the_way(deck: [Parked], at: Size) -> Size? {
+  proved require at < deck.size
+  claim (result is none) == rules.has_a_way_in(deck, at)
+  claim if result is some(other_at) { other_at < deck.size }
+
+  parked = deck[at]
+  for other_at, other in deck {
+    if (other.trip.start, other_at) < (parked.trip.start, at) and other.blocks_entry_of(parked) {
+      return other_at
+    }
+  }
+
+  none
 }
 
 fn over_limit(sailing: Sailing, deck: [Parked]) -> List<Fault> {

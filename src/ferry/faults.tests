@@ -1,5 +1,5 @@
-import ./samples { car, lane, plan_of, sailing_of, truck }
-import ./sailing { Lane }
+import ./samples { car, lane, pickup, plan_of, sailing_of, truck }
+import ./sailing { Lane, Vehicle }
 
 fn two_cars() -> Sailing {
   sailing_of([lane("A", 8500), lane("B", 8500)], [car("x"), car("y")])
@@ -85,4 +85,38 @@ test "the ship has to stay balanced after a counterweight drives off" {
   expect find_faults(sailing_of(lanes, trucks, 60_000_000), plan) == []
   expect find_faults(sailing_of(lanes, trucks, 59_999_999), plan)
     == [:over_limit("Coll", -60_000_000)]
+}
+
+test "the gap and the way off count only between vehicles that share a leg" {
+  plan = plan_of([("x", "A", 100), ("y", "A", 0)])
+  lanes = [lane("A", 9000)]
+  y = pickup("y", "Mull", "Tiree")
+  expect find_faults(sailing_of(lanes, [car("x", "Mull"), y]), plan) == []
+  expect find_faults(sailing_of(lanes, [car("x", "Coll"), y]), plan)
+    == [:too_close("y", "x"), :stuck("x", "y")]
+}
+
+test "the order of a plan counts only among those who board at the same place" {
+  long = Vehicle { ..pickup("c", "Coll", "Tiree"), length_mm: 5000 }
+  sailing = sailing_of([lane("A", 9500)], [car("a", "Tiree"), pickup("b", "Mull", "Coll"), long])
+  expect find_faults(sailing, plan_of([("c", "A", 0), ("b", "A", 0), ("a", "A", 5500)])) == []
+
+  both = sailing_of([lane("A", 8500)], [pickup("x", "Mull", "Coll"), pickup("y", "Mull", "Coll")])
+  expect find_faults(both, plan_of([("y", "A", 4500), ("x", "A", 0)])) == []
+  expect find_faults(both, plan_of([("x", "A", 0), ("y", "A", 4500)]))
+    == [:cut_off("y", "x", "Mull")]
+}
+
+test "a vehicle can't pass one that boarded earlier, wherever that's listed" {
+  cars = [car("a", "Mull"), car("b", "Tiree"), pickup("c", "Mull", "Tiree")]
+  sailing = sailing_of([Lane { ..lane("A", 13_000), entry: :stern }], cars)
+  expect find_faults(sailing, plan_of([("a", "A", 0), ("b", "A", 4500), ("c", "A", 0)]))
+    == [:cut_off("c", "b", "Mull")]
+  expect find_faults(sailing, plan_of([("c", "A", 0), ("a", "A", 0), ("b", "A", 4500)]))
+    == [:cut_off("c", "b", "Mull")]
+}
+
+test "a vehicle adds to the moment only on the legs of its trip" {
+  sailing = sailing_of([lane("S", 4000, 3000)], [pickup("x", "Mull", "Coll")], 2_999_999)
+  expect find_faults(sailing, plan_of([("x", "S", 0)])) == [:over_limit("Coll", 3_000_000)]
 }

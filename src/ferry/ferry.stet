@@ -14,6 +14,8 @@ import ./sailing
 import ./search
 import ./stowage
 
+pub type Trip = sailing.Trip
+
 pub type Name = sailing.Name
 pub type Millimeters = sailing.Millimeters
 pub type Kilograms = sailing.Kilograms

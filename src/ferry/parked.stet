@@ -1,12 +1,12 @@
 // Vehicles in their places, with a plan's names looked up, so that they can be measured.
 import ./plan { Placement, Position }
 import ./rules
-import ./sailing { Lane, Millimeters, Sailing, Vehicle }
+import ./sailing { Lane, Millimeters, Sailing, Trip, Vehicle, starts_from }
 
 // A vehicle in its place on the deck.
 pub data Parked {
   vehicle: Vehicle,
-  stop: Size,
+  trip: Trip,
   lane: Lane,
   lane_number: Size,
   position_mm: Position,
@@ -14,19 +14,24 @@ pub data Parked {
 
 pub fn Parked.far_end_mm(self) -> Int { @position_mm + @vehicle.length_mm }
 
+// Says whether the two are ever in the same lane at the same time.
+fn Parked.meets(self, other: Parked) -> Bool {
+  @lane_number == other.lane_number and @trip.shares_a_leg(other.trip)
+}
+
 pub fn Parked.is_within(self, gap_mm: Millimeters, other: Parked) -> Bool {
-  @lane_number == other.lane_number
+  @meets(other)
     and @position_mm < other.far_end_mm() + gap_mm
     and other.position_mm < @far_end_mm() + gap_mm
 }
 
 pub fn Parked.blocks_exit_of(self, other: Parked) -> Bool {
-  @lane_number == other.lane_number and @position_mm < other.position_mm and @stop > other.stop
+  @meets(other) and @position_mm < other.position_mm and @trip.stop > other.trip.stop
 }
 
 // Says whether this vehicle would be in the other's way, if it were loaded first.
 pub fn Parked.blocks_entry_of(self, other: Parked) -> Bool {
-  if @lane_number != other.lane_number { return false }
+  if not @meets(other) { return false }
   if other.lane.is_drive_through() {
     @position_mm > other.position_mm
   } else {
@@ -41,7 +46,7 @@ pub fn leg_moment(deck: [Parked], leg: Size) -> i128 {
 
   var moment: i128 = 0
   for parked in deck {
-    if parked.stop >= leg { moment += parked.vehicle.moment_in(parked.lane) }
+    if parked.trip.has_leg(leg) { moment += parked.vehicle.moment_in(parked.lane) }
   }
 
   moment
@@ -54,8 +59,9 @@ pub spec fn stands_for(parked: Parked, sailing: Sailing, placement: Placement) -
     and parked.position_mm == placement.position_mm
     and parked.lane_number < sailing.lanes.size
     and parked.lane == sailing.lanes[parked.lane_number]
-    and parked.stop < sailing.ports.size
-    and sailing.ports[parked.stop] == parked.vehicle.destination
+    and parked.trip.start <= parked.trip.stop < sailing.ports.size
+    and starts_from(sailing.ports, parked.trip.start, parked.vehicle.origin)
+    and sailing.ports[parked.trip.stop] == parked.vehicle.destination
     and sailing.vehicles.has(parked.vehicle)
 }
 
@@ -64,7 +70,7 @@ pub spec fn is_known(sailing: Sailing, placement: Placement) -> Bool {
     and sailing.find_lane(placement.lane) is not none
 }
 
-// Returns the vehicles in loading order, or none if the sailing lacks one of the names.
+// Returns the vehicles in the plan's order, or none if the sailing lacks one of the names.
 pub fn park_all(sailing: Sailing, placements: [Placement]) -> List<Parked>? {
   claim (result is not none) == every placement in placements { is_known(sailing, placement) }
   claim if result is some(deck) {
@@ -78,7 +84,7 @@ pub fn park_all(sailing: Sailing, placements: [Placement]) -> List<Parked>? {
     lane = try sailing.find_lane(placement.lane)
     deck.push(Parked {
       vehicle: sailing.vehicles[vehicle],
-      stop: sailing.stops[vehicle],
+      trip: sailing.trip(vehicle),
       lane: sailing.lanes[lane],
       lane_number: lane,
       position_mm: placement.position_mm,

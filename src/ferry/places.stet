@@ -218,7 +218,7 @@ pub spec fn parks(sailing: Sailing, places: [Size], vehicles: [Size], deck: [Par
   deck.size == vehicles.size and every at, vehicle in vehicles {
     is_aboard(sailing, places, vehicle)
       and deck[at].vehicle == sailing.vehicles[vehicle]
-      and deck[at].stop == sailing.stops[vehicle]
+      and deck[at].trip == sailing.trip(vehicle)
       and deck[at].lane_number == places[vehicle]
       and deck[at].lane == sailing.lanes[places[vehicle]]
   }
@@ -230,7 +230,7 @@ pub spec fn has_lanes(sailing: Sailing, places: [Size], deck: [Parked]) -> Bool 
     sailing.find_vehicle(parked.vehicle.id) is some(number)
       and is_aboard(sailing, places, number)
       and parked.vehicle == sailing.vehicles[number]
-      and parked.stop == sailing.stops[number]
+      and parked.trip == sailing.trip(number)
       and parked.lane_number == places[number]
       and parked.lane == sailing.lanes[places[number]]
   }

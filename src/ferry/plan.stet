@@ -23,7 +23,7 @@ pub table Reason         | explanation: Str {
 pub data Ashore { vehicle: Name, reason: Reason? = none }
 
 pub data Plan {
-  aboard: List<Placement>,  // In loading order.
+  aboard: List<Placement>,  // In loading order, among those who board at the same place.
   ashore: List<Ashore> = [],
 }
 

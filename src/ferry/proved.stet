@@ -5,23 +5,25 @@ import ./plan { Plan }
 import ./rules
 import ./sailing { Sailing }
 
-spec fn covers(parked: Parked, lane_id: Str, spot_mm: Int) -> Bool {
-  parked.lane.id == lane_id
+spec fn covers(parked: Parked, leg: Int, lane_id: Str, spot_mm: Int) -> Bool {
+  parked.trip.start <= leg <= parked.trip.stop
+    and parked.lane.id == lane_id
     and parked.position_mm <= spot_mm <= parked.position_mm + parked.vehicle.length_mm
 }
 
-// No two vehicles touch, not even at the bumpers.
+// No two vehicles touch, not even at the bumpers, on any leg.
 pub proof fn nobody_is_hit(
   sailing: Sailing,
   plan: Plan,
   deck: List<Parked>,
+  leg: Int,
   lane_id: Str,
   spot_mm: Int,
 ) {
   require park_all(sailing, plan.aboard) == deck and find_faults(sailing, plan).is_empty()
   claim every i, a in deck {
     every j, b in deck {
-      if covers(a, lane_id, spot_mm) and covers(b, lane_id, spot_mm) { i == j }
+      if covers(a, leg, lane_id, spot_mm) and covers(b, leg, lane_id, spot_mm) { i == j }
     }
   }
 }
@@ -31,15 +33,36 @@ pub proof fn the_way_off_is_clear(sailing: Sailing, plan: Plan, deck: List<Parke
   require park_all(sailing, plan.aboard) == deck and find_faults(sailing, plan).is_empty()
   claim every leaving in deck {
     every staying in deck {
-      if staying.stop > leaving.stop
+      if staying.trip.stop > leaving.trip.stop
           and spot_mm <= leaving.position_mm + leaving.vehicle.length_mm {
-        not covers(staying, leaving.lane.id, spot_mm)
+        not covers(staying, leaving.trip.stop, leaving.lane.id, spot_mm)
       }
     }
   }
 }
 
-// Those who are left after any number of calls, from none to all, don't tip the ship.
+// No part of a vehicle that boarded at an earlier place, and is still aboard, is on the stretch of
+// lane that another drives on by.
+pub proof fn the_way_on_is_clear(sailing: Sailing, plan: Plan, deck: List<Parked>, spot_mm: Int) {
+  require park_all(sailing, plan.aboard) == deck and find_faults(sailing, plan).is_empty()
+  claim every boarding in deck {
+    every staying in deck {
+      if staying.trip.start < boarding.trip.start and is_on_the_way_in(boarding, spot_mm) {
+        not covers(staying, boarding.trip.start, boarding.lane.id, spot_mm)
+      }
+    }
+  }
+}
+
+spec fn is_on_the_way_in(parked: Parked, spot_mm: Int) -> Bool {
+  if parked.lane.entry is none or parked.lane.entry == parked.lane.exit {
+    spot_mm <= parked.position_mm + parked.vehicle.length_mm
+  } else {
+    spot_mm >= parked.position_mm
+  }
+}
+
+// Those who are aboard after any number of calls, from none to all, don't tip the ship.
 pub proof fn those_who_stay_are_balanced(
   sailing: Sailing,
   plan: Plan,
@@ -48,13 +71,13 @@ pub proof fn those_who_stay_are_balanced(
 ) {
   require park_all(sailing, plan.aboard) == deck and find_faults(sailing, plan).is_empty()
 
-  spec staying = deck.filter(parked => parked.stop >= calls_made)
+  spec staying = deck.filter(parked => parked.trip.start <= calls_made <= parked.trip.stop)
   spec moment = staying.sum(parked => parked.vehicle.weight_kg * parked.lane.offset_mm)
   claim -sailing.moment_limit_kg_mm <= moment <= sailing.moment_limit_kg_mm
 
   filter_sum(
     deck,
-    parked => parked.stop >= calls_made,
+    parked => parked.trip.start <= calls_made <= parked.trip.stop,
     parked => parked.vehicle.weight_kg * parked.lane.offset_mm,
   )
   prove moment == rules.moment_on(deck, calls_made)

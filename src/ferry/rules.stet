@@ -2,7 +2,7 @@
 // the lookup of names with the code that's proved against them.
 import ./parked { Parked, is_known, park_all }
 import ./plan { Ashore, Plan, Reason }
-import ./sailing { Lane, Sailing, Vehicle }
+import ./sailing { Lane, Sailing, Trip, Vehicle }
 
 pub spec fn is_safe(sailing: Sailing, plan: Plan) -> Bool {
   park_all(sailing, plan.aboard) is some(deck)
@@ -31,10 +31,19 @@ pub spec fn everyone_fits(deck: [Parked]) -> Bool {
   }
 }
 
+pub spec fn is_on_leg(trip: Trip, leg: Int) -> Bool { trip.start <= leg <= trip.stop }
+
+// Neither has driven off by the time the other boards.
+pub spec fn sail_together(a: Trip, b: Trip) -> Bool { a.start <= b.stop and b.start <= a.stop }
+
+pub spec fn share_a_lane(a: Parked, b: Parked) -> Bool {
+  a.lane_number == b.lane_number and sail_together(a.trip, b.trip)
+}
+
 pub spec fn bumpers_are_apart(deck: [Parked], gap_mm: Int) -> Bool {
   every i, a in deck {
     every j, b in deck {
-      if i != j and a.lane_number == b.lane_number {
+      if i != j and share_a_lane(a, b) {
         a.position_mm + a.vehicle.length_mm + gap_mm <= b.position_mm
           or b.position_mm + b.vehicle.length_mm + gap_mm <= a.position_mm
       }
@@ -46,23 +55,28 @@ pub spec fn bumpers_are_apart(deck: [Parked], gap_mm: Int) -> Bool {
 pub spec fn nobody_is_stuck(deck: [Parked]) -> Bool {
   every behind in deck {
     every ahead in deck {
-      if ahead.lane_number == behind.lane_number and ahead.position_mm < behind.position_mm {
-        ahead.stop <= behind.stop
+      if share_a_lane(ahead, behind) and ahead.position_mm < behind.position_mm {
+        ahead.trip.stop <= behind.trip.stop
       }
     }
   }
 }
 
-// Each lane is filled from the end that's farthest from its entry.
 pub spec fn can_be_loaded(deck: [Parked]) -> Bool {
-  every at, later in deck {
-    every earlier in deck[..at] {
-      if earlier.lane_number == later.lane_number {
-        if later.lane.entry is some(end) and end != later.lane.exit {
-          earlier.position_mm <= later.position_mm
-        } else {
-          earlier.position_mm >= later.position_mm
-        }
+  every at in 0..deck.size { has_a_way_in(deck, at) }
+}
+
+// Whoever is already in the lane is farther from its entry. Vehicles board in route order, and in
+// the deck's order at each place.
+pub spec fn has_a_way_in(deck: [Parked], at: Int) -> Bool {
+  deck.get(at) is some(later) and every earlier_at, earlier in deck {
+    if share_a_lane(earlier, later)
+        and (earlier.trip.start < later.trip.start
+          or (earlier.trip.start == later.trip.start and earlier_at < at)) {
+      if later.lane.entry is some(end) and end != later.lane.exit {
+        earlier.position_mm <= later.position_mm
+      } else {
+        earlier.position_mm >= later.position_mm
       }
     }
   }
@@ -75,7 +89,7 @@ pub spec fn is_balanced(sailing: Sailing, deck: [Parked]) -> Bool {
 }
 
 pub spec fn moment_on(deck: [Parked], leg: Int) -> Int {
-  deck.sum(parked => if parked.stop >= leg {
+  deck.sum(parked => if is_on_leg(parked.trip, leg) {
     parked.vehicle.weight_kg * parked.lane.offset_mm
   } else {
     0
@@ -127,7 +141,7 @@ pub spec fn could_replace(
   has_room(vehicle, parked.lane, taken_mm(deck, parked.lane_number, sailing.gap_mm) - freed_mm)
     and every leg in 0..sailing.ports.size {
       added = if stop >= leg { vehicle.weight_kg * parked.lane.offset_mm } else { 0 }
-      removed = if parked.stop >= leg {
+      removed = if is_on_leg(parked.trip, leg) {
         parked.vehicle.weight_kg * parked.lane.offset_mm
       } else {
         0

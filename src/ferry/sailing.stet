@@ -72,6 +72,15 @@ pub InvalidSailing is Shown {
   }
 }
 
+// The first and the last leg that a vehicle is aboard for.
+pub data Trip { start: Size, stop: Size }
+
+pub fn Trip.has_leg(self, leg: Size) -> Bool { @start <= leg <= @stop }
+
+pub fn Trip.shares_a_leg(self, other: Trip) -> Bool {
+  @start <= other.stop and other.start <= @stop
+}
+
 // A description in which each name means one thing, and each trip goes forward along the route.
 //
 // Ports are numbered from 0, and leg n is the crossing that ends at port n. A vehicle's stop is the
@@ -177,6 +186,13 @@ pub fn Sailing.new(description: Description) -> Sailing fails InvalidSailing {
     lane_numbers,
     vehicle_numbers,
   }
+}
+
+// Returns the legs that the vehicle with this number is aboard for.
+pub fn Sailing.trip(self, vehicle: Size) -> Trip {
+  proved require vehicle < @vehicles.size
+
+  Trip { start: @starts[vehicle], stop: @stops[vehicle] }
 }
 
 fn find_start(port_numbers: Map<Text, Size>, vehicle: Vehicle, stop: Size) -> Size
