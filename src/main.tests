@@ -193,3 +193,61 @@ test "a vehicle that can't reach its position at a later port is named, with the
       == unsafe_plan(["c can't reach its position at Mull, since b is in its way"])
   })
 }
+
+test "each boarding place has its own table, in route order however the plan is listed"
+    with scenarios {
+  sheet = """
+    The plan is safe: 4 aboard and 0 ashore.
+
+    Boarding at the first quay
+    Load  Vehicle  Lane  From exit (mm)  Destination
+       1  a        A              9,000  Tiree
+
+    Boarding at Mull
+    Load  Vehicle  Lane  From exit (mm)  Destination
+       1  d        A              4,500  Coll
+       2  b        A                  0  Coll
+
+    Boarding at Coll
+    Load  Vehicle  Lane  From exit (mm)  Destination
+       1  c        A                  0  Tiree
+
+    Leg to   List moment (kg·mm)
+    Mull                       0
+    Coll                       0
+    Tiree                      0
+    (limit)            3,000,000
+    """
+  with_tool(() => {
+    write_route(13_000, "stern", [
+      ("a", "quay", "Tiree"),
+      ("b", "Mull", "Coll"),
+      ("c", "Coll", "Tiree"),
+      ("d", "Mull", "Coll"),
+    ])
+    expect check_route([("c", 0), ("d", 4500), ("a", 9000), ("b", 0)])
+      == CommandResult { stdout: "{sheet}\n" }
+  })
+}
+
+fn headings(checked: CommandResult) -> List<Text> {
+  checked.stdout.lines().filter(line => line.starts_with("Boarding")).map(line => copy line)
+}
+
+test "a place where nobody boards has no table, and an origin ashore still gives headings"
+    with scenarios {
+  with_tool(() => {
+    write_route(4000, "stern", [("a", "quay", "Mull"), ("b", "Mull", "Tiree")])
+    expect headings(check_route([("a", 0)], ["b"])) == ["Boarding at the first quay"]
+    expect headings(check_route([("b", 0)], ["a"])) == ["Boarding at Mull"]
+  })
+}
+
+test "a port's name can't send control characters to the terminal in a heading" with scenarios {
+  with_tool(() => {
+    write_route(4000, "stern", [("b", "Mull", "Tiree")])
+    route = scenarios.read_file("route.json") else panic("it was just written")
+    write_file("route.json", route.replace("Mull", `\u001b[2J\n`))
+    expect headings(check_route([("b", 0)])) == ["Boarding at \u{fffd}[2J\u{fffd}"]
+  })
+}

@@ -1,5 +1,5 @@
 // What the command prints. None of it ends with a line break.
-import ferry { Fault, Plan, Sailing }
+import ferry { Fault, Placement, Plan, Sailing }
 import json
 import printf
 import unicode
@@ -25,17 +25,43 @@ pub fn loading_sheet(sailing: Sailing, plan: Plan) -> Text {
   var sections: List<Text> = [
     "The plan is safe: {plan.aboard.size} aboard and {plan.ashore.size} ashore.\n",
   ]
-  if not plan.aboard.is_empty() { sections.push(aboard_table(sailing, plan)) }
+  sections.append(loading_tables(sailing, plan))
   if not plan.ashore.is_empty() { sections.push(ashore_table(sailing, plan)) }
   sections.push(moment_table(sailing, plan))
   sections.join("\n").trim_end()
 }
 
-fn aboard_table(sailing: Sailing, plan: Plan) -> Text {
+// Returns a table for each place where someone boards, in route order.
+fn loading_tables(sailing: Sailing, plan: Plan) -> List<Text> {
+  var boarding = List.filled(sailing.ports.size, List<Placement>())
+  for placed in plan.aboard {
+    boarding[sailing.starts[booking_of(sailing, placed)]].push(placed)
+  }
+
+  var tables = List<Text>()
+  for leg, placements in boarding {
+    if placements.is_empty() { continue }
+    place = if leg == 0 {
+      "the first quay"
+    } else {
+      printf.replace_control_chars(sailing.ports[leg - 1])
+    }
+
+    heading = if sailing.has_pickups { "Boarding at {place}\n" } else { "" }
+    tables.push(heading + aboard_table(sailing, placements))
+  }
+
+  tables
+}
+
+fn booking_of(sailing: Sailing, placed: Placement) -> Size {
+  sailing.find_vehicle(placed.vehicle) else panic("a safe plan has no unknown vehicle")
+}
+
+fn aboard_table(sailing: Sailing, placements: [Placement]) -> Text {
   var rows: List<List<Text>> = [["Load", "Vehicle", "Lane", "From exit (mm)", "Destination"]]
-  for turn, placed in plan.aboard {
-    vehicle = sailing.find_vehicle(placed.vehicle) else panic("a safe plan has no unknown vehicle")
-    destination = sailing.vehicles[vehicle].destination
+  for turn, placed in placements {
+    destination = sailing.vehicles[booking_of(sailing, placed)].destination
     rows.push([
       "{turn + 1}",
       placed.vehicle,
