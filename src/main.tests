@@ -251,3 +251,11 @@ test "a port's name can't send control characters to the terminal in a heading" 
     expect headings(check_route([("b", 0)])) == ["Boarding at \u{fffd}[2J\u{fffd}"]
   })
 }
+
+test "the sheet says when a vehicle is blocked" with scenarios {
+  with_tool(() => {
+    write_route(20_000, "stern", [("a", "quay", "Coll"), ("b", "Mull", "Tiree")])
+    expect check_route([("a", 0)], ["b"]).stdout
+      .contains("b       there's length free, but it would block or be blocked\n")
+  })
+}

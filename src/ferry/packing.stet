@@ -72,7 +72,7 @@ proof fn no_reason_means_it_can_join(
     sailing,
     deck,
     sailing.vehicles[vehicle],
-    sailing.stops[vehicle],
+    sailing.trip(vehicle),
     none,
   ) {
     can_join(sailing, places, vehicle)
@@ -80,12 +80,12 @@ proof fn no_reason_means_it_can_join(
 
   booking = sailing.vehicles[vehicle]
   prove every number, lane in sailing.lanes {
-    if rules.has_room(booking, lane, rules.taken_mm(deck, number, sailing.gap_mm))
+    if rules.has_room(sailing, deck, booking, sailing.trip(vehicle), number)
         and not rules.would_tip(
           sailing,
           deck,
           booking.weight_kg * lane.offset_mm,
-          sailing.stops[vehicle],
+          sailing.trip(vehicle),
         ) {
       can_sail(sailing, places.with_item_at(vehicle, number))
     }

@@ -1,9 +1,21 @@
-// Works out whether vehicles can share a lane by trying orders from its exit. It shares no code with
-// the library's lineups.
-import ./sailing { Lane }
+// Works out whether vehicles can share a lane by trying orders from its exit. It shares no code
+// with the library's lineups.
+import ./sailing { Lane, Sailing, Vehicle }
 
 // A vehicle that boards after `boards` calls, and drives off at call number `leaves`.
 pub data Visit { boards: Int, leaves: Int, length_mm: Int }
+
+pub fn visit_of(sailing: Sailing, vehicle: Vehicle) -> Visit {
+  var boards = 0, leaves = 0
+  for at, port in sailing.ports {
+    if vehicle.origin == port { boards = at + 1 }
+    if vehicle.destination == port { leaves = at + 1 }
+  }
+
+  Visit { boards, leaves, length_mm: vehicle.length_mm }
+}
+
+pub fn Visit.sails(self, leg: Int) -> Bool { @boards <= leg < @leaves }
 
 pub fn can_share(lane: Lane, gap_mm: Int, visits: [Visit]) -> Bool {
   can_follow(lane, gap_mm, [], visits)
@@ -34,7 +46,9 @@ fn can_follow(lane: Lane, gap_mm: Int, parked: [(Visit, Int)], waiting: [Visit])
   false
 }
 
-pub fn are_together(a: Visit, b: Visit) -> Bool { max(a.boards, b.boards) < min(a.leaves, b.leaves) }
+pub fn are_together(a: Visit, b: Visit) -> Bool {
+  max(a.boards, b.boards) < min(a.leaves, b.leaves)
+}
 
 // Says whether neither is in the other's way, when `a` is nearer to the exit than `b`.
 pub fn may_be_ahead(lane: Lane, a: Visit, b: Visit) -> Bool {

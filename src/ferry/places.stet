@@ -241,6 +241,6 @@ pub spec fn has_totals(sailing: Sailing, places: [Size], deck: [Parked]) -> Bool
     rules.moment_on(deck, leg) == leg_load(sailing, places, leg)
   })
     and every lane in 0..sailing.lanes.size {
-      rules.taken_mm(deck, lane, sailing.gap_mm) == lane_load(sailing, places, lane)
+      rules.taken_mm(deck, lane, 0, sailing.gap_mm) == lane_load(sailing, places, lane)
     }
 }

@@ -14,6 +14,7 @@ pub data Placement {
 pub table Reason         | explanation: Str {
   too_tall               | "it's too tall for every lane"
   too_long               | "it's too long for every lane that's high enough"
+  blocked                | "there's length free, but it would block or be blocked"
   no_room                | "the lanes that it fits are too full"
   unbalanced             | "wherever there's room, it would put the list over the limit"
   no_room_and_unbalanced | "the lanes that it fits are too full, and it would tip the ship in each"

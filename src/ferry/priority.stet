@@ -51,15 +51,15 @@ pub proof fn no_displacing_means_no_jumping(
 
   prove takes_just(sailing, plan, places)
   prove every at, vehicle in sailing.vehicles {
-    every parked in deck {
+    every spot, parked in deck {
       if not is_aboard(sailing, places, at)
           and sailing.find_vehicle(parked.vehicle.id) is some(later)
           and later > at {
-        not rules.could_replace(sailing, deck, vehicle, sailing.stops[at], parked)
+        not rules.could_replace(sailing, deck, vehicle, sailing.trip(at), spot)
       }
     }
   } by {
-    replacing_is_displacing(sailing, places, deck, at, parked)
+    replacing_is_displacing(sailing, places, deck, at, spot)
   }
 }
 
@@ -68,22 +68,17 @@ proof fn replacing_is_displacing(
   places: [Size],
   deck: [Parked],
   vehicle: Int,
-  parked: Parked,
+  at: Int,
 ) {
-  require can_sail(sailing, places),
-    has_lanes(sailing, places, [parked]),
+  require 0 <= at < deck.size,
+    can_sail(sailing, places),
+    has_lanes(sailing, places, deck),
     has_totals(sailing, places, deck)
   require 0 <= vehicle < places.size, not is_aboard(sailing, places, vehicle)
 
-  spec later = sailing.find_vehicle(parked.vehicle.id) else 0
+  spec later = sailing.find_vehicle(deck[at].vehicle.id) else 0
   claim if vehicle < later
-      and rules.could_replace(
-        sailing,
-        deck,
-        sailing.vehicles[vehicle],
-        sailing.stops[vehicle],
-        parked,
-      ) {
+      and rules.could_replace(sailing, deck, sailing.vehicles[vehicle], sailing.trip(vehicle), at) {
     can_displace(sailing, places, vehicle, later)
   }
 
@@ -116,10 +111,10 @@ proof fn safe_plan_can_sail(sailing: Sailing, plan: Plan) {
     prove takes_just(sailing, plan, places)
     totals_agree(sailing, places, vehicles, deck)
     prove every number, lane in sailing.lanes {
-      rules.taken_mm(deck, number, sailing.gap_mm) <= lane.length_mm + sailing.gap_mm
+      rules.taken_mm(deck, number, 0, sailing.gap_mm) <= lane.length_mm + sailing.gap_mm
     } by {
       spaces_do_not_overlap(deck, number, sailing.gap_mm, lane.length_mm + sailing.gap_mm)
-      prove rules.taken_mm(deck, number, sailing.gap_mm)
+      prove rules.taken_mm(deck, number, 0, sailing.gap_mm)
         == taken_up_to(deck, number, sailing.gap_mm, lane.length_mm + sailing.gap_mm)
     }
   }

@@ -1,8 +1,9 @@
 // Says why a vehicle can't join the ones that a plan puts aboard.
+import ./lineup { Lineup, Stay, add_lengths }
 import ./parked { Parked, leg_moment, park_all }
 import ./plan { Ashore, Plan, Reason }
 import ./rules
-import ./sailing { Millimeters, Sailing, Vehicle }
+import ./sailing { Sailing, Trip, Vehicle }
 
 // Returns the plan with its reasons worked out afresh, or none if it has an unknown name.
 pub fn with_reasons(sailing: Sailing, plan: Plan) -> Plan? {
@@ -15,7 +16,8 @@ pub fn with_reasons(sailing: Sailing, plan: Plan) -> Plan? {
   load = Load {
     sailing,
     deck,
-    taken_mm: List.filled_by(sailing.lanes.size, lane => taken_in(deck, lane, sailing.gap_mm)),
+    lineups: List.filled_by(sailing.lanes.size, lane => lineup_of(sailing, deck, lane)),
+    taken_mm: List.filled_by(sailing.lanes.size, lane => taken_in(sailing, deck, lane)),
     moments: List.filled_by(sailing.ports.size, leg => leg_moment(deck, leg)),
   }
 
@@ -26,7 +28,7 @@ pub fn with_reasons(sailing: Sailing, plan: Plan) -> Plan? {
     invariant every done in ashore { rules.is_explained(sailing, deck, done) }
 
     number = try sailing.find_vehicle(left.vehicle)
-    reason = load.reason_against(sailing.vehicles[number], sailing.stops[number])
+    reason = load.reason_against(sailing.vehicles[number], sailing.trip(number))
     ashore.push(Ashore { vehicle: left.vehicle, reason })
   }
 
@@ -34,54 +36,101 @@ pub fn with_reasons(sailing: Sailing, plan: Plan) -> Plan? {
 }
 
 // The totals of what's aboard, which are worked out once for all the vehicles ashore.
-type Load { sailing: read Sailing, deck: [Parked], taken_mm: List<Int>, moments: List<i128> }
-  claim @taken_mm.size == @sailing.lanes.size and @moments.size == @sailing.ports.size
-  claim every lane, taken in @taken_mm { taken == rules.taken_mm(@deck, lane, @sailing.gap_mm) }
+type Load {
+  sailing: read Sailing,
+  deck: [Parked],
+  lineups: List<Lineup>,      // By lane.
+  taken_mm: List<List<Int>>,  // By lane and then by leg.
+  moments: List<i128>,        // By leg.
+}
+  claim @lineups.size == @sailing.lanes.size and @taken_mm.size == @sailing.lanes.size
+  claim @moments.size == @sailing.ports.size
+  claim every lane, by_leg in @taken_mm {
+    by_leg.size == @sailing.ports.size
+      and every leg, taken in by_leg { taken == rules.taken_mm(@deck, lane, leg, @sailing.gap_mm) }
+  }
   claim every leg, moment in @moments { moment == rules.moment_on(@deck, leg) }
   claim every moment in @moments { -(1 << 120) <= moment <= 1 << 120 }
 
-// Returns how much of a lane is taken, with a gap after each vehicle.
-fn taken_in(deck: [Parked], lane_number: Size, gap_mm: Millimeters) -> Int {
-  claim result == rules.taken_mm(deck, lane_number, gap_mm)
+fn lineup_of(sailing: Sailing, deck: [Parked], lane: Size) -> Lineup {
+  proved require lane < sailing.lanes.size
 
-  deck.sum(parked => if parked.lane_number == lane_number {
-    parked.vehicle.length_mm + gap_mm
-  } else {
-    0
-  })
+  var lineup = Lineup(sailing.lanes[lane], sailing.gap_mm, sailing.has_pickups)
+  for parked in deck {
+    if parked.lane_number != lane { continue }
+    lineup.add(Stay { trip: parked.trip, space_mm: parked.vehicle.length_mm + sailing.gap_mm })
+  }
+
+  lineup
+}
+
+// Returns how much of a lane is taken on each leg, with a gap after each vehicle.
+fn taken_in(sailing: Sailing, deck: [Parked], lane: Size) -> List<Int> {
+  proved require every parked in deck { parked.trip.stop < sailing.ports.size }
+  claim result.size == sailing.ports.size
+  claim every leg, taken in result { taken == rules.taken_mm(deck, lane, leg, sailing.gap_mm) }
+
+  var taken_mm = List.filled(sailing.ports.size, 0)
+  for parked in deck {
+    if parked.lane_number != lane { continue }
+    for leg in parked.trip.start..parked.trip.stop + 1 {
+      taken_mm[leg] = add_lengths(taken_mm[leg], parked.vehicle.length_mm + sailing.gap_mm)
+    }
+  }
+
+  taken_mm
 }
 
 // Returns none if the vehicle could board.
-fn Load.reason_against(self, vehicle: Vehicle, stop: Size) -> Reason? {
-  proved require stop < @sailing.ports.size
-  claim rules.is_true_reason(@sailing, @deck, vehicle, stop, result)
+fn Load.reason_against(self, vehicle: Vehicle, trip: Trip) -> Reason? {
+  proved require trip.start <= trip.stop < @sailing.ports.size
+  claim rules.is_true_reason(@sailing, @deck, vehicle, trip, result)
 
-  var clears_a_lane = false, suits_a_lane = false, finds_room = false, finds_balance = false
+  var clears_a_lane = false, suits_a_lane = false
+  var finds_length = false, finds_room = false, finds_balance = false
   for number, lane in @sailing.lanes {
-    invariant finds_room
-      == any at, seen in @sailing.lanes[..number] { rules.has_room(vehicle, seen, @taken_mm[at]) }
-
     if vehicle.height_mm > lane.headroom_mm { continue }
     clears_a_lane = true
     if vehicle.length_mm > lane.length_mm { continue }
     suits_a_lane = true
 
-    has_room = @taken_mm[number] <= lane.length_mm - vehicle.length_mm
-    is_balanced = not @would_tip(vehicle.moment_in(lane), stop)
+    has_room = @has_room(vehicle, trip, number)
+    is_balanced = not @would_tip(vehicle.moment_in(lane), trip)
     if has_room and is_balanced { return none }
     if has_room { finds_room = true }
+    if @has_length(vehicle, trip, number) { finds_length = true }
     if is_balanced { finds_balance = true }
   }
 
   if not clears_a_lane { return :too_tall }
   if not suits_a_lane { return :too_long }
   if finds_room { return :unbalanced }
+  if finds_length { return :blocked }
   if finds_balance { :no_room } else { :no_room_and_unbalanced }
 }
 
-fn Load.would_tip(self, added: Int, stop: Size) -> Bool {
-  proved require stop < @sailing.ports.size
-  claim result == rules.would_tip(@sailing, @deck, added, stop)
+fn Load.has_room(self, vehicle: Vehicle, trip: Trip, lane: Size) -> Bool {
+  proved require lane < @sailing.lanes.size and rules.suits(vehicle, @sailing.lanes[lane])
+  proved require trip.start <= trip.stop < @sailing.ports.size
+  claim result == rules.has_room(@sailing, @deck, vehicle, trip, lane)
 
-  @moments[..stop + 1].any(moment => (moment + added).abs() > @sailing.moment_limit_kg_mm)
+  @lineups[lane].misfit_with(Stay { trip, space_mm: vehicle.length_mm + @sailing.gap_mm }) == 0
+}
+
+fn Load.has_length(self, vehicle: Vehicle, trip: Trip, lane: Size) -> Bool {
+  proved require lane < @sailing.lanes.size and rules.suits(vehicle, @sailing.lanes[lane])
+  proved require trip.start <= trip.stop < @sailing.ports.size
+  claim result == rules.has_length(@sailing, @deck, vehicle, trip, lane)
+
+  most_mm = @sailing.lanes[lane].length_mm - vehicle.length_mm
+  @taken_mm[lane][trip.start..trip.stop + 1].all(taken => taken <= most_mm)
+}
+
+fn Load.would_tip(self, added: Int, trip: Trip) -> Bool {
+  proved require trip.start <= trip.stop < @sailing.ports.size
+  claim result == rules.would_tip(@sailing, @deck, added, trip)
+
+  @moments[trip.start..trip.stop + 1].any(
+    moment => (moment + added).abs() > @sailing.moment_limit_kg_mm
+  )
 }

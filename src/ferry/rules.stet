@@ -1,8 +1,9 @@
 // What makes a plan safe, and a reason true. These definitions are only for claims, and share only
 // the lookup of names with the code that's proved against them.
+import ./lineup { Stay }
 import ./parked { Parked, is_known, park_all }
 import ./plan { Ashore, Plan, Reason }
-import ./sailing { Lane, Sailing, Trip, Vehicle }
+import ./sailing { Lane, Millimeters, Sailing, Trip, Vehicle }
 
 pub spec fn is_safe(sailing: Sailing, plan: Plan) -> Bool {
   park_all(sailing, plan.aboard) is some(deck)
@@ -119,12 +120,12 @@ pub spec fn is_no_fairer(sailing: Sailing, other: Plan, plan: Plan) -> Bool {
 
 // Nobody is left ashore who could take the lane of a later booking, in its stead.
 pub spec fn nobody_jumps_the_queue(sailing: Sailing, plan: Plan) -> Bool {
-  park_all(sailing, plan.aboard) is some(deck) and every at, vehicle in sailing.vehicles {
-    every parked in deck {
+  park_all(sailing, plan.aboard) is some(deck) and every number, vehicle in sailing.vehicles {
+    every at, parked in deck {
       if not takes(plan, vehicle)
-          and sailing.find_vehicle(parked.vehicle.id) is some(number)
-          and number > at {
-        not could_replace(sailing, deck, vehicle, sailing.stops[at], parked)
+          and sailing.find_vehicle(parked.vehicle.id) is some(later)
+          and later > number {
+        not could_replace(sailing, deck, vehicle, sailing.trip(number), at)
       }
     }
   }
@@ -134,13 +135,16 @@ pub spec fn could_replace(
   sailing: Sailing,
   deck: [Parked],
   vehicle: Vehicle,
-  stop: Int,
-  parked: Parked,
+  trip: Trip,
+  at: Int,
 ) -> Bool {
-  freed_mm = parked.vehicle.length_mm + sailing.gap_mm
-  has_room(vehicle, parked.lane, taken_mm(deck, parked.lane_number, sailing.gap_mm) - freed_mm)
+  parked = deck.get(at) else return false
+  stays = stays_in(deck, parked.lane_number, sailing.gap_mm)
+  stay = Stay { trip, space_mm: vehicle.length_mm + sailing.gap_mm }
+  suits(vehicle, parked.lane)
+    and could_park(stays.with_item_at(at, stay), parked.lane, sailing.gap_mm)
     and every leg in 0..sailing.ports.size {
-      added = if stop >= leg { vehicle.weight_kg * parked.lane.offset_mm } else { 0 }
+      added = if is_on_leg(trip, leg) { vehicle.weight_kg * parked.lane.offset_mm } else { 0 }
       removed = if is_on_leg(parked.trip, leg) {
         parked.vehicle.weight_kg * parked.lane.offset_mm
       } else {
@@ -174,7 +178,7 @@ pub spec fn reasons_are_true(sailing: Sailing, plan: Plan) -> Bool {
 
 pub spec fn is_explained(sailing: Sailing, deck: [Parked], left: Ashore) -> Bool {
   sailing.find_vehicle(left.vehicle) is some(number)
-    and is_true_reason(sailing, deck, sailing.vehicles[number], sailing.stops[number], left.reason)
+    and is_true_reason(sailing, deck, sailing.vehicles[number], sailing.trip(number), left.reason)
 }
 
 // Each reason rules out the others, and having none means that the vehicle could board.
@@ -182,49 +186,125 @@ pub spec fn is_true_reason(
   sailing: Sailing,
   deck: [Parked],
   vehicle: Vehicle,
-  stop: Int,
+  trip: Trip,
   reason: Reason?,
 ) -> Bool {
   clears_a_lane = any lane in sailing.lanes { vehicle.height_mm <= lane.headroom_mm }
-  suits_a_lane = any lane in sailing.lanes { has_room(vehicle, lane, 0) }
+  suits_a_lane = any lane in sailing.lanes { suits(vehicle, lane) }
   balances_in_a_lane = any lane in sailing.lanes {
-    has_room(vehicle, lane, 0)
-      and not would_tip(sailing, deck, vehicle.weight_kg * lane.offset_mm, stop)
+    suits(vehicle, lane) and not would_tip(sailing, deck, vehicle.weight_kg * lane.offset_mm, trip)
   }
 
-  finds_room = any number, lane in sailing.lanes {
-    has_room(vehicle, lane, taken_mm(deck, number, sailing.gap_mm))
+  finds_length = any number in 0..sailing.lanes.size {
+    has_length(sailing, deck, vehicle, trip, number)
+  }
+
+  finds_room = any number in 0..sailing.lanes.size {
+    has_room(sailing, deck, vehicle, trip, number)
   }
 
   could_board = any number, lane in sailing.lanes {
-    has_room(vehicle, lane, taken_mm(deck, number, sailing.gap_mm))
-      and not would_tip(sailing, deck, vehicle.weight_kg * lane.offset_mm, stop)
+    has_room(sailing, deck, vehicle, trip, number)
+      and not would_tip(sailing, deck, vehicle.weight_kg * lane.offset_mm, trip)
   }
 
+  is_full = not finds_room and not finds_length
   match reason {
     some(:too_tall) => not clears_a_lane
     some(:too_long) => clears_a_lane and not suits_a_lane
-    some(:no_room) => balances_in_a_lane and not finds_room
+    some(:blocked) => finds_length and not finds_room
+    some(:no_room) => is_full and balances_in_a_lane
     some(:unbalanced) => finds_room and not could_board
-    some(:no_room_and_unbalanced) => suits_a_lane and not finds_room and not balances_in_a_lane
+    some(:no_room_and_unbalanced) => is_full and suits_a_lane and not balances_in_a_lane
     none => could_board
   }
 }
 
-pub spec fn has_room(vehicle: Vehicle, lane: Lane, taken: Int) -> Bool {
-  vehicle.height_mm <= lane.headroom_mm and taken + vehicle.length_mm <= lane.length_mm
+pub spec fn suits(vehicle: Vehicle, lane: Lane) -> Bool {
+  vehicle.height_mm <= lane.headroom_mm and vehicle.length_mm <= lane.length_mm
 }
 
-pub spec fn would_tip(sailing: Sailing, deck: [Parked], added: Int, stop: Int) -> Bool {
-  any leg in 0..=stop {
+// The vehicle and all the lane's others could be parked there, at whatever positions.
+pub spec fn has_room(
+  sailing: Sailing,
+  deck: [Parked],
+  vehicle: Vehicle,
+  trip: Trip,
+  number: Int,
+) -> Bool {
+  lane = sailing.lanes.get(number) else return false
+  stay = Stay { trip, space_mm: vehicle.length_mm + sailing.gap_mm }
+  suits(vehicle, lane)
+    and could_park(stays_in(deck, number, sailing.gap_mm) + [stay], lane, sailing.gap_mm)
+}
+
+// The lane has enough length free on every leg of the trip, whoever would be in the way.
+pub spec fn has_length(
+  sailing: Sailing,
+  deck: [Parked],
+  vehicle: Vehicle,
+  trip: Trip,
+  number: Int,
+) -> Bool {
+  lane = sailing.lanes.get(number) else return false
+  suits(vehicle, lane) and every leg in trip.start..trip.stop + 1 {
+    taken_mm(deck, number, leg, sailing.gap_mm) + vehicle.length_mm <= lane.length_mm
+  }
+}
+
+pub spec fn would_tip(sailing: Sailing, deck: [Parked], added: Int, trip: Trip) -> Bool {
+  any leg in trip.start..trip.stop + 1 {
     not (-sailing.moment_limit_kg_mm <= moment_on(deck, leg) + added <= sailing.moment_limit_kg_mm)
   }
 }
 
-pub spec fn taken_mm(deck: [Parked], lane_number: Int, gap_mm: Int) -> Int {
-  deck.sum(parked => if parked.lane_number == lane_number {
+pub spec fn taken_mm(deck: [Parked], lane_number: Int, leg: Int, gap_mm: Int) -> Int {
+  deck.sum(parked => if parked.lane_number == lane_number and is_on_leg(parked.trip, leg) {
     parked.vehicle.length_mm + gap_mm
   } else {
     0
   })
+}
+
+// What each vehicle on the deck needs of this lane, which is no space if it's in another.
+pub spec fn stays_in(deck: [Parked], lane_number: Int, gap_mm: Millimeters) -> [Stay] {
+  deck.map(parked => Stay {
+    trip: parked.trip,
+    space_mm: if parked.lane_number == lane_number { parked.vehicle.length_mm + gap_mm } else { 0 },
+  })
+}
+
+pub spec data Parking { positions_mm: List<Int> }
+
+pub spec fn could_park(stays: [Stay], lane: Lane, gap_mm: Int) -> Bool {
+  any parking: Parking { is_parking(stays, parking.positions_mm, lane, gap_mm) }
+}
+
+// At these positions everyone is inside the lane, and of any two who sail together, one is ahead.
+pub spec fn is_parking(stays: [Stay], positions_mm: [Int], lane: Lane, gap_mm: Int) -> Bool {
+  positions_mm.size == stays.size
+    and (every at, stay in stays {
+      if stay.space_mm > 0 {
+        0 <= positions_mm[at] and positions_mm[at] + stay.space_mm <= lane.length_mm + gap_mm
+      }
+    })
+    and every i, a in stays {
+      every j, b in stays {
+        if i != j and a.space_mm > 0 and b.space_mm > 0 and sail_together(a.trip, b.trip) {
+          is_ahead(lane, a, positions_mm[i], b, positions_mm[j])
+            or is_ahead(lane, b, positions_mm[j], a, positions_mm[i])
+        }
+      }
+    }
+}
+
+// `a` is nearer to the exit than `b`, with the gap between them, and neither has to pass the other.
+pub spec fn is_ahead(lane: Lane, a: Stay, a_mm: Int, b: Stay, b_mm: Int) -> Bool {
+  a_mm + a.space_mm <= b_mm
+    and a.trip.stop <= b.trip.stop
+    and if lane.entry is some(end) and end != lane.exit {
+      a.trip.start <= b.trip.start
+    } else {
+      a.trip.start >= b.trip.start
+    }
 }

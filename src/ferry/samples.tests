@@ -55,7 +55,7 @@ pub fn plan_of(aboard: [(Str, Str, Int)], ashore: [Str] = []) -> Plan {
 pub type Grade = Int where 0 <= it <= 2
 pub type Side = Int where -2 <= it <= 2
 pub data SmallLane { length: Grade, headroom: Grade, side: Side, exit: End, entry: End? }
-pub data SmallVehicle { length: Grade, height: Grade, weight: Grade, stop: Grade }
+pub data SmallVehicle { length: Grade, height: Grade, weight: Grade, start: Grade, stop: Grade }
 
 pub data SmallSailing {
   first_lane: SmallLane,
@@ -65,7 +65,7 @@ pub data SmallSailing {
   gap: Grade,
 } where other_lanes.size <= 2 and vehicles.size <= 6
 
-pub fn SmallSailing.build(self) -> Sailing {
+pub fn SmallSailing.build(self, has_pickups: Bool = false) -> Sailing {
   gap_mm = [500, 1, 2500][@gap]
   var lanes = List<Lane>(), vehicles = List<Vehicle>()
   for number, small in [@first_lane] + @other_lanes {
@@ -80,12 +80,19 @@ pub fn SmallSailing.build(self) -> Sailing {
   }
 
   for number, small in @vehicles {
+    (start, stop) = if has_pickups {
+      (min(small.start, small.stop), max(small.start, small.stop))
+    } else {
+      (0, small.stop)
+    }
+
     vehicles.push(Vehicle {
       id: "V{number}",
       length_mm: [4000, 5500, 10_000][small.length],
       height_mm: [1500, 2000, 4200][small.height],
       weight_kg: [1000, 2000, 5000][small.weight],
-      destination: ["Mull", "Coll", "Tiree"][small.stop],
+      destination: ["Mull", "Coll", "Tiree"][stop],
+      origin: if start == 0 { none } else { some(copy ["Mull", "Coll"][start - 1]) },
     })
   }
 

@@ -113,10 +113,10 @@ pub proof fn totals_agree(sailing: Sailing, places: [Size], vehicles: [Size], de
   }
 
   prove every lane in 0..sailing.lanes.size {
-    rules.taken_mm(deck, lane, sailing.gap_mm) == lane_load(sailing, places, lane)
+    rules.taken_mm(deck, lane, 0, sailing.gap_mm) == lane_load(sailing, places, lane)
   } by {
     sum_over_numbers(vehicles, places.size, vehicle => space_in(sailing, places, vehicle, lane))
-    prove rules.taken_mm(deck, lane, sailing.gap_mm)
+    prove rules.taken_mm(deck, lane, 0, sailing.gap_mm)
       == vehicles.sum(vehicle => space_in(sailing, places, vehicle, lane))
   }
 }
