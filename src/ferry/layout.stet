@@ -1,6 +1,7 @@
 // Turns a choice of lanes into positions and a loading order.
 part proofs/layout
 
+import ./lineup { Stay, park }
 import ./parked { Parked, park_all }
 import ./places {
   has_lanes, has_totals, is_aboard, is_arrangement, lane_load, lanes_hold, parks, space_in,
@@ -8,10 +9,10 @@ import ./places {
 }
 import ./plan { Placement }
 import ./rules
-import ./sailing { Sailing }
+import ./sailing { Sailing, Trip }
 import ./stowage { Stowage, occupants_are_listed_once }
 
-data Queued { vehicle: Size, position_mm: Int, moment: Int }
+data Queued { vehicle: Size, trip: Trip, position_mm: Int, moment: Int }
 
 // The deck keeps the rules on fit, gaps, exits and loading, and has the lanes and totals that the
 // search saw.
@@ -46,8 +47,8 @@ pub fn lay_out(stowage: Stowage) -> List<Placement> {
   placements
 }
 
-// The lanes take turns so that the ship stays near upright at the quay: whichever lane's next
-// vehicle leaves the smallest moment goes next.
+// Vehicles board in route order. At each place the lanes take turns so that the ship stays near
+// upright: whichever lane's next vehicle leaves the smallest moment goes next.
 fn loading_order(stowage: Stowage) -> List<Queued> {
   spec sailing = stowage.sailing
   spec places = stowage.place_of
@@ -55,7 +56,7 @@ fn loading_order(stowage: Stowage) -> List<Queued> {
   claim is_loading_order(sailing, places, result)
 
   var queues = List.filled_by(stowage.ashore(), lane => queue_for(stowage, lane))
-  var order = List<Queued>(), moment: i128 = 0
+  var order = List<Queued>(), moments = List.filled(stowage.sailing.ports.size, i128(0))
   loop {
     invariant queues.size == sailing.lanes.size
     invariant every lane, queue in queues { is_queue(sailing, places, lane, queue) }
@@ -75,26 +76,26 @@ fn loading_order(stowage: Stowage) -> List<Queued> {
 
     decreases queues.sum(queue => queue.size)
 
-    lane = next_lane(queues, moment) else return order
+    lane = next_lane(queues, moments) else return order
     next = queues[lane].pop() else panic("the next lane has a queue")
-    moment += next.moment
+    for leg in next.trip.start..next.trip.stop + 1 { moments[leg] += next.moment }
     order.push(next)
   }
 }
 
 // Returns none once every queue is empty.
-fn next_lane(queues: [List<Queued>], moment: i128) -> Size? {
+fn next_lane(queues: [List<Queued>], moments: [i128]) -> Size? {
   claim if result is some(lane) {
     lane < queues.size and not queues[lane].is_empty()
   } else {
     every queue in queues { queue.is_empty() }
   }
 
-  var best: Size? = none, least: i128 = 0
+  var best: Size? = none, least: (Size, i128) = (0, 0)
   for lane, queue in queues {
     next = queue.last() else continue
-    left = (moment + next.moment).abs()
-    if best is none or left < least { (best, least) = (some(lane), left) }
+    turn = (next.trip.start, (moments[next.trip.start] + next.moment).abs())
+    if best is none or turn < least { (best, least) = (some(lane), turn) }
   }
 
   best
@@ -109,12 +110,12 @@ fn queue_for(stowage: Stowage, lane: Size) -> List<Queued> {
     if place == lane { times_in(result, vehicle) == 1 }
   }
 
-  var queue = line_up(stowage, lane)
-  if stowage.sailing.lanes[lane].is_drive_through() { queue.reverse() }
-  queue
+  toward_entry = if stowage.sailing.lanes[lane].is_drive_through() { 1 } else { -1 }
+  line_up(stowage, lane)
+    .sorted_by(queued => (-queued.trip.start, -toward_entry * queued.position_mm))
 }
 
-// Lines a lane's vehicles up from its exit in the order of their ports.
+// Returns a lane's vehicles in booking order, each as near the exit as it can be.
 fn line_up(stowage: Stowage, lane: Size) -> List<Queued> {
   spec places = stowage.place_of
   proved require lanes_hold(stowage.sailing, places) and lane < stowage.ashore()
@@ -122,37 +123,19 @@ fn line_up(stowage: Stowage, lane: Size) -> List<Queued> {
     fits(stowage.sailing, places, queued) and places[queued.vehicle] == lane
   }
 
-  claim every j, behind in result {
-    every i in 0..j { is_ahead(stowage.sailing, result[i], behind) }
-  }
-
   claim every vehicle, place in places {
     if place == lane { times_in(result, vehicle) == 1 }
   }
 
   sailing = stowage.sailing
-  vehicles = stowage.occupants[lane].sorted_by(vehicle => (sailing.stops[vehicle], vehicle))
+  vehicles = stowage.occupants[lane].sorted()
   proof occupants_are_listed_once(stowage, lane, vehicles)
-  proof sum_over_numbers(vehicles, places.size, vehicle => space_in(sailing, places, vehicle, lane))
-  prove vehicles.sum(vehicle => space_of(sailing, vehicle)) == lane_load(sailing, places, lane)
-
-  var line = List<Queued>(), position_mm = 0
-  for at, vehicle in vehicles {
-    invariant line.map(queued => queued.vehicle) == vehicles[..at]
-    invariant position_mm == vehicles[..at].sum(done => space_of(sailing, done))
-    invariant every queued in line {
-      0 <= queued.position_mm
-        and queued.position_mm + space_of(sailing, queued.vehicle) <= position_mm
-    }
-
-    invariant every j, behind in line {
-      every i in 0..j { is_ahead(sailing, line[i], behind) }
-    }
-
-    moment = sailing.vehicles[vehicle].moment_in(sailing.lanes[lane])
-    line.push(Queued { vehicle, position_mm, moment })
-    position_mm += stowage.space_mm(vehicle)
-  }
-
-  line
+  stays = vehicles.map(vehicle => stowage.stay(vehicle))
+  positions_mm = park(stays, sailing.lanes[lane], sailing.gap_mm)
+  List.filled_by(vehicles.size, at => Queued {
+    vehicle: vehicles[at],
+    trip: stays[at].trip,
+    position_mm: positions_mm[at],
+    moment: sailing.vehicles[vehicles[at]].moment_in(sailing.lanes[lane]),
+  })
 }

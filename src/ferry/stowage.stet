@@ -2,6 +2,7 @@
 //
 // The search needn't think about positions or exits. Any vehicles that are short enough together
 // can share a lane, since they can be lined up in the order of their ports.
+import ./lineup { Stay }
 import ./places {
   all_fit, can_displace, can_sail, is_arrangement, lane_load, leg_load, legs_balance, may_go,
   one_move,
@@ -71,6 +72,12 @@ pub fn Stowage.space_mm(self, vehicle: Size) -> Int {
   proved require vehicle < @place_of.size
 
   @sailing.vehicles[vehicle].length_mm + @sailing.gap_mm
+}
+
+pub fn Stowage.stay(self, vehicle: Size) -> Stay {
+  proved require vehicle < @place_of.size
+
+  Stay { trip: @sailing.trip(vehicle), space_mm: @space_mm(vehicle) }
 }
 
 // Says whether the vehicle would fit in the lane if it were empty.
