@@ -259,3 +259,30 @@ test "the sheet says when a vehicle is blocked" with scenarios {
       .contains("b       there's length free, but it would block or be blocked\n")
   })
 }
+
+test "a route with pickups is packed, and its sheet has a table for each place with a load"
+    with scenarios {
+  sheet = """
+    The plan is safe: 2 aboard and 1 ashore.
+
+    Boarding at the first quay
+    Load  Vehicle  Lane  From exit (mm)  Destination
+       1  a        A                  0  Mull
+
+    Boarding at Mull
+    Load  Vehicle  Lane  From exit (mm)  Destination
+       1  b        A                  0  Tiree
+
+    Ashore  Reason
+    c       the lanes that it fits are too full
+    """
+  with_tool(() => {
+    write_route(4000, "stern", [
+      ("a", "quay", "Mull"),
+      ("b", "Mull", "Tiree"),
+      ("c", "Coll", "Tiree"),
+    ])
+    write_file("packed.json", run_command("pack route.json").stdout)
+    expect run_command("check route.json packed.json").stdout.starts_with(sheet)
+  })
+}

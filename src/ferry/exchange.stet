@@ -71,17 +71,17 @@ pub fn Exchanger.undo(self, edit stowage: Stowage) {
   for move in @moves { stowage.move(move.vehicle, move.origin) }
 }
 
-// Favors an overfull lane, since most exchanges between other lanes wouldn't help.
+// Favors a lane whose vehicles don't fit, since most exchanges between other lanes wouldn't help.
 fn Exchanger.pick_first_place(edit self, stowage: Stowage, places: Size) -> Size {
   proved require places >= stowage.sailing.lanes.size
   claim @moves == old @moves and @start == old @start and result < places
 
   lanes = stowage.sailing.lanes.size
-  if stowage.overflow_mm == 0 or @rng.below(4) == 0 { return @rng.below(places) }
+  if stowage.misfit_mm == 0 or @rng.below(4) == 0 { return @rng.below(places) }
 
   var lane = @rng.below(lanes)
-  spec overfull = stowage.free_mm.find_where(free => free < 0) else 0
-  while not stowage.is_overfull(lane) {
+  spec overfull = stowage.lineups.find_where(lineup => lineup.misfit_mm > 0) else 0
+  while not stowage.has_misfit(lane) {
     decreases if lane <= overfull { overfull - lane } else { lanes + overfull - lane }
 
     lane = if lane + 1 < lanes { lane + 1 } else { 0 }

@@ -16,33 +16,43 @@ fn sail(sailing: Sailing, plan: Plan) {
   listed = plan.aboard.map(placed => placed.vehicle) + plan.ashore.map(left => left.vehicle)
   expect listed.sorted() == sailing.vehicles.map(vehicle => vehicle.id).sorted()
 
-  var aboard = List<Berth>()
-  for placed in plan.aboard {
-    vehicle = sailing.vehicles.first_where(v => v.id == placed.vehicle) else panic("not booked")
-    row = sailing.lanes.first_where(l => l.id == placed.lane) else panic("no such lane")
-    near_mm = placed.position_mm
-    far_mm = near_mm + vehicle.length_mm
-    expect vehicle.height_mm <= row.headroom_mm and far_mm <= row.length_mm
-
-    // The way in has to be clear, and so does one gap beyond the vehicle.
-    expect if row.entry is none or row.entry == row.exit {
-      is_clear(aboard, row, 0, far_mm + sailing.gap_mm)
-    } else {
-      is_clear(aboard, row, near_mm - sailing.gap_mm, row.length_mm)
+  var aboard = List<Berth>(), next = 0, place: Name? = none
+  for port in sailing.ports {
+    while plan.aboard.get(next) is some(placed) and booking(sailing, placed).origin == place {
+      aboard.push(drive_on(sailing, aboard, placed))
+      next += 1
     }
 
-    aboard.push(Berth { vehicle, lane: row, near_mm, far_mm })
-  }
-
-  for port in sailing.ports {
     moment = aboard.sum(berth => berth.vehicle.weight_kg * berth.lane.offset_mm)
     expect moment.abs() <= sailing.moment_limit_kg_mm
     leaving = aboard.filter(berth => berth.vehicle.destination == port)
     aboard.retain(berth => berth.vehicle.destination != port)
     expect leaving.all(berth => is_clear(aboard, berth.lane, 0, berth.far_mm))
+    place = some(copy port)
   }
 
-  expect aboard.is_empty()
+  expect next == plan.aboard.size and aboard.is_empty()
+}
+
+fn booking(sailing: Sailing, placed: Placement) -> Vehicle {
+  sailing.vehicles.first_where(v => v.id == placed.vehicle) else panic("not booked")
+}
+
+fn drive_on(sailing: Sailing, aboard: [Berth], placed: Placement) -> Berth {
+  vehicle = booking(sailing, placed)
+  row = sailing.lanes.first_where(l => l.id == placed.lane) else panic("no such lane")
+  near_mm = placed.position_mm
+  far_mm = near_mm + vehicle.length_mm
+  expect vehicle.height_mm <= row.headroom_mm and far_mm <= row.length_mm
+
+  // The way in has to be clear, and so does one gap beyond the vehicle.
+  expect if row.entry is none or row.entry == row.exit {
+    is_clear(aboard, row, 0, far_mm + sailing.gap_mm)
+  } else {
+    is_clear(aboard, row, near_mm - sailing.gap_mm, row.length_mm)
+  }
+
+  Berth { vehicle, lane: row, near_mm, far_mm }
 }
 
 fn is_clear(aboard: [Berth], row: Lane, from_mm: Int, to_mm: Int) -> Bool {
@@ -50,7 +60,8 @@ fn is_clear(aboard: [Berth], row: Lane, from_mm: Int, to_mm: Int) -> Bool {
 }
 
 test "every plan can be driven on, sailed and driven off" (small: SmallSailing) {
-  sail(small.build(), pack(small.build()))
+  sailing = small.build(has_pickups: each(false, true))
+  sail(sailing, pack(sailing))
 }
 
 // Even 21 vehicles in one lane are too many for the exhaustive search.

@@ -1,6 +1,6 @@
 // Makes way for one more vehicle on a sailing that's too large to search exhaustively. It forces
-// the vehicle aboard, and then makes random exchanges until no lane is overfull and the ship is
-// balanced.
+// the vehicle aboard, and then makes random exchanges until everyone fits their lane and the ship
+// is balanced.
 import ./exchange { Exchanger, Terms }
 import ./places { can_sail, is_aboard, may_go, takes_all }
 import ./stowage { Stowage }
@@ -47,7 +47,7 @@ pub fn Repairer.board(
   // Vehicles from further down the queue are useful counterweights while there's room. When room is
   // short, random exchanges seldom win theirs back for those ahead of them, so try without them
   // first.
-  if stowage.overflow_mm > 0 {
+  if stowage.misfit_mm > 0 {
     for vehicle, is_needed in must_sail {
       if not is_needed and stowage.is_aboard(vehicle) { stowage.move(vehicle, stowage.ashore()) }
     }
@@ -127,18 +127,17 @@ fn roomiest_lane(stowage: Stowage, vehicle: Size) -> Size? {
     lane < stowage.ashore() and may_go(stowage.sailing, vehicle, lane)
   }
 
-  var best: Size? = none
-  for lane, free_mm in stowage.free_mm {
-    if stowage.suits(vehicle, lane)
-        and (best is not some(other) or free_mm > stowage.free_mm[other]) {
-      best = lane
-    }
+  var best: Size? = none, least = (0, 0)
+  for lane, lineup in stowage.lineups {
+    if not stowage.suits(vehicle, lane) { continue }
+    crowding = (lineup.misfit_with(stowage.stay(vehicle)), lineup.total_mm - lineup.room_mm)
+    if best is none or crowding < least { (best, least) = (some(lane), crowding) }
   }
 
   best
 }
 
-// Puts overflow and excess moment on one scale, on which the newcomer's length counts for about as
+// Puts misfit and excess moment on one scale, on which the newcomer's length counts for about as
 // much as its moment in the outermost lane.
 data Scale { moment_per_mm: Int, newcomer_strain: i128 }
   where 0 < moment_per_mm <= 1 << 62 and 0 <= newcomer_strain <= 1 << 100
@@ -158,5 +157,5 @@ fn Scale.strain(self, stowage: Stowage) -> i128 {
   claim 0 <= result <= 3 << 125
   claim (result == 0) == can_sail(stowage.sailing, stowage.place_of)
 
-  i128(stowage.overflow_mm) * @moment_per_mm + stowage.excess_moment()
+  i128(stowage.misfit_mm) * @moment_per_mm + stowage.excess_moment()
 }

@@ -80,8 +80,8 @@ fn who_must_sail(stowage: Stowage, newcomer: Size) -> List<Bool> {
   )
 }
 
-// Says whether no arrangement could hold those who must sail: above some height that the newcomer
-// exceeds, there's a greater length of vehicles than of lanes.
+// Says whether no arrangement could hold those who must sail: on some leg of the newcomer's trip,
+// and above some height that it exceeds, there's a greater length of vehicles than of lanes.
 fn is_out_of_room(stowage: Stowage, newcomer: Size, must_sail: [Bool]) -> Bool {
   proved require newcomer < must_sail.size and must_sail.size == stowage.place_of.size
   claim if result { cannot_all_sail(stowage.sailing, must_sail) }
@@ -92,11 +92,21 @@ fn is_out_of_room(stowage: Stowage, newcomer: Size, must_sail: [Bool]) -> Bool {
     if lane.headroom_mm < sailing.vehicles[newcomer].height_mm { heights_mm.add(lane.headroom_mm) }
   }
 
-  heights_mm.any(height_mm => spare_above(stowage, must_sail, height_mm) < 0)
+  // Without pickups, the first leg is the fullest.
+  trip = sailing.trip(newcomer)
+  last_leg = if sailing.has_pickups { trip.stop } else { trip.start }
+  for leg in trip.start..last_leg + 1 {
+    if heights_mm.any(height_mm => spare_above(stowage, must_sail, leg, height_mm) < 0) {
+      return true
+    }
+  }
+
+  false
 }
 
-// Returns what's left of the lanes above this height, once they hold the taller ones who must sail.
-fn spare_above(stowage: Stowage, must_sail: [Bool], height_mm: Int) -> Int {
+// Returns what's left of the lanes above this height, once they hold the taller ones who must sail
+// on this leg.
+fn spare_above(stowage: Stowage, must_sail: [Bool], leg: Size, height_mm: Int) -> Int {
   proved require must_sail.size == stowage.place_of.size
   claim if result < 0 { cannot_all_sail(stowage.sailing, must_sail) }
 
@@ -112,7 +122,9 @@ fn spare_above(stowage: Stowage, must_sail: [Bool], height_mm: Int) -> Int {
   for number, vehicle in sailing.vehicles {
     invariant spare_mm == room - need_above(sailing, must_sail, number, height_mm)
 
-    if must_sail[number] and vehicle.height_mm > height_mm { spare_mm -= stowage.space_mm(number) }
+    if must_sail[number] and vehicle.height_mm > height_mm and sailing.trip(number).has_leg(leg) {
+      spare_mm -= stowage.space_mm(number)
+    }
   }
 
   prove every other: List<Size> {
@@ -139,7 +151,7 @@ fn level(edit stowage: Stowage) {
 
     if worst == 0 { return }
     exchanger.exchange(edit stowage, Terms { must_sail: [], may_use_shore: false })
-    if stowage.overflow_mm == 0 and stowage.worst_moment() <= worst {
+    if stowage.misfit_mm == 0 and stowage.worst_moment() <= worst {
       worst = stowage.worst_moment()
     } else {
       exchanger.undo(edit stowage)

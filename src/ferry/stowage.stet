@@ -1,28 +1,28 @@
 // Which lane each vehicle is in, while the search is deciding.
 //
-// The search needn't think about positions or exits. Any vehicles that are short enough together
-// can share a lane, since they can be lined up in the order of their ports.
-import ./lineup { Stay }
+// The search needn't think about positions or exits. Each lane's lineup says whether its vehicles
+// could be parked.
+import ./lineup { Lineup, Stay, add_lengths }
 import ./places {
   all_fit, can_displace, can_sail, is_arrangement, lane_load, leg_load, legs_balance, may_go,
   one_move,
 }
-import ./sailing { Sailing }
+import ./sailing { Sailing, Trip }
 
 // A place is a lane's number, or the number after the last lane, which means ashore. A stowage may
-// overfill a lane or tip the ship, and it keeps totals that say by how much.
+// overfill a lane, mix trips that clash or tip the ship, and it keeps totals that say by how much.
 pub type Stowage {
   pub readonly sailing: read Sailing,
   pub readonly place_of: List<Size>,         // By vehicle.
   pub readonly occupants: List<List<Size>>,  // By place, in no order.
   slot_of: List<Size>,                       // Where each vehicle is among its place's occupants.
-  pub readonly free_mm: List<Int>,           // By lane. It's negative if the lane is overfull.
-  pub readonly overflow_mm: Int,             // The total by which lanes are overfull.
+  pub readonly lineups: List<Lineup>,        // By lane.
+  pub readonly misfit_mm: Int,               // The total of the lanes' misfits.
   moments: List<i128>,                       // By leg.
 }
   claim is_arrangement(@sailing, @place_of)
   claim @slot_of.size == @place_of.size and @occupants.size == @sailing.lanes.size + 1
-  claim @free_mm.size == @sailing.lanes.size and @moments.size == @sailing.ports.size
+  claim @lineups.size == @sailing.lanes.size and @moments.size == @sailing.ports.size
   // Each vehicle is among its own place's occupants, once, and no other's.
   claim every vehicle, place in @place_of {
     @slot_of[vehicle] < @occupants[place].size and @occupants[place][@slot_of[vehicle]] == vehicle
@@ -33,10 +33,7 @@ pub type Stowage {
     }
   }
   // The running totals are what a recount would give.
-  claim every lane, free in @free_mm {
-    free == @sailing.lanes[lane].length_mm + @sailing.gap_mm - lane_load(@sailing, @place_of, lane)
-  }
-  claim @overflow_mm == @free_mm.sum(free => max(-free, 0))
+  claim @misfit_mm == @lineups.sum(lineup => lineup.misfit_mm)
   claim every leg, moment in @moments { moment == leg_load(@sailing, @place_of, leg) }
 
 // Starts with every vehicle ashore.
@@ -52,9 +49,8 @@ pub fn Stowage.new(sailing: Sailing) -> Stowage {
     place_of: List.filled(everyone.size, sailing.lanes.size),
     occupants,
     slot_of: everyone,
-    // Each vehicle takes up its length and one gap, but the last in a lane needs no gap.
-    free_mm: sailing.lanes.map(lane => lane.length_mm + sailing.gap_mm),
-    overflow_mm: 0,
+    lineups: sailing.lanes.map(lane => Lineup(lane, sailing.gap_mm, sailing.has_pickups)),
+    misfit_mm: 0,
     moments: List.filled(sailing.ports.size, i128(0)),
   }
 }
@@ -101,7 +97,7 @@ pub fn Stowage.has_room(self, vehicle: Size, lane: Size) -> Bool {
     or not all_fit(@sailing, @place_of.with_item_at(vehicle, lane))
 
   proof one_move(@sailing, @place_of, vehicle, lane)
-  @suits(vehicle, lane) and @space_mm(vehicle) <= @free_mm[lane]
+  @suits(vehicle, lane) and @lineups[lane].misfit_with(@stay(vehicle)) == 0
 }
 
 // Says whether a vehicle that's ashore could safely have a later booking's lane, in its stead.
@@ -114,7 +110,8 @@ pub fn Stowage.can_displace(self, vehicle: Size, later: Size) -> Bool {
   lane = @place_of[later]
   proof one_move(@sailing, @place_of, later, @ashore())
   proof one_move(@sailing, @place_of.with_item_at(later, @ashore()), vehicle, lane)
-  if not @suits(vehicle, lane) or @space_mm(vehicle) - @space_mm(later) > @free_mm[lane] {
+  if not @suits(vehicle, lane)
+      or not @lineups[lane].has_room_instead(@stay(vehicle), @stay(later)) {
     return false
   }
 
@@ -130,11 +127,11 @@ pub fn Stowage.can_displace(self, vehicle: Size, later: Size) -> Bool {
 fn Stowage.moment_of(self, vehicle: Size, lane: Size, leg: Size) -> Int {
   proved require vehicle < @place_of.size and lane < @ashore()
 
-  if leg > @sailing.stops[vehicle] { return 0 }
+  if not @sailing.trip(vehicle).has_leg(leg) { return 0 }
   @sailing.vehicles[vehicle].moment_in(@sailing.lanes[lane])
 }
 
-pub fn Stowage.is_overfull(self, lane: Size) -> Bool { @free_mm[lane] < 0 }
+pub fn Stowage.has_misfit(self, lane: Size) -> Bool { @lineups[lane].misfit_mm > 0 }
 
 // Returns the total by which the legs' moments are over the limit.
 pub fn Stowage.excess_moment(self) -> i128 {
@@ -160,7 +157,7 @@ pub fn Stowage.worst_moment(self) -> i128 {
 pub fn Stowage.is_safe(self) -> Bool {
   claim result == can_sail(@sailing, @place_of)
 
-  @overflow_mm == 0 and @excess_moment() == 0
+  @misfit_mm == 0 and @excess_moment() == 0
 }
 
 pub fn Stowage.move(edit self, vehicle: Size, place: Size) {
@@ -173,43 +170,44 @@ pub fn Stowage.move(edit self, vehicle: Size, place: Size) {
   shore = @ashore()
   space_mm = @space_mm(vehicle)
   booking = @sailing.vehicles[vehicle]
-  stop = @sailing.stops[vehicle]
+  trip = @sailing.trip(vehicle)
 
   slot = @slot_of[vehicle]
   _ = @occupants[origin].swap_remove(slot)
   if @occupants[origin].get(slot) is some(shifted) { @slot_of[shifted] = slot }
   if origin != shore {
-    take_room(edit @free_mm, edit @overflow_mm, origin, -space_mm)
-    add_moment(edit @moments, stop, -booking.moment_in(@sailing.lanes[origin]))
+    take_room(edit @lineups, edit @misfit_mm, origin, Stay { trip, space_mm: -space_mm })
+    add_moment(edit @moments, trip, -booking.moment_in(@sailing.lanes[origin]))
   }
 
   @place_of[vehicle] = place
   @slot_of[vehicle] = @occupants[place].size
   @occupants[place].push(vehicle)
   if place != shore {
-    take_room(edit @free_mm, edit @overflow_mm, place, space_mm)
-    add_moment(edit @moments, stop, booking.moment_in(@sailing.lanes[place]))
+    take_room(edit @lineups, edit @misfit_mm, place, Stay { trip, space_mm })
+    add_moment(edit @moments, trip, booking.moment_in(@sailing.lanes[place]))
   }
 }
 
 // This and the next take fields and not a Stowage, since its claims don't hold in mid-move.
-fn take_room(edit free_mm: List<Int>, edit overflow_mm: Int, lane: Size, taken_mm: Int) {
-  proved require lane < free_mm.size
+fn take_room(edit lineups: List<Lineup>, edit misfit_mm: Int, lane: Size, stay: Stay) {
+  proved require lane < lineups.size
 
-  overflow_mm -= max(-free_mm[lane], 0)
-  free_mm[lane] -= taken_mm
-  overflow_mm += max(-free_mm[lane], 0)
+  edit lineup = lineups[lane]
+  others_mm = misfit_mm - lineup.misfit_mm
+  lineup.add(stay)
+  misfit_mm = add_lengths(others_mm, lineup.misfit_mm)
 }
 
-fn add_moment(edit moments: List<i128>, stop: Size, added: Int) {
-  proved require stop < moments.size
+fn add_moment(edit moments: List<i128>, trip: Trip, added: Int) {
+  proved require trip.stop < moments.size
     and every moment in moments { -(1 << 121) <= moment <= 1 << 121 }
   claim moments.size == old moments.size
   claim every leg, moment in moments {
-    moment == (old moments)[leg] + if leg <= stop { added } else { 0 }
+    moment == (old moments)[leg] + if trip.has_leg(leg) { added } else { 0 }
   }
 
-  for leg in 0..=stop { moments[leg] += added }
+  for leg in trip.start..trip.stop + 1 { moments[leg] += added }
 }
 
 // Any ordering of a place's occupants has each vehicle that's there once, and no others.

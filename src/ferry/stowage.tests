@@ -32,7 +32,7 @@ test "the totals agree with a recount after any moves" (
     }
   }
 
-  expect stowage.overflow_mm == overflow_mm
+  expect stowage.misfit_mm == overflow_mm
   expect stowage.excess_moment() == moments.sum(moment => max(moment.abs() - 2_500_000, 0))
   expect stowage.worst_moment() == max(moments[0].abs(), max(moments[1].abs(), moments[2].abs()))
 }
