@@ -1,12 +1,15 @@
 // Works out exactly who should sail, on sailings that are too large to count through. It shares no
 // code with the library's search.
+import ./parking { Visit, can_share, visit_of }
 import ./sailing { Sailing }
 
 // Returns the ids of those whom the order of priority leaves ashore.
 pub fn fairest_ashore(sailing: Sailing) -> List<Text> {
   var trial = Trial {
     sailing,
+    visits: sailing.vehicles.map(vehicle => visit_of(sailing, vehicle)),
     queues_mm: List.filled(sailing.lanes.size, -sailing.gap_mm),
+    members: List.filled(sailing.lanes.size, 0),
     moments: List.filled(sailing.ports.size, 0),
   }
 
@@ -21,7 +24,35 @@ pub fn fairest_ashore(sailing: Sailing) -> List<Text> {
 }
 
 // A score has one bit for each vehicle that's aboard, and the first booking has the highest.
-type Trial { sailing: read Sailing, queues_mm: List<Int>, moments: List<Int>, best_score: Int = 0 }
+type Trial {
+  sailing: read Sailing,
+  visits: List<Visit>,
+  queues_mm: List<Int>,
+  members: List<Int>,  // By lane, with a bit for each vehicle that's in it.
+  moments: List<Int>,
+  best_score: Int = 0,
+  known_to_fit: Map<(Int, Int), Bool> = Map(),  // By lane and members.
+}
+
+fn Trial.has_room(edit self, lane: Int, at: Int) -> Bool {
+  sailing = @sailing
+  row = sailing.lanes[lane]
+  if not sailing.has_pickups {
+    return @queues_mm[lane] + sailing.gap_mm + sailing.vehicles[at].length_mm <= row.length_mm
+  }
+
+  members = @members[lane] + (1 << at)
+  if @known_to_fit.get((lane, members)) is some(fits) { return fits }
+
+  var visits = List<Visit>()
+  for number, visit in @visits {
+    if (members >> number) % 2 == 1 { visits.push(visit) }
+  }
+
+  fits = can_share(row, sailing.gap_mm, visits, is_quick: true)
+  @known_to_fit[(lane, members)] = fits
+  fits
+}
 
 // Tries every way to place the vehicles from `at` on that could beat the best score.
 fn Trial.extend(edit self, at: Int, score: Int) {
@@ -34,16 +65,17 @@ fn Trial.extend(edit self, at: Int, score: Int) {
   }
 
   vehicle = sailing.vehicles[at]
+  visit = @visits[at]
   space_mm = sailing.gap_mm + vehicle.length_mm
   for number, lane in sailing.lanes {
-    if vehicle.height_mm > lane.headroom_mm or @queues_mm[number] + space_mm > lane.length_mm {
-      continue
-    }
+    if vehicle.height_mm > lane.headroom_mm or not @has_room(number, at) { continue }
 
     @queues_mm[number] += space_mm
-    for leg in 0..=sailing.stops[at] { @moments[leg] += vehicle.weight_kg * lane.offset_mm }
+    @members[number] += 1 << at
+    for leg in visit.boards..visit.leaves { @moments[leg] += vehicle.weight_kg * lane.offset_mm }
     @extend(at + 1, 2 * score + 1)
-    for leg in 0..=sailing.stops[at] { @moments[leg] -= vehicle.weight_kg * lane.offset_mm }
+    for leg in visit.boards..visit.leaves { @moments[leg] -= vehicle.weight_kg * lane.offset_mm }
+    @members[number] -= 1 << at
     @queues_mm[number] -= space_mm
   }
 
@@ -57,7 +89,7 @@ fn Trial.could_balance(self, at: Int) -> Bool {
   for leg, moment in @moments {
     var weight_kg = 0
     for later in at..@sailing.vehicles.size {
-      if @sailing.stops[later] >= leg { weight_kg += @sailing.vehicles[later].weight_kg }
+      if @visits[later].sails(leg) { weight_kg += @sailing.vehicles[later].weight_kg }
     }
 
     if moment.abs() > @sailing.moment_limit_kg_mm + weight_kg * reach_mm { return false }

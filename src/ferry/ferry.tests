@@ -1,7 +1,9 @@
 import ./exhaustive
 import ./fairest { fairest_ashore }
+import ./parking { Visit, can_share, visit_of }
 import ./samples {
-  SmallSailing, car, full_sailing, lane, random_sailing, sailing_of, standard_sailing, truck,
+  SmallSailing, car, full_sailing, lane, random_route, random_sailing, sailing_of, standard_sailing,
+  truck,
 }
 
 fn left_ashore(sailing: Sailing) -> List<Text> {
@@ -74,6 +76,30 @@ test "so can the plan for a large sailing" (seed: u64, lanes: LaneCount, vehicle
   sail(sailing, pack(sailing, effort: 1))
 }
 
+test "so can one with pickups, and nobody is left who could take a later booking's lane" (
+  seed: u64,
+  lanes: LaneCount,
+  vehicles: LongQueue,
+) {
+  sailing = random_route(seed, lanes, vehicles)
+  plan = pack(sailing, effort: 0)
+  sail(sailing, plan)
+
+  lane_of = sailing.vehicles.map(vehicle => {
+    placed = plan.aboard.first_where(p => p.vehicle == vehicle.id) else return lanes
+    sailing.find_lane(placed.lane) else panic("no such lane")
+  })
+
+  for at, place in lane_of {
+    for later in at + 1..lane_of.size {
+      if place < lanes or lane_of[later] == lanes { continue }
+      var swapped = copy lane_of
+      swapped.swap(at, later)
+      expect not is_workable(sailing, swapped, is_quick: true)
+    }
+  }
+}
+
 test "each lane is packed from its exit, by port and then by booking" (small: SmallSailing) {
   sailing = small.build()
   plan = pack(sailing)
@@ -128,25 +154,25 @@ test "an earlier booking keeps its place, even against two later ones" {
 }
 
 // Says whether the vehicles can sail in these lanes, where a number past the last lane is ashore.
-fn is_workable(sailing: Sailing, lane_of: [Int]) -> Bool {
-  var moments = [0, 0, 0]
-  for number, each_lane in sailing.lanes {
-    var queue_mm = -sailing.gap_mm
-    for at, vehicle in sailing.vehicles {
-      if lane_of[at] != number { continue }
-      queue_mm += sailing.gap_mm + vehicle.length_mm
-      if queue_mm > each_lane.length_mm or vehicle.height_mm > each_lane.headroom_mm {
-        return false
-      }
-
-      for leg, port in sailing.ports {
-        moments[leg] += vehicle.weight_kg * each_lane.offset_mm
-        if port == vehicle.destination { break }
-      }
+fn is_workable(sailing: Sailing, lane_of: [Int], is_quick: Bool = false) -> Bool {
+  var moments = List.filled(sailing.ports.size, 0)
+  var queues = List.filled(sailing.lanes.size, List<Visit>())
+  for at, vehicle in sailing.vehicles {
+    each_lane = sailing.lanes.get(lane_of[at]) else continue
+    if vehicle.height_mm > each_lane.headroom_mm { return false }
+    visit = visit_of(sailing, vehicle)
+    queues[lane_of[at]].push(visit)
+    for leg in visit.boards..visit.leaves {
+      moments[leg] += vehicle.weight_kg * each_lane.offset_mm
     }
   }
 
-  moments.all(moment => moment.abs() <= sailing.moment_limit_kg_mm)
+  if moments.any(moment => moment.abs() > sailing.moment_limit_kg_mm) { return false }
+  for number, queue in queues {
+    if not can_share(sailing.lanes[number], sailing.gap_mm, queue, is_quick) { return false }
+  }
+
+  true
 }
 
 // Counts through every arrangement, and scores each vehicle above all the later ones together.
@@ -173,11 +199,23 @@ fn fairest_left_ashore(sailing: Sailing) -> List<Text> {
 }
 
 test "on a small sailing, priority is followed exactly" (small: SmallSailing) {
-  expect left_ashore(small.build()) == fairest_left_ashore(small.build())
+  sailing = small.build(has_pickups: each(false, true))
+  expect left_ashore(sailing) == fairest_left_ashore(sailing)
+}
+
+test "so it is on a small sailing with pickups at five ports" {
+  (lanes, vehicles) = each((1, 12), (2, 8), (3, 7))
+  for seed in 0..40 {
+    sailing = random_route(u64(seed), lanes, vehicles)
+    plan = pack(sailing)
+    sail(sailing, plan)
+    expect plan.ashore.map(left => copy left.vehicle) == fairest_ashore(sailing)
+  }
 }
 
 test "the quicker model agrees with counting through every arrangement" (small: SmallSailing) {
-  expect fairest_ashore(small.build()) == fairest_left_ashore(small.build())
+  sailing = small.build(has_pickups: each(false, true))
+  expect fairest_ashore(sailing) == fairest_left_ashore(sailing)
 }
 
 // The numbers of lanes and vehicles at which the exhaustive search first stops being used.
@@ -191,10 +229,21 @@ test "the exhaustive search takes every sailing up to about a million arrangemen
 }
 
 // Returns the seeds for which `pack` leaves anyone ashore but those whom the exact rule does.
-fn unfair_seeds(lanes: Int, vehicles: Int, seeds: Int, effort: Effort) -> List<Int> {
+fn unfair_seeds(
+  lanes: Int,
+  vehicles: Int,
+  seeds: Int,
+  effort: Effort,
+  has_pickups: Bool = false,
+) -> List<Int> {
   var unfair = List<Int>()
   for seed in 0..seeds {
-    sailing = random_sailing(u64(seed), lanes, vehicles)
+    sailing = if has_pickups {
+      random_route(u64(seed), lanes, vehicles)
+    } else {
+      random_sailing(u64(seed), lanes, vehicles)
+    }
+
     plan = pack(sailing, effort)
     sail(sailing, plan)
     if plan.ashore.map(left => copy left.vehicle) != fairest_ashore(sailing) { unfair.push(seed) }
@@ -214,6 +263,14 @@ test "just beyond the exhaustive search, the usual effort follows priority on th
 test "just beyond the exhaustive search, a tenth of that effort misses at most 1 sailing in 50" {
   set_time_limit(120s)
   unfair = just_too_large.flat_map(((lanes, vehicles)) => unfair_seeds(lanes, vehicles, 40, 1))
+  expect unfair.size <= 4
+}
+
+test "with pickups, a tenth of that effort misses at most 1 sailing in 50" {
+  set_time_limit(240s)
+  unfair = just_too_large.flat_map(
+    ((lanes, vehicles)) => unfair_seeds(lanes, vehicles, 40, 1, has_pickups: true)
+  )
   expect unfair.size <= 4
 }
 

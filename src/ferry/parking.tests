@@ -17,12 +17,19 @@ pub fn visit_of(sailing: Sailing, vehicle: Vehicle) -> Visit {
 
 pub fn Visit.sails(self, leg: Int) -> Bool { @boards <= leg < @leaves }
 
-pub fn can_share(lane: Lane, gap_mm: Int, visits: [Visit]) -> Bool {
-  can_follow(lane, gap_mm, [], visits)
+// With `is_quick`, it only tries the first order in which nobody is in the way.
+pub fn can_share(lane: Lane, gap_mm: Int, visits: [Visit], is_quick: Bool = false) -> Bool {
+  can_follow(lane, gap_mm, [], visits, is_quick)
 }
 
 // Says whether those who are waiting can go behind those who are parked, each at its position.
-fn can_follow(lane: Lane, gap_mm: Int, parked: [(Visit, Int)], waiting: [Visit]) -> Bool {
+fn can_follow(
+  lane: Lane,
+  gap_mm: Int,
+  parked: [(Visit, Int)],
+  waiting: [Visit],
+  is_quick: Bool,
+) -> Bool {
   if waiting.is_empty() { return true }
 
   for at, next in waiting {
@@ -40,7 +47,8 @@ fn can_follow(lane: Lane, gap_mm: Int, parked: [(Visit, Int)], waiting: [Visit])
 
     // It can't get nearer to the exit by being parked later.
     if position_mm + next.length_mm > lane.length_mm { return false }
-    if can_follow(lane, gap_mm, parked + [(next, position_mm)], behind) { return true }
+    if can_follow(lane, gap_mm, parked + [(next, position_mm)], behind, is_quick) { return true }
+    if is_quick { return false }
   }
 
   false

@@ -1,7 +1,7 @@
 // Short ways for the tests to describe a sailing.
 import random
 import ./plan { Ashore, Placement, Plan }
-import ./sailing { Description, End, Lane, Sailing, Vehicle }
+import ./sailing { Description, End, Lane, Name, Sailing, Vehicle }
 
 pub fn lane(id: Str, length_mm: Int, offset_mm: Int = 0, headroom_mm: Int = 4500) -> Lane {
   Lane { id, length_mm, headroom_mm, offset_mm, exit: :bow }
@@ -122,6 +122,27 @@ pub fn random_sailing(seed: u64, lane_count: Int, vehicle_count: Int) -> Sailing
 
   limit = [0, 1_000_000, 5_000_000, 20_000_000, 100_000_000][rng.below(5)]
   sailing_of(lanes, vehicles, limit, gap_mm)
+}
+
+// Draws a sailing like those, but with six ports and trips between any two places. Its lanes are
+// shorter, since only some of the queue is aboard on each leg.
+pub fn random_route(seed: u64, lane_count: Int, vehicle_count: Int) -> Sailing {
+  drawn = random_sailing(seed, lane_count, vehicle_count)
+  ports: List<Name> = ["Mull", "Coll", "Tiree", "Barra", "Uist", "Harris"]
+  var rng = random.new(~seed)
+  vehicles = drawn.vehicles.map(vehicle => {
+    (a, b) = (rng.below(6), rng.below(6))
+    origin = if min(a, b) == 0 { none } else { some(copy ports[min(a, b) - 1]) }
+    Vehicle { ..vehicle, origin, destination: ports[max(a, b)] }
+  })
+
+  Sailing(Description {
+    ports,
+    moment_limit_kg_mm: drawn.moment_limit_kg_mm,
+    gap_mm: drawn.gap_mm,
+    lanes: drawn.lanes.map(row => Lane { ..row, length_mm: row.length_mm * 3 / 4 }),
+    vehicles,
+  })
 }
 
 // Draws a queue for a deck that it may overfill threefold. Its vehicles come in three standard
