@@ -83,3 +83,49 @@ for gap_mm in [1, 1200]:
     lanes, vehicles = full_deck(30, 50, gap_mm)
     refused = first_refused(pack_and_check({**sailing_of(lanes, vehicles, 50_000_000), "gap_mm": gap_mm}))
     assert refused >= 1350, f"booking {refused} was left ashore with a gap of {gap_mm} mm"
+
+
+def with_origin(booking, origin):
+    return {**booking, "origin": PORTS[origin]} if origin >= 0 else booking
+
+
+def any_trip(booking):
+    origin, destination = sorted(rng.sample(range(-1, 6), 2))
+    return with_origin({**booking, "destination": PORTS[destination]}, origin)
+
+
+def route_of(lanes, vehicles, limit):
+    return {**sailing_of(lanes, vehicles, limit), "ports": PORTS[:6]}
+
+
+# Each lane is filled with 5% to spare, empties at one of the ports and is filled again. So all 600
+# can sail, though only by using the room twice. Every other lane is drive-through.
+lanes, vehicles = [], []
+for number in range(10):
+    change = number % 5
+    outward = [{**vehicle(True), "destination": PORTS[rng.randint(0, change)]} for _ in range(30)]
+    onward = [with_origin({**each, "destination": PORTS[rng.randint(change + 1, 5)]}, change) for each in outward]
+    length_mm = sum(each["length_mm"] + 500 for each in outward) * 105 // 100
+    lanes.append({**lane(number, length_mm, 4500, 3000 * number - 13500), "entry": ["bow", "stern"][number % 2]})
+    vehicles += outward + onward
+rng.shuffle(vehicles)
+left = pack_and_check(route_of(lanes, vehicles, 10**10))["ashore"]
+assert not left, f"{len(left)} were left ashore"
+
+# 600 bookings between any two places take seconds, even if room or balance keeps many ashore. The
+# usual time is about 4 s, and the rest allows for a slower machine.
+vehicles = [any_trip(vehicle(True)) for _ in range(600)]
+for deck, limit in [(lanes[2:8], 50_000_000), (lanes, 0)]:
+    before = os.times().children_user
+    assert pack_and_check(route_of(deck, vehicles, limit))["ashore"]
+    seconds = os.times().children_user - before
+    assert seconds < 20, f"600 bookings took {seconds} s"
+
+# Nothing overflows at the ends of the ranges with pickups either.
+lanes = [{**lane(number, most, most, (-1) ** number * most), "entry": ["bow", "stern"][number // 3]} for number in range(6)]
+vehicles = [
+    any_trip({"length_mm": rng.choice([1, most // 3, most]), "height_mm": most, "weight_kg": rng.choice([1, most])})
+    for _ in range(60)
+]
+for gap_mm in [1, most]:
+    assert pack_and_check({**route_of(lanes, vehicles, 2**63 - 1), "gap_mm": gap_mm})["aboard"]

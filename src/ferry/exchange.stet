@@ -114,9 +114,17 @@ fn Exchanger.pick_moves(
     may_move = if target == stowage.ashore() {
       not terms.must_sail[vehicle]
     } else {
-      stowage.suits(vehicle, target)
+      stowage.suits(vehicle, target) and is_worth_trying(stowage, vehicle, target)
     }
 
     if may_move { @moves.push_unique(Move { vehicle, origin, target }) }
   }
+}
+
+// A trade takes at most three vehicles out of a lane, so it can seldom clear a clash with more.
+fn is_worth_trying(stowage: Stowage, vehicle: Size, lane: Size) -> Bool {
+  proved require vehicle < stowage.place_of.size and lane < stowage.ashore()
+
+  stay = stowage.stay(vehicle)
+  stowage.lineups[lane].clashing_mm(stay.trip) <= 3 * stay.space_mm
 }

@@ -69,6 +69,24 @@ pub fn Lineup.has_room_instead(self, stay: Stay, other: Stay) -> Bool {
   trial.misfit_mm == 0
 }
 
+// Returns the space that's taken by vehicles whose trips clash with this one.
+pub fn Lineup.clashing_mm(self, trip: Trip) -> Int {
+  var clashing_mm = 0
+  for block in @blocks {
+    (ahead, behind) = if block.trip.stop < trip.stop {
+      (block.trip, trip)
+    } else {
+      (trip, block.trip)
+    }
+
+    if behind.start <= ahead.stop < behind.stop and enters_ahead(behind, ahead, @is_drive_through) {
+      clashing_mm = add_lengths(clashing_mm, block.space_mm)
+    }
+  }
+
+  clashing_mm
+}
+
 // Returns a position for each vehicle, as near the exit as it can be. Those on the same trip line
 // up in the order that they're given. It must be possible to park them.
 pub fn park(stays: [Stay], lane: Lane, gap_mm: Millimeters) -> List<Int> {

@@ -40,6 +40,13 @@ test "vehicles fit exactly if some order parks them, as they come and go" (
       expect lineup.has_room_instead(stay, stays[0]) == sample.holds(stays[1..at + 1])
     }
 
+    rivals = stays[..at].filter(
+      other => not can_share(Lane { ..sample.lane(), length_mm: 99_000 }, gap_mm, [
+        visit(other),
+        visit(stay),
+      ])
+    )
+    expect lineup.clashing_mm(stay.trip) == rivals.sum(other => other.space_mm)
     lineup.add(stay)
     expect (lineup.misfit_mm == 0) == fits
   }

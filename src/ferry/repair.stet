@@ -3,6 +3,7 @@
 // is balanced.
 import ./exchange { Exchanger, Terms }
 import ./places { can_sail, is_aboard, may_go, takes_all }
+import ./sailing { Sailing }
 import ./stowage { Stowage }
 
 // The repairs share one budget, so that a long queue for a full ship doesn't take long. These are
@@ -15,8 +16,17 @@ pub type Effort = Int where 0 <= it <= 2_147_483_647
 
 pub type Repairer { effort: Effort, exchanger: Exchanger, steps_in_hand: Int }
 
-pub fn Repairer.new(effort: Effort) -> Repairer {
-  Repairer { effort, exchanger: Exchanger(), steps_in_hand: starting_steps * effort }
+pub fn Repairer.new(sailing: Sailing, effort: Effort) -> Repairer {
+  Repairer {
+    effort,
+    exchanger: Exchanger(),
+    steps_in_hand: starting_steps * effort / step_cost(sailing),
+  }
+}
+
+// With pickups a step takes several times as long, so the same effort buys half as many.
+fn step_cost(sailing: Sailing) -> Int {
+  if sailing.has_pickups { 2 } else { 1 }
 }
 
 // Returns a safe stowage with everyone aboard who must sail, or none if it gives up. The newcomer
@@ -39,7 +49,8 @@ pub fn Repairer.board(
       and takes_all(sailing, repaired.place_of, must_sail)
   }
 
-  @steps_in_hand = @steps_in_hand.saturating_add(steps_per_repair * @effort)
+  @steps_in_hand =
+    @steps_in_hand.saturating_add(steps_per_repair * @effort / step_cost(start.sailing))
   scale = Scale(start, newcomer)
   var stowage = start
   stowage.move(newcomer, try roomiest_lane(stowage, newcomer))

@@ -26,7 +26,7 @@ pub fn choose_lanes(sailing: Sailing, effort: Effort) -> Stowage {
     follows_priority(sailing, result.place_of, sailing.vehicles.size)
   }
 
-  var stowage = Stowage(sailing), repairer = Repairer(effort)
+  var stowage = Stowage(sailing), repairer = Repairer(sailing, effort)
   for newcomer in 0..sailing.vehicles.size {
     // The ship could sail after any vehicle's turn.
     invariant identical(stowage.sailing, sailing) and can_sail(sailing, stowage.place_of)
