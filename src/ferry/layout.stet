@@ -1,7 +1,7 @@
 // Turns a choice of lanes into positions and a loading order.
 part proofs/layout
 
-import ./lineup { Stay, park }
+import ./lineup { park }
 import ./parked { Parked, park_all }
 import ./places {
   has_lanes, has_totals, is_aboard, is_arrangement, lane_load, lanes_hold, parks, space_in,

@@ -37,7 +37,8 @@ test "vehicles fit exactly if some order parks them, as they come and go" (
     fits = sample.holds(stays[..at + 1])
     expect (lineup.misfit_with(stay) == 0) == fits
     if at > 0 {
-      expect lineup.has_room_instead(stay, stays[0]) == sample.holds(stays[1..at + 1])
+      expect lineup.has_room_instead(stay, stays[0], proof_only([]))
+        == sample.holds(stays[1..at + 1])
     }
 
     rivals = stays[..at].filter(
@@ -47,12 +48,12 @@ test "vehicles fit exactly if some order parks them, as they come and go" (
       ])
     )
     expect lineup.clashing_mm(stay.trip) == rivals.sum(other => other.space_mm)
-    lineup.add(stay)
+    lineup.add(stay, proof_only([]))
     expect (lineup.misfit_mm == 0) == fits
   }
 
   for at, stay in stays {
-    lineup.add(Stay { ..stay, space_mm: -stay.space_mm })
+    lineup.add(Stay { ..stay, space_mm: -stay.space_mm }, proof_only([]))
     expect (lineup.misfit_mm == 0) == sample.holds(stays[at + 1..])
   }
 }

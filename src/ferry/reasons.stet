@@ -1,9 +1,10 @@
 // Says why a vehicle can't join the ones that a plan puts aboard.
-import ./lineup { Lineup, Stay, add_lengths }
+import ./lineup { Lineup, add_lengths }
 import ./parked { Parked, leg_moment, park_all }
 import ./plan { Ashore, Plan, Reason }
 import ./rules
 import ./sailing { Sailing, Trip, Vehicle }
+import ./stays { Stay, are_possible, have_same_spaces, same_spaces_park_alike }
 
 // Returns the plan with its reasons worked out afresh, or none if it has an unknown name.
 pub fn with_reasons(sailing: Sailing, plan: Plan) -> Plan? {
@@ -58,7 +59,8 @@ fn lineup_of(sailing: Sailing, deck: [Parked], lane: Size) -> Lineup {
   var lineup = Lineup(sailing.lanes[lane], sailing.gap_mm, sailing.has_pickups)
   for parked in deck {
     if parked.lane_number != lane { continue }
-    lineup.add(Stay { trip: parked.trip, space_mm: parked.vehicle.length_mm + sailing.gap_mm })
+    stay = Stay { trip: parked.trip, space_mm: parked.vehicle.length_mm + sailing.gap_mm }
+    lineup.add(stay, proof_only(lineup.stays + [stay]))
   }
 
   lineup

@@ -1,9 +1,9 @@
 // What makes a plan safe, and a reason true. These definitions are only for claims, and share only
 // the lookup of names with the code that's proved against them.
-import ./lineup { Stay }
 import ./parked { Parked, is_known, park_all }
 import ./plan { Ashore, Plan, Reason }
 import ./sailing { Lane, Millimeters, Sailing, Trip, Vehicle }
+import ./stays { Stay }
 
 pub spec fn is_safe(sailing: Sailing, plan: Plan) -> Bool {
   park_all(sailing, plan.aboard) is some(deck)
@@ -274,37 +274,46 @@ pub spec fn stays_in(deck: [Parked], lane_number: Int, gap_mm: Millimeters) -> [
   })
 }
 
+// Some positions in the lane would do for all these vehicles. The last needs no gap, so a lane has
+// room for one gap more than its length.
+pub spec fn could_park(stays: [Stay], lane: Lane, gap_mm: Int) -> Bool {
+  could_line_up(stays, lane.length_mm + gap_mm, lane.entry is some(end) and end != lane.exit)
+}
+
 pub spec data Parking { positions_mm: List<Int> }
 
-pub spec fn could_park(stays: [Stay], lane: Lane, gap_mm: Int) -> Bool {
-  any parking: Parking { is_parking(stays, parking.positions_mm, lane, gap_mm) }
+pub spec fn could_line_up(stays: [Stay], room_mm: Int, is_drive_through: Bool) -> Bool {
+  any parking: Parking {
+    is_parking(stays, parking.positions_mm, room_mm, is_drive_through)
+  }
 }
 
 // At these positions everyone is inside the lane, and of any two who sail together, one is ahead.
-pub spec fn is_parking(stays: [Stay], positions_mm: [Int], lane: Lane, gap_mm: Int) -> Bool {
+pub spec fn is_parking(
+  stays: [Stay],
+  positions_mm: [Int],
+  room_mm: Int,
+  is_drive_through: Bool,
+) -> Bool {
   positions_mm.size == stays.size
     and (every at, stay in stays {
       if stay.space_mm > 0 {
-        0 <= positions_mm[at] and positions_mm[at] + stay.space_mm <= lane.length_mm + gap_mm
+        0 <= positions_mm[at] and positions_mm[at] + stay.space_mm <= room_mm
       }
     })
     and every i, a in stays {
       every j, b in stays {
         if i != j and a.space_mm > 0 and b.space_mm > 0 and sail_together(a.trip, b.trip) {
-          is_ahead(lane, a, positions_mm[i], b, positions_mm[j])
-            or is_ahead(lane, b, positions_mm[j], a, positions_mm[i])
+          (positions_mm[i] + a.space_mm <= positions_mm[j]
+              and may_be_ahead(a.trip, b.trip, is_drive_through))
+            or (positions_mm[j] + b.space_mm <= positions_mm[i]
+              and may_be_ahead(b.trip, a.trip, is_drive_through))
         }
       }
     }
 }
 
-// `a` is nearer to the exit than `b`, with the gap between them, and neither has to pass the other.
-pub spec fn is_ahead(lane: Lane, a: Stay, a_mm: Int, b: Stay, b_mm: Int) -> Bool {
-  a_mm + a.space_mm <= b_mm
-    and a.trip.stop <= b.trip.stop
-    and if lane.entry is some(end) and end != lane.exit {
-      a.trip.start <= b.trip.start
-    } else {
-      a.trip.start >= b.trip.start
-    }
+// With `a` nearer to the exit than `b`, neither has to pass the other to drive on or off.
+pub spec fn may_be_ahead(a: Trip, b: Trip, is_drive_through: Bool) -> Bool {
+  a.stop <= b.stop and if is_drive_through { a.start <= b.start } else { a.start >= b.start }
 }

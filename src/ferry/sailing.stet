@@ -73,7 +73,7 @@ pub InvalidSailing is Shown {
 }
 
 // The first and the last leg that a vehicle is aboard for.
-pub data Trip { start: Size, stop: Size }
+pub data Trip { start: Size, stop: Size } where start <= stop
 
 pub fn Trip.has_leg(self, leg: Size) -> Bool { @start <= leg <= @stop }
 

@@ -2,12 +2,13 @@
 //
 // The search needn't think about positions or exits. Each lane's lineup says whether its vehicles
 // could be parked.
-import ./lineup { Lineup, Stay, add_lengths }
+import ./lineup { Lineup, add_lengths }
 import ./places {
   all_fit, can_displace, can_sail, is_arrangement, lane_load, leg_load, legs_balance, may_go,
   one_move,
 }
 import ./sailing { Sailing, Trip }
+import ./stays { Stay, adds, are_possible, have_same_spaces, same_spaces_park_alike }
 
 // A place is a lane's number, or the number after the last lane, which means ashore. A stowage may
 // overfill a lane, mix trips that clash or tip the ship, and it keeps totals that say by how much.
@@ -111,7 +112,7 @@ pub fn Stowage.can_displace(self, vehicle: Size, later: Size) -> Bool {
   proof one_move(@sailing, @place_of, later, @ashore())
   proof one_move(@sailing, @place_of.with_item_at(later, @ashore()), vehicle, lane)
   if not @suits(vehicle, lane)
-      or not @lineups[lane].has_room_instead(@stay(vehicle), @stay(later)) {
+      or not @lineups[lane].has_room_instead(@stay(vehicle), @stay(later), proof_only([])) {
     return false
   }
 
@@ -195,7 +196,7 @@ fn take_room(edit lineups: List<Lineup>, edit misfit_mm: Int, lane: Size, stay: 
 
   edit lineup = lineups[lane]
   others_mm = misfit_mm - lineup.misfit_mm
-  lineup.add(stay)
+  lineup.add(stay, proof_only([]))
   misfit_mm = add_lengths(others_mm, lineup.misfit_mm)
 }
 
