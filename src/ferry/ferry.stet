@@ -4,6 +4,7 @@
 pub module
 
 import ./faults
+import ./lineup
 import ./packing
 import ./parked { leg_moment, park_all }
 import ./plan
@@ -46,11 +47,12 @@ pub fn pack(sailing: Sailing, effort: Effort = default_effort) -> Plan {
   claim rules.nobody_jumps_the_queue(sailing, result)
   claim terminates
 
-  // These three add up lengths, which could only overflow with billions of vehicles or lanes.
+  // These three add up lengths. To overflow takes billions of vehicles or lanes, or tens of
+  // thousands of the longest vehicles on trips that clash in one lane.
   // The recursion is the exhaustive search's, which goes at most 21 deep.
   claim never panics except [
     prelude.Slice.sum,
-    stowage.take_room,
+    lineup.add_lengths,
     search.spare_above,
     "deep recursion",
   ]

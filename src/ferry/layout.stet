@@ -4,13 +4,14 @@ part proofs/layout
 import ./lineup { park }
 import ./parked { Parked, park_all }
 import ./places {
-  has_lanes, has_totals, is_aboard, is_arrangement, lane_load, lanes_hold, parks, space_in,
-  space_of, sum_over_numbers, totals_agree,
+  has_lanes, has_totals, is_aboard, is_arrangement, lanes_hold, listing_keeps_the_spaces, parks,
+  space_of, stay_in, stays_of, totals_agree,
 }
 import ./plan { Placement }
 import ./rules
 import ./sailing { Sailing, Trip }
-import ./stowage { Stowage, occupants_are_listed_once }
+import ./stays { same_spaces_park_alike }
+import ./stowage { Stowage, add_moment, occupants_are_listed_once }
 
 data Queued { vehicle: Size, trip: Trip, position_mm: Int, moment: Int }
 
@@ -58,7 +59,8 @@ fn loading_order(stowage: Stowage) -> List<Queued> {
   var queues = List.filled_by(stowage.ashore(), lane => queue_for(stowage, lane))
   var order = List<Queued>(), moments = List.filled(stowage.sailing.ports.size, i128(0))
   loop {
-    invariant queues.size == sailing.lanes.size
+    invariant queues.size == sailing.lanes.size and moments.size == sailing.ports.size
+    invariant every moment in moments { moment.abs() <= order.size * (1 << 63) }
     invariant every lane, queue in queues { is_queue(sailing, places, lane, queue) }
     invariant every queued in order { fits(sailing, places, queued) }
     invariant keeps_turns(sailing, places, order)
@@ -78,13 +80,18 @@ fn loading_order(stowage: Stowage) -> List<Queued> {
 
     lane = next_lane(queues, moments) else return order
     next = queues[lane].pop() else panic("the next lane has a queue")
-    for leg in next.trip.start..next.trip.stop + 1 { moments[leg] += next.moment }
+    add_moment(edit moments, next.trip, next.moment)
     order.push(next)
   }
 }
 
 // Returns none once every queue is empty.
 fn next_lane(queues: [List<Queued>], moments: [i128]) -> Size? {
+  proved require every moment in moments { -(1 << 121) <= moment <= 1 << 121 }
+  proved require every queue in queues {
+    every queued in queue { queued.trip.stop < moments.size }
+  }
+
   claim if result is some(lane) {
     lane < queues.size and not queues[lane].is_empty()
   } else {
@@ -123,6 +130,10 @@ fn line_up(stowage: Stowage, lane: Size) -> List<Queued> {
     fits(stowage.sailing, places, queued) and places[queued.vehicle] == lane
   }
 
+  claim every j, second in result {
+    every i in 0..j { are_apart(stowage.sailing, lane, result[i], second) }
+  }
+
   claim every vehicle, place in places {
     if place == lane { times_in(result, vehicle) == 1 }
   }
@@ -131,6 +142,14 @@ fn line_up(stowage: Stowage, lane: Size) -> List<Queued> {
   vehicles = stowage.occupants[lane].sorted()
   proof occupants_are_listed_once(stowage, lane, vehicles)
   stays = vehicles.map(vehicle => stowage.stay(vehicle))
+  prove stays == vehicles.map(vehicle => stay_in(sailing, places, vehicle, lane))
+  proof listing_keeps_the_spaces(sailing, places, vehicles, lane)
+  proof same_spaces_park_alike(
+    stays,
+    stays_of(sailing, places, lane),
+    sailing.lanes[lane].length_mm + sailing.gap_mm,
+    sailing.lanes[lane].is_drive_through(),
+  )
   positions_mm = park(stays, sailing.lanes[lane], sailing.gap_mm)
   List.filled_by(vehicles.size, at => Queued {
     vehicle: vehicles[at],

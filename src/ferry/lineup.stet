@@ -294,5 +294,5 @@ fn look_ahead(blocks: [Stay], ends_mm: [Int], at: Size, is_drive_through: Bool) 
   (front_mm, clash_mm)
 }
 
-// It has a name so that `pack` can allow for just this overflow, which takes billions of vehicles.
+// It has a name so that `pack`'s claim that it never panics can allow for just this overflow.
 pub fn add_lengths(a_mm: Int, b_mm: Int) -> Int { a_mm + b_mm }

@@ -1,7 +1,7 @@
 // Makes a plan from the search's choice of lanes. Its claims rest on no check of the answer.
 import ./layout { lay_out }
 import ./parked { Parked, park_all }
-import ./places { can_join, can_sail, has_totals, is_aboard, one_move }
+import ./places { can_join, can_sail, has_totals, is_aboard, one_move, room_is_the_same }
 import ./plan { Ashore, Plan }
 import ./priority { no_displacing_means_no_jumping, priority_holds_for_plans }
 import ./reasons { with_reasons }
@@ -91,5 +91,6 @@ proof fn no_reason_means_it_can_join(
     }
   } by {
     one_move(sailing, places, vehicle, number)
+    room_is_the_same(sailing, places, vehicle, number, rules.stays_in(deck, number, sailing.gap_mm))
   }
 }

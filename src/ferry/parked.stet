@@ -62,6 +62,7 @@ pub spec fn stands_for(parked: Parked, sailing: Sailing, placement: Placement) -
     and parked.trip.start <= parked.trip.stop < sailing.ports.size
     and starts_from(sailing.ports, parked.trip.start, parked.vehicle.origin)
     and sailing.ports[parked.trip.stop] == parked.vehicle.destination
+    and (sailing.has_pickups or parked.trip.start == 0)
     and sailing.vehicles.has(parked.vehicle)
 }
 

@@ -6,7 +6,11 @@ part proofs/places
 
 import ./parked { Parked }
 import ./rules
-import ./sailing { Sailing }
+import ./sailing { Sailing, Trip }
+import ./stays {
+  Stay, adds, are_possible, each_leg_fits, fewer_can_park, have_same_spaces, name_the_parking,
+  same_spaces_park_alike, space_on, space_on_leg, total_space,
+}
 
 pub spec fn is_aboard(sailing: Sailing, places: [Size], vehicle: Int) -> Bool {
   0 <= vehicle < sailing.vehicles.size
@@ -33,18 +37,34 @@ pub spec fn space_in(sailing: Sailing, places: [Size], vehicle: Int, lane: Int) 
   }
 }
 
+pub spec fn sails_on(sailing: Sailing, vehicle: Int, leg: Int) -> Bool {
+  0 <= vehicle < sailing.vehicles.size and sailing.starts[vehicle] <= leg <= sailing.stops[vehicle]
+}
+
 pub spec fn moment_of(sailing: Sailing, places: [Size], vehicle: Int, leg: Int) -> Int {
-  if is_aboard(sailing, places, vehicle) and sailing.stops[vehicle] >= leg {
+  if is_aboard(sailing, places, vehicle) and sails_on(sailing, vehicle, leg) {
     sailing.vehicles[vehicle].weight_kg * sailing.lanes[places[vehicle]].offset_mm
   } else {
     0
   }
 }
 
-pub spec fn lane_load(sailing: Sailing, places: [Size], lane: Int) -> Int {
-  claim result >= 0
+// What the vehicle needs of this lane, which is no space if it's somewhere else.
+pub spec fn stay_in(sailing: Sailing, places: [Size], vehicle: Int, lane: Int) -> Stay {
+  if 0 <= vehicle < sailing.vehicles.size {
+    Stay {
+      trip: Trip { start: sailing.starts[vehicle], stop: sailing.stops[vehicle] },
+      space_mm: space_in(sailing, places, vehicle, lane),
+    }
+  } else {
+    Stay { trip: Trip { start: 0, stop: 0 }, space_mm: 0 }
+  }
+}
 
-  range_list(0, sailing.vehicles.size).sum(vehicle => space_in(sailing, places, vehicle, lane))
+pub spec fn stays_of(sailing: Sailing, places: [Size], lane: Int) -> [Stay] {
+  claim result.size == sailing.vehicles.size and are_possible(result, sailing.has_pickups)
+
+  range_list(0, sailing.vehicles.size).map(vehicle => stay_in(sailing, places, vehicle, lane))
 }
 
 // The bound is for 2^32 vehicles with a moment of 2^62 each, and shows that an i128 is enough.
@@ -61,10 +81,9 @@ pub spec fn leg_load(sailing: Sailing, places: [Size], leg: Int) -> Int {
   range_list(0, sailing.vehicles.size).sum(vehicle => moment_of(sailing, places, vehicle, leg))
 }
 
-// The last vehicle in a lane needs no gap, so a lane holds one gap more than its length.
 pub spec fn lanes_hold(sailing: Sailing, places: [Size]) -> Bool {
   every number, lane in sailing.lanes {
-    lane_load(sailing, places, number) <= lane.length_mm + sailing.gap_mm
+    rules.could_park(stays_of(sailing, places, number), lane, sailing.gap_mm)
   }
 }
 
@@ -199,13 +218,21 @@ pub spec fn room_above(sailing: Sailing, lanes: Int, height_mm: Int) -> Int {
     })
 }
 
-// The space that's needed by those of the first `count` who must sail and are taller than this.
-pub spec fn need_above(sailing: Sailing, must_sail: [Bool], count: Int, height_mm: Int) -> Int {
+// The space that's needed on a leg by those of the first `count` who must sail and are taller than
+// this.
+pub spec fn need_above(
+  sailing: Sailing,
+  must_sail: [Bool],
+  count: Int,
+  leg: Int,
+  height_mm: Int,
+) -> Int {
   range_list(0, count)
     .sum(
       number => if must_sail.get(number) == true
           and sailing.vehicles.get(number) is some(vehicle)
-          and vehicle.height_mm > height_mm {
+          and vehicle.height_mm > height_mm
+          and sails_on(sailing, number, leg) {
         space_of(sailing, number)
       } else {
         0
@@ -241,6 +268,6 @@ pub spec fn has_totals(sailing: Sailing, places: [Size], deck: [Parked]) -> Bool
     rules.moment_on(deck, leg) == leg_load(sailing, places, leg)
   })
     and every lane in 0..sailing.lanes.size {
-      rules.taken_mm(deck, lane, 0, sailing.gap_mm) == lane_load(sailing, places, lane)
+      have_same_spaces(rules.stays_in(deck, lane, sailing.gap_mm), stays_of(sailing, places, lane))
     }
 }

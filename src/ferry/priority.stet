@@ -3,11 +3,12 @@
 import ./parked { Parked, park_all }
 import ./places {
   can_displace, can_sail, follows_priority, has_lanes, has_totals, is_aboard, nobody_can_displace,
-  one_move, parks, totals_agree,
+  boarding_adds, one_move, parks, stay_in, stays_of, totals_agree,
 }
 import ./plan { Plan }
 import ./rules
 import ./sailing { Sailing }
+import ./stays { name_the_parking, same_spaces_park_alike }
 
 spec fn takes_just(sailing: Sailing, plan: Plan, places: [Size]) -> Bool {
   every number, vehicle in sailing.vehicles {
@@ -83,7 +84,24 @@ proof fn replacing_is_displacing(
   }
 
   one_move(sailing, places, later, sailing.lanes.size)
-  one_move(sailing, places.with_item_at(later, sailing.lanes.size), vehicle, places[later])
+  if vehicle < later {
+    number = places[later]
+    lane = sailing.lanes[number]
+    without = places.with_item_at(later, sailing.lanes.size)
+    moved = without.with_item_at(vehicle, number)
+    one_move(sailing, without, vehicle, number)
+    boarding_adds(sailing, without, vehicle, number)
+    boarding_adds(sailing, without, later, number)
+    prove without.with_item_at(later, number) == places
+    stays = rules.stays_in(deck, number, sailing.gap_mm)
+    prove stays[at] == stay_in(sailing, places, later, number)
+    same_spaces_park_alike(
+      stays.with_item_at(at, stay_in(sailing, moved, vehicle, number)),
+      stays_of(sailing, moved, number),
+      lane.length_mm + sailing.gap_mm,
+      lane.is_drive_through(),
+    )
+  }
 }
 
 // The choice of lanes that a plan makes.
@@ -111,40 +129,47 @@ proof fn safe_plan_can_sail(sailing: Sailing, plan: Plan) {
     prove takes_just(sailing, plan, places)
     totals_agree(sailing, places, vehicles, deck)
     prove every number, lane in sailing.lanes {
-      rules.taken_mm(deck, number, 0, sailing.gap_mm) <= lane.length_mm + sailing.gap_mm
+      rules.could_park(stays_of(sailing, places, number), lane, sailing.gap_mm)
     } by {
-      spaces_do_not_overlap(deck, number, sailing.gap_mm, lane.length_mm + sailing.gap_mm)
-      prove rules.taken_mm(deck, number, 0, sailing.gap_mm)
-        == taken_up_to(deck, number, sailing.gap_mm, lane.length_mm + sailing.gap_mm)
+      safe_deck_is_a_parking(sailing, deck, number)
+      same_spaces_park_alike(
+        rules.stays_in(deck, number, sailing.gap_mm),
+        stays_of(sailing, places, number),
+        lane.length_mm + sailing.gap_mm,
+        lane.is_drive_through(),
+      )
     }
   }
 }
 
-// What's taken of a lane by the vehicles that end, with their gaps, within `end_mm` of its exit.
-spec fn taken_up_to(deck: [Parked], lane: Int, gap_mm: Int, end_mm: Int) -> Int {
-  deck.sum(parked => space_up_to(parked, lane, gap_mm, end_mm))
-}
-
-spec fn space_up_to(parked: Parked, lane: Int, gap_mm: Int, end_mm: Int) -> Int {
-  space_mm = parked.vehicle.length_mm + gap_mm
-  if parked.lane_number == lane and parked.position_mm + space_mm <= end_mm { space_mm } else { 0 }
-}
-
-// If a vehicle's space ends just at `end_mm`, the other spaces all end by where that one starts.
-// Otherwise they all end a millimeter sooner.
-proof fn spaces_do_not_overlap(deck: [Parked], lane: Int, gap_mm: Int, end_mm: Int) {
-  require rules.bumpers_are_apart(deck, gap_mm), gap_mm >= 0, end_mm >= 0
-  decreases end_mm
-  claim taken_up_to(deck, lane, gap_mm, end_mm) <= end_mm
-
-  last = deck.find_where(
-    parked => parked.lane_number == lane
-      and parked.position_mm + parked.vehicle.length_mm + gap_mm == end_mm
-  )
-  if last is some(at) {
-    start_mm = deck[at].position_mm
-    spaces_do_not_overlap(deck, lane, gap_mm, start_mm)
-  } else if end_mm > 0 {
-    spaces_do_not_overlap(deck, lane, gap_mm, end_mm - 1)
+// The positions that a safe deck has are one way to park each of its lanes.
+proof fn safe_deck_is_a_parking(sailing: Sailing, deck: [Parked], number: Int) {
+  require 0 <= number < sailing.lanes.size
+  require every parked in deck {
+    parked.lane_number != number or parked.lane == sailing.lanes[number]
   }
+
+  require rules.everyone_fits(deck), rules.bumpers_are_apart(deck, sailing.gap_mm)
+  require rules.nobody_is_stuck(deck), rules.can_be_loaded(deck)
+
+  spec lane = sailing.lanes[number]
+  spec stays = rules.stays_in(deck, number, sailing.gap_mm)
+  claim rules.could_park(stays, lane, sailing.gap_mm)
+
+  prove every i, a in deck {
+    every j, b in deck {
+      if a.lane_number == number and rules.share_a_lane(a, b) and a.position_mm < b.position_mm {
+        rules.may_be_ahead(a.trip, b.trip, lane.is_drive_through())
+      }
+    }
+  } by {
+    prove rules.has_a_way_in(deck, i) and rules.has_a_way_in(deck, j)
+  }
+
+  name_the_parking(
+    stays,
+    deck.map(parked => Int(parked.position_mm)),
+    lane.length_mm + sailing.gap_mm,
+    lane.is_drive_through(),
+  )
 }

@@ -4,7 +4,7 @@ import ./parked { Parked, leg_moment, park_all }
 import ./plan { Ashore, Plan, Reason }
 import ./rules
 import ./sailing { Sailing, Trip, Vehicle }
-import ./stays { Stay, are_possible, have_same_spaces, same_spaces_park_alike }
+import ./stays { Stay, have_same_spaces, same_spaces_park_alike }
 
 // Returns the plan with its reasons worked out afresh, or none if it has an unknown name.
 pub fn with_reasons(sailing: Sailing, plan: Plan) -> Plan? {
@@ -46,6 +46,7 @@ type Load {
 }
   claim @lineups.size == @sailing.lanes.size and @taken_mm.size == @sailing.lanes.size
   claim @moments.size == @sailing.ports.size
+  claim every lane, lineup in @lineups { is_lineup_of(lineup, @sailing, @deck, lane) }
   claim every lane, by_leg in @taken_mm {
     by_leg.size == @sailing.ports.size
       and every leg, taken in by_leg { taken == rules.taken_mm(@deck, lane, leg, @sailing.gap_mm) }
@@ -53,11 +54,21 @@ type Load {
   claim every leg, moment in @moments { moment == rules.moment_on(@deck, leg) }
   claim every moment in @moments { -(1 << 120) <= moment <= 1 << 120 }
 
+spec fn is_lineup_of(lineup: Lineup, sailing: Sailing, deck: [Parked], lane: Int) -> Bool {
+  0 <= lane < sailing.lanes.size
+    and lineup.is_for(sailing.lanes[lane], sailing.gap_mm, sailing.has_pickups)
+    and have_same_spaces(lineup.stays, rules.stays_in(deck, lane, sailing.gap_mm))
+}
+
 fn lineup_of(sailing: Sailing, deck: [Parked], lane: Size) -> Lineup {
   proved require lane < sailing.lanes.size
+  proved require sailing.has_pickups or every parked in deck { parked.trip.start == 0 }
+  claim is_lineup_of(result, sailing, deck, lane)
 
   var lineup = Lineup(sailing.lanes[lane], sailing.gap_mm, sailing.has_pickups)
-  for parked in deck {
+  for at, parked in deck {
+    invariant is_lineup_of(lineup, sailing, deck[..at], lane)
+
     if parked.lane_number != lane { continue }
     stay = Stay { trip: parked.trip, space_mm: parked.vehicle.length_mm + sailing.gap_mm }
     lineup.add(stay, proof_only(lineup.stays + [stay]))
@@ -73,9 +84,25 @@ fn taken_in(sailing: Sailing, deck: [Parked], lane: Size) -> List<Int> {
   claim every leg, taken in result { taken == rules.taken_mm(deck, lane, leg, sailing.gap_mm) }
 
   var taken_mm = List.filled(sailing.ports.size, 0)
-  for parked in deck {
+  for at, parked in deck {
+    invariant taken_mm.size == sailing.ports.size
+    invariant every leg, taken in taken_mm {
+      taken == rules.taken_mm(deck[..at], lane, leg, sailing.gap_mm)
+    }
+
     if parked.lane_number != lane { continue }
+    spec before_mm = taken_mm
     for leg in parked.trip.start..parked.trip.stop + 1 {
+      invariant taken_mm.size == before_mm.size and every done, taken in taken_mm {
+        taken
+          == before_mm[done]
+            + if parked.trip.start <= done < leg {
+              parked.vehicle.length_mm + sailing.gap_mm
+            } else {
+              0
+            }
+      }
+
       taken_mm[leg] = add_lengths(taken_mm[leg], parked.vehicle.length_mm + sailing.gap_mm)
     }
   }
@@ -86,11 +113,23 @@ fn taken_in(sailing: Sailing, deck: [Parked], lane: Size) -> List<Int> {
 // Returns none if the vehicle could board.
 fn Load.reason_against(self, vehicle: Vehicle, trip: Trip) -> Reason? {
   proved require trip.start <= trip.stop < @sailing.ports.size
+  proved require @sailing.has_pickups or trip.start == 0
   claim rules.is_true_reason(@sailing, @deck, vehicle, trip, result)
 
   var clears_a_lane = false, suits_a_lane = false
   var finds_length = false, finds_room = false, finds_balance = false
   for number, lane in @sailing.lanes {
+    invariant suits_a_lane == any seen in @sailing.lanes[..number] { rules.suits(vehicle, seen) }
+    invariant finds_balance == any seen in @sailing.lanes[..number] {
+      rules.suits(vehicle, seen)
+        and not rules.would_tip(@sailing, @deck, vehicle.weight_kg * seen.offset_mm, trip)
+    }
+
+    invariant finds_length
+      == any seen in 0..number { rules.has_length(@sailing, @deck, vehicle, trip, seen) }
+    invariant finds_room
+      == any seen in 0..number { rules.has_room(@sailing, @deck, vehicle, trip, seen) }
+
     if vehicle.height_mm > lane.headroom_mm { continue }
     clears_a_lane = true
     if vehicle.length_mm > lane.length_mm { continue }
@@ -114,9 +153,18 @@ fn Load.reason_against(self, vehicle: Vehicle, trip: Trip) -> Reason? {
 fn Load.has_room(self, vehicle: Vehicle, trip: Trip, lane: Size) -> Bool {
   proved require lane < @sailing.lanes.size and rules.suits(vehicle, @sailing.lanes[lane])
   proved require trip.start <= trip.stop < @sailing.ports.size
+  proved require @sailing.has_pickups or trip.start == 0
   claim result == rules.has_room(@sailing, @deck, vehicle, trip, lane)
 
-  @lineups[lane].misfit_with(Stay { trip, space_mm: vehicle.length_mm + @sailing.gap_mm }) == 0
+  lineup = @lineups[lane]
+  stay = Stay { trip, space_mm: vehicle.length_mm + @sailing.gap_mm }
+  proof same_spaces_park_alike(
+    lineup.stays + [stay],
+    rules.stays_in(@deck, lane, @sailing.gap_mm) + [stay],
+    lineup.room_mm,
+    lineup.is_drive_through,
+  )
+  lineup.misfit_with(stay) == 0
 }
 
 fn Load.has_length(self, vehicle: Vehicle, trip: Trip, lane: Size) -> Bool {

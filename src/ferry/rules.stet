@@ -283,6 +283,8 @@ pub spec fn could_park(stays: [Stay], lane: Lane, gap_mm: Int) -> Bool {
 pub spec data Parking { positions_mm: List<Int> }
 
 pub spec fn could_line_up(stays: [Stay], room_mm: Int, is_drive_through: Bool) -> Bool {
+  opaque
+
   any parking: Parking {
     is_parking(stays, parking.positions_mm, room_mm, is_drive_through)
   }

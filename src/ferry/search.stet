@@ -6,9 +6,10 @@
 import ./exchange { Exchanger, Terms }
 import ./exhaustive
 import ./places {
-  can_displace_anyone, can_join, can_sail, cannot_all_sail, follows_priority, is_aboard,
-  keeps_first, need_above, nobody_can_displace, nobody_can_join, priority_ashore, room_above,
-  takes_all, takes_the_same, tall_vehicles_need_high_lanes, yields_only_to_earlier,
+  can_displace_anyone, can_join, can_sail, cannot_all_sail, displacing_serves_priority,
+  follows_priority, is_aboard, keeps_first, need_above, nobody_can_displace, nobody_can_join,
+  priority_ashore, room_above, takes_all, takes_the_same, tall_vehicles_need_high_lanes,
+  yields_only_to_earlier,
 }
 import ./repair { Effort, Repairer }
 import ./rules
@@ -120,7 +121,7 @@ fn spare_above(stowage: Stowage, must_sail: [Bool], leg: Size, height_mm: Int) -
   }
 
   for number, vehicle in sailing.vehicles {
-    invariant spare_mm == room - need_above(sailing, must_sail, number, height_mm)
+    invariant spare_mm == room - need_above(sailing, must_sail, number, leg, height_mm)
 
     if must_sail[number] and vehicle.height_mm > height_mm and sailing.trip(number).has_leg(leg) {
       spare_mm -= stowage.space_mm(number)
@@ -130,7 +131,7 @@ fn spare_above(stowage: Stowage, must_sail: [Bool], leg: Size, height_mm: Int) -
   prove every other: List<Size> {
     if can_sail(sailing, other) and takes_all(sailing, other, must_sail) { spare_mm >= 0 }
   } by {
-    tall_vehicles_need_high_lanes(sailing, other, must_sail, height_mm)
+    tall_vehicles_need_high_lanes(sailing, other, must_sail, leg, height_mm)
   }
 
   spare_mm
@@ -151,7 +152,7 @@ fn level(edit stowage: Stowage) {
 
     if worst == 0 { return }
     exchanger.exchange(edit stowage, Terms { must_sail: [], may_use_shore: false })
-    if stowage.misfit_mm == 0 and stowage.worst_moment() <= worst {
+    if stowage.everyone_fits() and stowage.worst_moment() <= worst {
       worst = stowage.worst_moment()
     } else {
       exchanger.undo(edit stowage)
@@ -224,6 +225,7 @@ fn displace(edit stowage: Stowage, vehicle: Size) -> Bool {
   for later in reverse vehicle + 1..stowage.place_of.size {
     if stowage.can_displace(vehicle, later) {
       lane = stowage.place_of[later]
+      proof displacing_serves_priority(sailing, start, vehicle, later)
       stowage.move(later, stowage.ashore())
       stowage.move(vehicle, lane)
       return true

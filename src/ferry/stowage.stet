@@ -4,11 +4,12 @@
 // could be parked.
 import ./lineup { Lineup, add_lengths }
 import ./places {
-  all_fit, can_displace, can_sail, is_arrangement, lane_load, leg_load, legs_balance, may_go,
-  one_move,
+  all_fit, can_displace, can_sail, is_arrangement, boarding_adds, empty_lanes_hold,
+  room_is_the_same, suits_if_it_fits, stays_of, leg_load, legs_balance, may_go, one_move,
 }
+import ./rules
 import ./sailing { Sailing, Trip }
-import ./stays { Stay, adds, are_possible, have_same_spaces, same_spaces_park_alike }
+import ./stays { Stay, adds, are_possible, have_same_spaces }
 
 // A place is a lane's number, or the number after the last lane, which means ashore. A stowage may
 // overfill a lane, mix trips that clash or tip the ship, and it keeps totals that say by how much.
@@ -34,6 +35,15 @@ pub type Stowage {
     }
   }
   // The running totals are what a recount would give.
+  claim every lane, lineup in @lineups {
+    lineup.is_for(@sailing.lanes[lane], @sailing.gap_mm, @sailing.has_pickups)
+      and have_same_spaces(lineup.stays, stays_of(@sailing, @place_of, lane))
+      and (lineup.misfit_mm == 0) == rules.could_park(
+        stays_of(@sailing, @place_of, lane),
+        @sailing.lanes[lane],
+        @sailing.gap_mm,
+      )
+  }
   claim @misfit_mm == @lineups.sum(lineup => lineup.misfit_mm)
   claim every leg, moment in @moments { moment == leg_load(@sailing, @place_of, leg) }
 
@@ -45,6 +55,7 @@ pub fn Stowage.new(sailing: Sailing) -> Stowage {
   everyone: List<Size> = List.filled_by(sailing.vehicles.size, vehicle => vehicle)
   var occupants = List.filled(sailing.lanes.size, List<Size>())
   occupants.push(everyone)
+  proof empty_lanes_hold(sailing, List.filled(everyone.size, sailing.lanes.size))
   Stowage {
     sailing,
     place_of: List.filled(everyone.size, sailing.lanes.size),
@@ -98,6 +109,14 @@ pub fn Stowage.has_room(self, vehicle: Size, lane: Size) -> Bool {
     or not all_fit(@sailing, @place_of.with_item_at(vehicle, lane))
 
   proof one_move(@sailing, @place_of, vehicle, lane)
+  proof if not @is_aboard(vehicle) {
+    room_is_the_same(@sailing, @place_of, vehicle, lane, @lineups[lane].stays)
+  }
+
+  proof if not @is_aboard(vehicle) {
+    suits_if_it_fits(@sailing, @place_of.with_item_at(vehicle, lane), vehicle)
+  }
+
   @suits(vehicle, lane) and @lineups[lane].misfit_with(@stay(vehicle)) == 0
 }
 
@@ -110,9 +129,18 @@ pub fn Stowage.can_displace(self, vehicle: Size, later: Size) -> Bool {
   if not @is_aboard(later) { return false }
   lane = @place_of[later]
   proof one_move(@sailing, @place_of, later, @ashore())
-  proof one_move(@sailing, @place_of.with_item_at(later, @ashore()), vehicle, lane)
+  spec without = @place_of.with_item_at(later, @ashore())
+  proof one_move(@sailing, without, vehicle, lane)
+  proof room_is_the_same(@sailing, without, vehicle, lane, stays_of(@sailing, without, lane))
+  proof boarding_adds(@sailing, without, later, lane)
+  proof suits_if_it_fits(@sailing, without.with_item_at(vehicle, lane), vehicle)
+  prove without.with_item_at(later, lane) == @place_of
   if not @suits(vehicle, lane)
-      or not @lineups[lane].has_room_instead(@stay(vehicle), @stay(later), proof_only([])) {
+      or not @lineups[lane].has_room_instead(
+        @stay(vehicle),
+        @stay(later),
+        proof_only(stays_of(@sailing, without, lane)),
+      ) {
     return false
   }
 
@@ -155,10 +183,16 @@ pub fn Stowage.worst_moment(self) -> i128 {
   worst
 }
 
+pub fn Stowage.everyone_fits(self) -> Bool {
+  claim result == all_fit(@sailing, @place_of)
+
+  @misfit_mm == 0
+}
+
 pub fn Stowage.is_safe(self) -> Bool {
   claim result == can_sail(@sailing, @place_of)
 
-  @misfit_mm == 0 and @excess_moment() == 0
+  @everyone_fits() and @excess_moment() == 0
 }
 
 pub fn Stowage.move(edit self, vehicle: Size, place: Size) {
@@ -167,6 +201,12 @@ pub fn Stowage.move(edit self, vehicle: Size, place: Size) {
   proved require may_go(@sailing, vehicle, place)
 
   proof one_move(@sailing, @place_of, vehicle, place)
+  spec without = @place_of.with_item_at(vehicle, @ashore())
+  spec moved = @place_of.with_item_at(vehicle, place)
+  proof one_move(@sailing, @place_of, vehicle, @ashore())
+  proof one_move(@sailing, without, vehicle, place)
+  prove without.with_item_at(vehicle, place) == moved
+    and without.with_item_at(vehicle, @place_of[vehicle]) == @place_of
   origin = @place_of[vehicle]
   shore = @ashore()
   space_mm = @space_mm(vehicle)
@@ -177,7 +217,14 @@ pub fn Stowage.move(edit self, vehicle: Size, place: Size) {
   _ = @occupants[origin].swap_remove(slot)
   if @occupants[origin].get(slot) is some(shifted) { @slot_of[shifted] = slot }
   if origin != shore {
-    take_room(edit @lineups, edit @misfit_mm, origin, Stay { trip, space_mm: -space_mm })
+    proof boarding_adds(@sailing, without, vehicle, origin)
+    take_room(
+      edit @lineups,
+      edit @misfit_mm,
+      origin,
+      Stay { trip, space_mm: -space_mm },
+      proof_only(stays_of(@sailing, without, origin)),
+    )
     add_moment(edit @moments, trip, -booking.moment_in(@sailing.lanes[origin]))
   }
 
@@ -185,22 +232,38 @@ pub fn Stowage.move(edit self, vehicle: Size, place: Size) {
   @slot_of[vehicle] = @occupants[place].size
   @occupants[place].push(vehicle)
   if place != shore {
-    take_room(edit @lineups, edit @misfit_mm, place, Stay { trip, space_mm })
+    proof boarding_adds(@sailing, without, vehicle, place)
+    take_room(
+      edit @lineups,
+      edit @misfit_mm,
+      place,
+      Stay { trip, space_mm },
+      proof_only(stays_of(@sailing, moved, place)),
+    )
     add_moment(edit @moments, trip, booking.moment_in(@sailing.lanes[place]))
   }
 }
 
 // This and the next take fields and not a Stowage, since its claims don't hold in mid-move.
-fn take_room(edit lineups: List<Lineup>, edit misfit_mm: Int, lane: Size, stay: Stay) {
-  proved require lane < lineups.size
+fn take_room(
+  edit lineups: List<Lineup>,
+  edit misfit_mm: Int,
+  lane: Size,
+  stay: Stay,
+  after: ProofOnly<List<Stay>>,
+) {
+  proved require lane < lineups.size and misfit_mm == lineups.sum(lineup => lineup.misfit_mm)
+  proved require stay.space_mm != 0
+    and adds(lineups[lane].stays, stay, after)
+    and are_possible(after, lineups[lane].has_pickups)
 
   edit lineup = lineups[lane]
   others_mm = misfit_mm - lineup.misfit_mm
-  lineup.add(stay, proof_only([]))
+  lineup.add(stay, after)
   misfit_mm = add_lengths(others_mm, lineup.misfit_mm)
 }
 
-fn add_moment(edit moments: List<i128>, trip: Trip, added: Int) {
+pub fn add_moment(edit moments: List<i128>, trip: Trip, added: Int) {
   proved require trip.stop < moments.size
     and every moment in moments { -(1 << 121) <= moment <= 1 << 121 }
   claim moments.size == old moments.size

@@ -8,26 +8,37 @@ spec fn times_in(list: [Queued], vehicle: Int) -> Int {
 // The vehicle is aboard, and doesn't stick out of its lane.
 spec fn fits(sailing: Sailing, places: [Size], queued: Queued) -> Bool {
   is_aboard(sailing, places, queued.vehicle)
+    and queued.trip.start == sailing.starts[queued.vehicle]
+    and queued.trip.stop == sailing.stops[queued.vehicle]
     and queued.position_mm >= 0
     and queued.position_mm + sailing.vehicles[queued.vehicle].length_mm
       <= sailing.lanes[places[queued.vehicle]].length_mm
 }
 
-// `a` is nearer to the exit than `b`, by at least its length and a gap, and leaves no later.
-spec fn is_ahead(sailing: Sailing, a: Queued, b: Queued) -> Bool {
-  a.vehicle < sailing.stops.size
-    and b.vehicle < sailing.stops.size
+// `a` is nearer to the exit than `b`, by at least its length and a gap, and neither is in the
+// other's way.
+spec fn is_ahead(sailing: Sailing, lane: Int, a: Queued, b: Queued) -> Bool {
+  0 <= lane < sailing.lanes.size
     and a.position_mm + space_of(sailing, a.vehicle) <= b.position_mm
-    and sailing.stops[a.vehicle] <= sailing.stops[b.vehicle]
+    and rules.may_be_ahead(a.trip, b.trip, sailing.lanes[lane].is_drive_through())
+}
+
+spec fn are_apart(sailing: Sailing, lane: Int, a: Queued, b: Queued) -> Bool {
+  not rules.sail_together(a.trip, b.trip)
+    or is_ahead(sailing, lane, a, b)
+    or is_ahead(sailing, lane, b, a)
 }
 
 // `first` can be loaded into this lane before `second`.
 spec fn may_precede(sailing: Sailing, lane: Int, first: Queued, second: Queued) -> Bool {
   0 <= lane < sailing.lanes.size
-    and if sailing.lanes[lane].is_drive_through() {
-      is_ahead(sailing, first, second)
+    and first.trip.start <= second.trip.start
+    and if first.trip.stop < second.trip.start {
+      true
+    } else if sailing.lanes[lane].is_drive_through() {
+      is_ahead(sailing, lane, first, second)
     } else {
-      is_ahead(sailing, second, first)
+      is_ahead(sailing, lane, second, first)
     }
 }
 
