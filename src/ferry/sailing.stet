@@ -191,6 +191,9 @@ pub fn Sailing.new(description: Description) -> Sailing fails InvalidSailing {
 // Returns the legs that the vehicle with this number is aboard for.
 pub fn Sailing.trip(self, vehicle: Size) -> Trip {
   proved require vehicle < @vehicles.size
+  claim result.start <= result.stop < @ports.size
+  claim starts_from(@ports, result.start, @vehicles[vehicle].origin)
+  claim @ports[result.stop] == @vehicles[vehicle].destination
 
   Trip { start: @starts[vehicle], stop: @stops[vehicle] }
 }
