@@ -1,5 +1,6 @@
-import ./samples { car, lane, pickup, plan_of, sailing_of, truck }
-import ./sailing { Lane, Vehicle }
+import ./plan { Placement }
+import ./samples { Grade, car, lane, pickup, plan_of, sailing_of, truck }
+import ./sailing { End, Lane, Vehicle }
 
 fn two_cars() -> Sailing {
   sailing_of([lane("A", 8500), lane("B", 8500)], [car("x"), car("y")])
@@ -119,4 +120,56 @@ test "a vehicle can't pass one that boarded earlier, wherever that's listed" {
 test "a vehicle adds to the moment only on the legs of its trip" {
   sailing = sailing_of([lane("S", 4000, 3000)], [pickup("x", "Mull", "Coll")], 2_999_999)
   expect find_faults(sailing, plan_of([("x", "S", 0)])) == [:over_limit("Coll", 3_000_000)]
+}
+
+// A car in one of a lane's four slots, which boards after some calls and drives off after more.
+type Slot = Int where 0 <= it <= 3
+data SlotBooking { slot: Slot, one_leg: Grade, other_leg: Grade }
+type SlotBookings = List<SlotBooking> where it.size <= 4
+
+fn SlotBooking.boards(self) -> Int { min(@one_leg, @other_leg) }
+
+fn SlotBooking.leaves(self) -> Int { max(@one_leg, @other_leg) + 1 }
+
+// Plays out the voyage, and says whether each car finds its way on and off clear.
+fn can_be_driven(bookings: [SlotBooking], is_drive_through: Bool) -> Bool {
+  var aboard = List<SlotBooking>()
+  for calls in 0..=3 {
+    leaving = aboard.filter(parked => parked.leaves() == calls)
+    aboard.retain(parked => parked.leaves() != calls)
+    if leaving.any(gone => aboard.any(parked => parked.slot <= gone.slot)) { return false }
+
+    for next in bookings.filter(booking => booking.boards() == calls) {
+      if aboard.any(parked => if is_drive_through {
+        parked.slot >= next.slot
+      } else {
+        parked.slot <= next.slot
+      }) {
+        return false
+      }
+
+      aboard.push(next)
+    }
+  }
+
+  true
+}
+
+test "an edited plan passes exactly when it can be driven" (bookings: SlotBookings, entry: End) {
+  ports = ["Mull", "Coll", "Tiree"]
+  var cars = List<Vehicle>(), plan = Plan { aboard: [] }
+  for number, booking in bookings {
+    (id, destination) = ("V{number}", ports[booking.leaves() - 1])
+    cars.push(
+      if booking.boards() == 0 {
+        car(id, destination)
+      } else {
+        pickup(id, ports[booking.boards() - 1], destination)
+      }
+    )
+    plan.aboard.push(Placement { vehicle: id, lane: "A", position_mm: 4500 * booking.slot })
+  }
+
+  sailing = sailing_of([Lane { ..lane("A", 17_500), entry }], cars)
+  expect find_faults(sailing, plan).is_empty() == can_be_driven(bookings, entry == :stern)
 }
