@@ -1,6 +1,6 @@
 # lanepack
 
-A library, with a small command, that packs vehicles into ferry lanes so that they fit, can leave at their ports and keep the ship balanced. It also checks a plan that someone has edited by hand.
+A library, with a small command, that packs vehicles into ferry lanes so that they fit, can board and leave at their ports and keep the ship balanced. It also checks a plan that someone has edited by hand.
 
 ## The command
 
@@ -14,23 +14,51 @@ A library, with a small command, that packs vehicles into ferry lanes so that th
 
 | Field | Meaning |
 |-|-|
-| `ports` | The ports of call in order, after the one where everybody boards |
+| `ports` | The ports of call in order, after the first quay |
 | `moment_limit_kg_mm` | The most list moment allowed to either side. One tonne-meter is 1,000,000 |
 | `gap_mm` | The least room between bumpers, 500 if it's left out |
 | `lanes` | Each has `id`, `length_mm`, `headroom_mm`, `offset_mm` from the centerline (negative to port), and `exit`, which is `bow` or `stern`. Vehicles drive on by the exit, unless `entry` names the other end |
-| `vehicles` | Each has `id`, `length_mm`, `height_mm`, `weight_kg` and `destination`. Their order is their priority |
+| `vehicles` | Each has `id`, `length_mm`, `height_mm`, `weight_kg` and `destination`, and may have an `origin`, an earlier port where it boards. Without one it boards at the first quay. Their order is their priority, wherever they board |
 
-**A plan** lists the vehicles `aboard` in loading order, each with its `lane` and `position_mm`, which is the distance from the lane's exit to the nearer bumper. To edit it, change a line or move one. It lists the rest as `ashore`, each with a `reason`:
+**A plan** lists the vehicles `aboard` by boarding place, in route order, and in loading order within each. Each has its `lane` and `position_mm`, which is the distance from the lane's exit to the nearer bumper. To edit it, change a line or move one. The order counts only among those who board at the same place. It lists the rest as `ashore`, each with a `reason`:
 
 | Reason | Meaning |
 |-|-|
 | `too_tall` | No lane is high enough |
 | `too_long` | No lane that's high enough is long enough |
+| `blocked` | No lane has room, though one that it fits has the length free on every leg of its trip |
 | `no_room` | The lanes that it fits are too full |
-| `unbalanced` | Wherever there's room, it would put the list over the limit on some leg |
+| `unbalanced` | Wherever there's room, it would put the list over the limit on some leg of its trip |
 | `no_room_and_unbalanced` | The lanes that it fits are too full, and it would put the list over the limit in each |
 
-A reason says why the vehicle can't be added to the finished plan. You can leave it out of an edited plan, since `check` works it out afresh. If `check` says that a vehicle could still board, others in the lane may have to move along to let it in.
+A reason says why the vehicle can't be added to the finished plan. A lane has room for it if it and all the lane's others could be parked there, at whatever positions. You can leave it out of an edited plan, since `check` works it out afresh. If `check` says that a vehicle could still board, others in the lane may have to move along to let it in.
+
+## Pickups
+
+At each port, those bound for it drive off, and then those with it as their `origin` drive on. A vehicle keeps one position for its whole trip, and can't pass anyone who's parked. So it may be parked well in, to leave room for someone who boards later.
+
+    tmp/main pack examples/pickups.json > tmp/plan.json
+    tmp/main check examples/pickups.json tmp/plan.json
+
+[That sailing](examples/pickups.json) calls at Mull, Coll and Tiree, with one lane that's loaded through its exit. Its sheet has a table for each place where someone boards:
+
+    Boarding at the first quay
+    Load  Vehicle   Lane    From exit (mm)  Destination
+       1  post-van  center          10,800  Tiree
+       2  red-car   center           6,000  Coll
+
+    Boarding at Mull
+    Load  Vehicle  Lane    From exit (mm)  Destination
+       1  camper   center               0  Coll
+
+    Boarding at Coll
+    Load  Vehicle    Lane    From exit (mm)  Destination
+       1  ambulance  center               0  Tiree
+
+    Ashore    Reason
+    blue-car  there's length free, but it would block or be blocked
+
+The ambulance uses the room that's freed at Coll. The blue car is booked from Mull to Tiree, so it would shut in the red car, which leaves at Coll.
 
 ## The library
 
@@ -38,7 +66,7 @@ The library is the folder src/ferry, and [ferry.stet](src/ferry/ferry.stet) list
 
 | Call | Gives |
 |-|-|
-| `ferry.Sailing(description)` | A sailing, or fails if a name is repeated or a destination is unknown |
+| `ferry.Sailing(description)` | A sailing, or fails if a name is repeated, a port is unknown or an origin doesn't come before its destination |
 | `ferry.pack(sailing)` | A safe plan, and always the same one for the same sailing |
 | `ferry.find_faults(sailing, plan)` | What's wrong with a plan, which is nothing if it's safe |
 | `ferry.with_reasons(sailing, plan)` | The plan, with its reasons brought up to date |
@@ -48,15 +76,17 @@ The library is the folder src/ferry, and [ferry.stet](src/ferry/ferry.stet) list
 
 The first vehicle in the list gets a place if any safe plan has one for it, then the second if it can join the first, and so on. So put ambulances first. A later vehicle may use room that an earlier one couldn't, or come along as its counterweight.
 
-Up to 1,048,576 arrangements, such as 10 vehicles in 3 lanes, the search tries them all and follows that rule exactly. (Each vehicle has one choice for each lane, and one for staying ashore.) Beyond that it makes random exchanges between lanes, and may give up on a vehicle that could have sailed, even the first. That's most likely when the deck is full to the last few centimeters, or the limit is about one car's moment or less. On 2,500 drawn sailings that were one vehicle too large for the exact search, it differed from the rule on 14. A larger `--effort` than the usual 10, or `effort` in `ferry.pack`, may help: 100 mended 3 of those 14.
+Up to 1,048,576 arrangements, such as 10 vehicles in 3 lanes, the search tries them all and follows that rule exactly. (Each vehicle has one choice for each lane, and one for staying ashore.) Beyond that it makes random exchanges between lanes, and may give up on a vehicle that could have sailed, even the first. That's most likely when the deck is full to the last few centimeters, or the limit is about one car's moment or less. On 2,500 drawn sailings that were one vehicle too large for the exact search, it differed from the rule on 14. A larger `--effort` than the usual 10, or `effort` in `ferry.pack`, may help: 100 mended 3 of those 14. With pickups it differed on 5 of 500.
 
 With many ports and a limit below one car's moment, the search can run out of effort long before the deck is full. On a deck that could take all of 960 vehicles, bound for 10 ports with a limit of one tonne-meter, it left over half, and `--effort 100` took them all. So try more effort if many are left as `unbalanced`.
 
-A sailing of 1,400 vehicles usually takes under a second, and one of 10,000 a few seconds. With 35 ports and a tight limit, those sizes took about 4 and 40 seconds.
+Pickups make the search harder, and it gives up sooner. Of 600 bookings over six ports that could all sail within one tonne-meter, it left about a third, and `--effort 100` took them all. On a deck that 600 could fill to the last half meter, it left 7 of the last 9 as `blocked`, even with that effort. With 5% more length it took them all.
+
+A sailing of 1,400 vehicles usually takes under a second, and one of 10,000 a few seconds. With 35 ports and a tight limit, those sizes took about 4 and 40 seconds. With pickups, 600 bookings over six ports take under a second if they fit easily, and up to about 5 seconds if many are left. A full sailing of 10,000 took about 30.
 
 ## What's proved
 
-A plan is *safe* if it lists each vehicle once, everyone fits their lane with the gap between bumpers, nobody is behind a vehicle for a later port, the loading order can be driven, and the list is within its limit on every leg. [rules.stet](src/ferry/rules.stet) has the exact terms. It says nothing of the list at the berth, which often goes over the limit while vehicles are driving on or off.
+A plan is *safe* if it lists each vehicle once, everyone fits their lane with the gap between bumpers, nobody is behind a vehicle for a later port, everyone can drive to their position where they board, and the list is within its limit on every leg. The gap, and being in the way, count only between vehicles that share a leg. [rules.stet](src/ferry/rules.stet) has the exact terms. It says nothing of the list at the berth, which often goes over the limit while vehicles are driving on or off.
 
 **Proved,** for any gap and any effort:
 
@@ -65,19 +95,19 @@ A plan is *safe* if it lists each vehicle once, everyone fits their lane with th
 - On a sailing of any size, nobody is left ashore who could take the lane of one later booking in its stead, with everyone else keeping theirs.
 - Making way for a vehicle never sends an earlier booking back, leveling sends nobody back, and the last step sends a vehicle back only to board an earlier booking. That's proved of each of those steps, and isn't a claim about the finished plan.
 - `pack` always comes to an end, and doesn't panic, with the exceptions below.
-- `find_faults` finds nothing if a plan is safe, and finds something if it isn't. In a plan with no faults, no two vehicles touch, nobody who's staying is in the way of anyone driving off, and those left after any port don't tip the ship.
+- `find_faults` finds nothing if a plan is safe, and finds something if it isn't. In a plan with no faults, no two vehicles touch on any leg, nobody who's staying is in the way of anyone driving off or on, and those aboard on any leg don't tip the ship.
 - `with_reasons` answers whenever every name is known. It changes only the reasons, and each is true of the plan. `leg_moments` answers whenever the names aboard are known, and is exact.
-- A description is refused exactly when it has no port or no lane, repeats a name, or has an unknown destination.
+- A description is refused exactly when it has no port or no lane, repeats a name, has an unknown destination or origin, or has an origin that doesn't come before the destination.
 
 **Where the proofs stop:**
 
-- The proof that `pack` doesn't panic leaves out std's `sum` and two functions that add up lengths, which would overflow with billions of vehicles or lanes. It also leaves out running out of memory or stack, and sets no limit on time.
+- The proof that `pack` doesn't panic leaves out std's `sum` and two functions that add up lengths, which would overflow with billions of vehicles or lanes, or with tens of thousands of the longest possible vehicles blocking each other in one lane. It also leaves out running out of memory or stack, and sets no limit on time.
 - On a larger sailing, nothing proves that the search finds a way to board a vehicle that needs others moved, several later bookings sent back, or a counterweight.
 - The proofs trust the claims of Stet's own libraries, and don't cover the command.
 
 **Only tested:**
 
-- The rest of priority on a larger sailing. The tests compare it with the exact answer on 200 drawn sailings just too large for the exact search, and fill decks whose answer is known, with up to 10,000 vehicles.
-- That lanes are packed from the exit with no room wasted, in booking order for each port, and the evening out of the list.
+- The rest of priority on a larger sailing. The tests compare it with the exact answer on 400 drawn sailings just too large for the exact search, half of them with pickups, and fill decks whose answer is known, with up to 10,000 vehicles.
+- That each vehicle is parked as near the exit as it can be, in booking order for each trip, that `aboard` is listed by boarding place, and the evening out of the list.
 - Which faults are named, and which reason is given for refusing a description.
 - The command's reading and printing.

@@ -26,6 +26,13 @@ mv out plan.json
 expect_exit 0 "$PROGRAM" check "$example" plan.json
 expect_text out 'The plan is safe'
 
+pickups=$here/../examples/pickups.json
+expect_exit 0 "$PROGRAM" pack "$pickups"
+mv out plan.json
+expect_exit 0 "$PROGRAM" check "$pickups" plan.json
+expect_text out 'Boarding at Coll'
+expect_text out 'it would block or be blocked'
+
 sed s/7000/6999/ "$here/hand-plan.json" > edited.json
 expect_exit 1 "$PROGRAM" check "$example" edited.json
 expect_text out 'too close'

@@ -26,7 +26,7 @@ pub spec fn is_layout(sailing: Sailing, places: [Size], deck: [Parked]) -> Bool 
     and has_totals(sailing, places, deck)
 }
 
-// Returns the placements in loading order.
+// Returns the placements by boarding place, and in loading order within each.
 pub fn lay_out(stowage: Stowage) -> List<Placement> {
   proved require lanes_hold(stowage.sailing, stowage.place_of)
   claim park_all(stowage.sailing, result) is some(deck)

@@ -1,4 +1,4 @@
-// What a vehicle needs of its lane, and lemmas on which lists of those could be parked.
+// What a vehicle needs of its lane, and lemmas about when vehicles could be parked together.
 import ./rules { Parking, could_line_up, is_parking, may_be_ahead, sail_together }
 import ./sailing { Trip }
 
