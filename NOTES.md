@@ -2,7 +2,7 @@
 
 ## Open questions about the spec
 
-None.
+- What should happen when a no-show was a counterweight? Striking it off would put the list over the limit, against rule 2, and mending that would move someone, against rule 8. For now the strike is refused, with exit code 1 and the legs that would be over, and the plan has to be edited by hand or packed again.
 
 ## Rules that must always hold
 
@@ -10,9 +10,11 @@ None.
 2. The ship is within its list limit on every leg, whoever has joined or left by then. The limit doesn't apply at the berth.
 3. Every vehicle aboard fits under its lane's headroom and inside its length, with the gap between its bumpers and those of everyone who shares a leg with it.
 4. Every vehicle can drive to its position where it boards: nobody has to pass a vehicle that's parked, wherever that one boarded. It keeps that lane and position for its whole trip.
-5. Every booked vehicle is either aboard once or left ashore, and the reason given for leaving it is true.
+5. Every booked vehicle is either aboard once or left ashore, and the reason given for leaving it is true. `no_show` is taken on the user's word, and `pack` never gives it.
 6. A plan edited by hand passes the check if it keeps rules 1 to 4 and accounts for every vehicle, and never otherwise. Its order counts only among those who board at the same place.
-7. Priority is the order of the bookings, wherever they board. A vehicle that's aboard at its turn is never sent back for a later booking. None is left ashore that could simply take a later booking's lane in its stead. On a small sailing, none is left ashore that could sail with the earlier ones aboard. On a large one that may happen, and README.md has to give the limits.
+7. In `pack`, priority is the order of the bookings, wherever they board. A vehicle that's aboard at its turn is never sent back for a later booking. None is left ashore that could simply take a later booking's lane in its stead. On a small sailing, none is left ashore that could sail with the earlier ones aboard. On a large one that may happen, and README.md has to give the limits.
+8. Striking off a no-show never moves another vehicle, and boards nobody in the room that's freed.
+9. A vehicle that's ashore as `no_show` stays so through `check` and through later strikes.
 
 ## Other rules that a user would notice
 
@@ -30,3 +32,6 @@ None.
 - A vehicle that can't reach its position at a later port gets the same fault, which names the port, whether the one in its way boarded there or earlier.
 - When `with_reasons` is given an unsafe plan, a vehicle that's too tall for its lane only takes up length there. It doesn't deny the lane to everyone else.
 - The sheet has "Boarding at" lines if any booking has an origin, even one that's left ashore.
+- The names in one strike are judged together, so two that balance each other can go even if neither could alone.
+- A strike works out the other reasons afresh, to keep rule 5. A vehicle that could now board stays ashore with no reason.
+- A plan with faults is refused even if the strike would mend them. A name that isn't booked is reported first, and only the first such name.
