@@ -77,6 +77,13 @@ test "a safe plan is printed as a loading sheet, with up-to-date reasons" with s
   })
 }
 
+test "a no-show that's typed into a plan is kept on the sheet" with scenarios {
+  with_tool(() => {
+    checked = check_edited("no_room", "no_show")
+    expect checked.exit_code == 0 and checked.stdout.contains("red-car       it didn't turn up\n")
+  })
+}
+
 test "each fault in an edited plan is explained" with scenarios {
   with_tool(() => {
     expect check_edited("7000", "6999") == unsafe_plan(["ambulance is too close to coach"])

@@ -42,7 +42,7 @@ pub const default_effort = 10
 // more vehicles aboard a large sailing that's very tight.
 pub fn pack(sailing: Sailing, effort: Effort = default_effort) -> Plan {
   claim rules.is_safe(sailing, result) and rules.reasons_are_true(sailing, result)
-  claim every left in result.ashore { left.reason is not none }
+  claim every left in result.ashore { left.reason is not none and left.reason != :no_show }
   claim if rules.is_small(sailing) { rules.is_fair(sailing, result) }
   claim rules.nobody_jumps_the_queue(sailing, result)
   claim terminates
@@ -73,12 +73,15 @@ pub fn find_faults(sailing: Sailing, plan: Plan) -> List<Fault> {
 }
 
 // Returns the plan with each reason worked out afresh, since an edit can leave one out of date. A
-// vehicle that could board gets none. Returns none if the plan has a name that the sailing doesn't.
+// no-show stays one, and any other vehicle that could board gets none. Returns none if the plan has
+// a name that the sailing doesn't.
 pub fn with_reasons(sailing: Sailing, plan: Plan) -> Plan? {
   claim (result is not none) == rules.knows_every_name(sailing, plan)
   claim if result is some(explained) {
     rules.differs_only_in_reasons(explained, plan) and rules.reasons_are_true(sailing, explained)
   }
+
+  claim if result is some(explained) { rules.has_same_no_shows(explained, plan) }
 
   reasons.with_reasons(sailing, plan)
 }

@@ -13,7 +13,7 @@ import ./stowage { Stowage, occupants_are_listed_once }
 
 pub fn make_plan(sailing: Sailing, effort: Effort) -> Plan {
   claim rules.is_safe(sailing, result) and rules.reasons_are_true(sailing, result)
-  claim every left in result.ashore { left.reason is not none }
+  claim every left in result.ashore { left.reason is not none and left.reason != :no_show }
   claim if rules.is_small(sailing) { rules.is_fair(sailing, result) }
   claim rules.nobody_jumps_the_queue(sailing, result)
 
@@ -40,6 +40,7 @@ pub fn make_plan(sailing: Sailing, effort: Effort) -> Plan {
 // Lists those ashore in booking order, with no reasons yet.
 fn list_ashore(stowage: Stowage) -> List<Ashore> {
   spec sailing = stowage.sailing
+  claim every left in result { left.reason is none }
   claim every left in result {
     sailing.find_vehicle(left.vehicle) is some(number)
       and not is_aboard(sailing, stowage.place_of, number)

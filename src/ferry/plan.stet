@@ -10,7 +10,7 @@ pub data Placement {
   position_mm: Position,  // From the lane's exit end to the vehicle's nearer bumper.
 }
 
-// Why a vehicle can't join the ones that are aboard.
+// Why a vehicle can't join the ones that are aboard. Only the user can say that it's a no-show.
 pub table Reason         | explanation: Str {
   too_tall               | "it's too tall for every lane"
   too_long               | "it's too long for every lane that's high enough"
@@ -18,6 +18,7 @@ pub table Reason         | explanation: Str {
   no_room                | "the lanes that it fits are too full"
   unbalanced             | "wherever there's room, it would put the list over the limit"
   no_room_and_unbalanced | "the lanes that it fits are too full, and it would tip the ship in each"
+  no_show                | "it didn't turn up"
 }
 
 // `pack` always gives a reason. A plan that's edited by hand may leave it out.

@@ -6,12 +6,15 @@ import ./rules
 import ./sailing { Sailing, Trip, Vehicle }
 import ./stays { Stay, have_same_spaces, same_spaces_park_alike }
 
-// Returns the plan with its reasons worked out afresh, or none if it has an unknown name.
+// Returns the plan with its reasons worked out afresh, apart from `no_show`, or none if it has an
+// unknown name.
 pub fn with_reasons(sailing: Sailing, plan: Plan) -> Plan? {
   claim (result is not none) == rules.knows_every_name(sailing, plan)
   claim if result is some(explained) {
     rules.differs_only_in_reasons(explained, plan) and rules.reasons_are_true(sailing, explained)
   }
+
+  claim if result is some(explained) { rules.has_same_no_shows(explained, plan) }
 
   deck = try park_all(sailing, plan.aboard)
   load = Load {
@@ -26,10 +29,19 @@ pub fn with_reasons(sailing: Sailing, plan: Plan) -> Plan? {
   for at, left in plan.ashore {
     invariant ashore.size == at
       and every i, done in ashore { done.vehicle == plan.ashore[i].vehicle }
+    invariant every i, done in ashore {
+      (done.reason == :no_show) == (plan.ashore[i].reason == :no_show)
+    }
+
     invariant every done in ashore { rules.is_explained(sailing, deck, done) }
 
     number = try sailing.find_vehicle(left.vehicle)
-    reason = load.reason_against(sailing.vehicles[number], sailing.trip(number))
+    reason = if left.reason == :no_show {
+      left.reason
+    } else {
+      load.reason_against(sailing.vehicles[number], sailing.trip(number))
+    }
+
     ashore.push(Ashore { vehicle: left.vehicle, reason })
   }
 

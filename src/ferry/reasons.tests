@@ -46,6 +46,12 @@ test "only the reasons change, even if those ashore are out of order or repeated
     == Plan { aboard, ashore: [fresh, Ashore { vehicle: "y", reason: :too_long }, fresh] }
 }
 
+test "a no-show stays one, whether or not it could board" {
+  sailing = sailing_of([lane("A", 8500)], [each(car("x"), truck("x"))])
+  plan = Plan { aboard: [], ashore: [Ashore { vehicle: "x", reason: :no_show }] }
+  expect with_reasons(sailing, plan) == plan
+}
+
 test "a plan with an unknown name can't be explained" {
   sailing = sailing_of([lane("A", 9000)], [car("x")])
   expect with_reasons(sailing, plan_of([], ["z"])) is none

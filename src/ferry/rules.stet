@@ -171,14 +171,23 @@ pub spec fn differs_only_in_reasons(a: Plan, b: Plan) -> Bool {
     and every at, left in a.ashore { left.vehicle == b.ashore[at].vehicle }
 }
 
+// Both plans mark the same places in `ashore` as no-shows.
+pub spec fn has_same_no_shows(a: Plan, b: Plan) -> Bool {
+  a.ashore.size == b.ashore.size and every at, left in a.ashore {
+    (left.reason == :no_show) == (b.ashore[at].reason == :no_show)
+  }
+}
+
 pub spec fn reasons_are_true(sailing: Sailing, plan: Plan) -> Bool {
   park_all(sailing, plan.aboard) is some(deck)
     and every left in plan.ashore { is_explained(sailing, deck, left) }
 }
 
+// A no-show is taken on the user's word.
 pub spec fn is_explained(sailing: Sailing, deck: [Parked], left: Ashore) -> Bool {
   sailing.find_vehicle(left.vehicle) is some(number)
-    and is_true_reason(sailing, deck, sailing.vehicles[number], sailing.trip(number), left.reason)
+    and (left.reason == :no_show
+      or is_true_reason(sailing, deck, sailing.vehicles[number], sailing.trip(number), left.reason))
 }
 
 // Each reason rules out the others, and having none means that the vehicle could board.
@@ -216,6 +225,7 @@ pub spec fn is_true_reason(
     some(:no_room) => is_full and balances_in_a_lane
     some(:unbalanced) => finds_room and not could_board
     some(:no_room_and_unbalanced) => is_full and suits_a_lane and not balances_in_a_lane
+    some(:no_show) => false  // Nothing about the deck can show this.
     none => could_board
   }
 }
