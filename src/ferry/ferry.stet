@@ -14,6 +14,7 @@ import ./rules
 import ./sailing
 import ./search
 import ./stowage
+import ./strike
 
 pub type Trip = sailing.Trip
 
@@ -34,6 +35,7 @@ pub type Reason = plan.Reason
 pub type Ashore = plan.Ashore
 pub type Plan = plan.Plan
 pub type Fault = faults.Fault
+pub type RefusedStrike = strike.RefusedStrike
 pub type Effort = repair.Effort
 
 pub const default_effort = 10
@@ -84,6 +86,13 @@ pub fn with_reasons(sailing: Sailing, plan: Plan) -> Plan? {
   claim if result is some(explained) { rules.has_same_no_shows(explained, plan) }
 
   reasons.with_reasons(sailing, plan)
+}
+
+// Returns the plan with these vehicles ashore as `no_show`, and the other reasons worked out
+// afresh. Nobody else moves or boards. Fails if no name is given or one isn't booked, if the plan
+// has faults, or if the list would be over the limit without them.
+pub fn strike_off(sailing: Sailing, plan: Plan, names: [Text]) -> Plan fails RefusedStrike {
+  strike.strike_off(sailing, plan, names)
 }
 
 // Returns the list moment in kg·mm on the leg to each port, positive to starboard. Returns none if
