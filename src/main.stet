@@ -12,6 +12,10 @@ data Options { command: Command }
 type Command =
   | pack(sailing: cli.File, PackOptions)      // print a plan as JSON
   | check(sailing: cli.File, plan: cli.File)  // print a plan's loading sheet, or else its faults
+  // print a plan with no-shows struck off
+  | no_show(sailing: cli.File, plan: cli.File, vehicle: Names)
+
+type Names = List<Text> where it.size > 0
 
 data PackOptions {
   effort: ferry.Effort = ferry.default_effort,  // how hard to search on a large sailing
@@ -45,6 +49,23 @@ fn check_plan(sailing: Sailing, plan: Plan) -> u8 {
   0
 }
 
+// Returns the exit code, which is 2 for a bad name and 1 if the plan isn't or wouldn't be safe.
+fn strike_off(sailing: Sailing, plan: Plan, names: [Text]) -> u8 {
+  struck = ferry.strike_off(sailing, plan, names) catch e {
+    return match e {
+      :no_names | :not_booked(_) => refuse(2, "{e}")
+      :unsafe_plan(_) | :would_tip(_) => refuse(1, "{e}")
+    }
+  }
+
+  Console.print(report.plan_json(struck))
+  0
+}
+
+fn refuse(code: u8, message: Str) -> u8 {
+  io.report(code, "lanepack: {system.unquoted_line(message)}")
+}
+
 fn run(command: Command) -> u8 {
   match command {
     :pack(sailing, options) => {
@@ -52,10 +73,12 @@ fn run(command: Command) -> u8 {
       0
     }
     :check(sailing, plan) => check_plan(read_sailing(sailing), read_json<Plan>(plan))
+    :no_show(sailing, plan, names) =>
+      strike_off(read_sailing(sailing), read_json<Plan>(plan), names)
   }
 }
 
 fn main() -> u8 {
   options = cli.read<Options>("lanepack") catch e { return cli.report(e) }
-  run(options.command) catch e { io.report(2, "lanepack: {system.unquoted_line(e.message)}") }
+  run(options.command) catch e { refuse(2, e.message) }
 }

@@ -293,3 +293,132 @@ test "a route with pickups is packed, and its sheet has a table for each place w
     expect run_command("check route.json packed.json").stdout.starts_with(sheet)
   })
 }
+
+// Replaces a piece of text in a file that a test has written.
+fn edit_file(name: Str, before: Str, after: Str) {
+  contents = scenarios.read_file(name) else panic("it was just written")
+  write_file(name, contents.replace(before, after))
+}
+
+// Packs c at 9,000, b at 4,500 and a at 0 into packed.json, with d ashore as too tall.
+fn pack_four_cars() {
+  write_route(13_000, "stern", [
+    ("a", "quay", "Mull"),
+    ("b", "quay", "Coll"),
+    ("c", "quay", "Tiree"),
+    ("d", "quay", "Mull"),
+  ])
+  edit_file(
+    "route.json",
+    `"d", "length_mm": 4000, "height_mm": 1500`,
+    `"d", "length_mm": 4000, "height_mm": 2500`,
+  )
+  write_file("packed.json", run_command("pack route.json").stdout)
+}
+
+fn printed_plan(aboard: [(Str, Int)], ashore: [(Str, ferry.Reason)]) -> CommandResult {
+  plan = Plan {
+    aboard: aboard.map(((vehicle, position_mm)) => ferry.Placement {
+      vehicle,
+      lane: "A",
+      position_mm,
+    }),
+    ashore: ashore.map(((vehicle, reason)) => ferry.Ashore { vehicle, reason }),
+  }
+
+  CommandResult { stdout: "{report.plan_json(plan)}\n" }
+}
+
+test "no-show prints the new plan, and changes neither file" with scenarios {
+  with_tool(() => {
+    pack_four_cars()
+    before = (scenarios.read_file("route.json"), scenarios.read_file("packed.json"))
+    expect run_command("no-show route.json packed.json b")
+      == printed_plan([("c", 9000), ("a", 0)], [("d", :too_tall), ("b", :no_show)])
+    expect run_command("no-show route.json packed.json a c a")
+      == printed_plan([("b", 4500)], [("d", :too_tall), ("a", :no_show), ("c", :no_show)])
+    expect (scenarios.read_file("route.json"), scenarios.read_file("packed.json")) == before
+  })
+}
+
+test "a no-show stays one through the check and a later strike" with scenarios {
+  sheet = """
+    The plan is safe: 2 aboard and 2 ashore.
+
+    Load  Vehicle  Lane  From exit (mm)  Destination
+       1  c        A              9,000  Tiree
+       2  a        A                  0  Mull
+
+    Ashore  Reason
+    d       it's too tall for every lane
+    b       it didn't turn up
+    """
+  with_tool(() => {
+    pack_four_cars()
+    write_file("struck.json", run_command("no-show route.json packed.json b").stdout)
+    checked = run_command("check route.json struck.json")
+    expect checked.exit_code == 0 and checked.stdout.starts_with(sheet)
+    expect run_command("no-show route.json struck.json d b")
+      == printed_plan([("c", 9000), ("a", 0)], [("d", :no_show), ("b", :no_show)])
+  })
+}
+
+test "a port loses its table when its only pickup is struck off" with scenarios {
+  with_tool(() => {
+    write_route(9500, "stern", [
+      ("a", "quay", "Tiree"),
+      ("b", "Mull", "Coll"),
+      ("c", "Coll", "Tiree"),
+    ])
+    edit_file("route.json", `"c", "length_mm": 4000`, `"c", "length_mm": 5000`)
+    write_file("packed.json", printed_plan([("a", 5500), ("b", 0), ("c", 0)], []).stdout)
+    struck = run_command("no-show route.json packed.json c")
+    expect struck == printed_plan([("a", 5500), ("b", 0)], [("c", :no_show)])
+    write_file("struck.json", struck.stdout)
+    expect headings(run_command("check route.json struck.json"))
+      == ["Boarding at the first quay", "Boarding at Mull"]
+  })
+}
+
+test "no-show needs files that it can use, and names that are booked" with scenarios {
+  with_tool(() => {
+    pack_four_cars()
+    expect run_command("no-show route.json packed.json b z")
+      == refusal("the sailing has no vehicle named z")
+    expect run_command("no-show route.json packed.json")
+      == refusal("too few arguments for SAILING PLAN VEHICLE...: expected at least 3 (see --help)")
+    expect run_command("no-show route.json missing.json b")
+      == refusal("missing.json: no such file or folder")
+  })
+}
+
+fn refused_strike(message: Str) -> CommandResult {
+  CommandResult { ..refusal(message), exit_code: 1 }
+}
+
+test "no-show refuses a plan with faults, and says what they are" with scenarios {
+  with_tool(() => {
+    pack_four_cars()
+    edit_file("packed.json", "4500", "4499")
+    expect run_command("no-show route.json packed.json c")
+      == refused_strike("the plan isn't safe: a is too close to b")
+    edit_file("packed.json", `"d"`, `"\u001b[2J\n"`)
+    expect run_command("no-show route.json packed.json c") == refused_strike(
+      `the plan isn't safe: the sailing has no vehicle named \x1b[2J\x0a; `
+        + "d is neither aboard nor ashore; a is too close to b"
+    )
+  })
+}
+
+test "no-show refuses to leave the ship over its limit, and names each leg" with scenarios {
+  legs = [("Mull", 40_500_000), ("Coll", 54_000_000), ("Tiree", 54_000_000)].map(
+    ((
+      port,
+      moment,
+    )) => "on the leg to {port}, the list moment is over the limit, at {moment} kg·mm to starboard"
+  )
+  with_tool(() => {
+    expect run_command("no-show islands.json plan.json coach")
+      == refused_strike("the plan wouldn't be safe after the strike: {legs.join("; ")}")
+  })
+}

@@ -57,8 +57,16 @@ def first_refused(plan):
 
 
 lanes, vehicles = full_deck(200, 1000, 500)
-refused = first_refused(pack_and_check(sailing_of(lanes, vehicles, 50_000_000)))
+plan = pack_and_check(sailing_of(lanes, vehicles, 50_000_000))
+refused = first_refused(plan)
 assert refused >= 9000, f"booking {refused} was left ashore"
+
+# One of those 10,000 can be struck off, or all of them.
+for names in [[plan["ashore"][0]["vehicle"]], [str(number) for number in range(len(vehicles))]]:
+    struck = json.loads(subprocess.check_output([PROGRAM, "no-show", "sailing.json", "plan.json", *names]))
+    gone = set(names)
+    assert struck["aboard"] == [placed for placed in plan["aboard"] if placed["vehicle"] not in gone]
+    assert {left["vehicle"] for left in struck["ashore"] if left.get("reason") == "no_show"} == gone
 
 # The search has to give up in good time when hardly anything can be balanced.
 pack_and_check(sailing_of(lanes[:30], vehicles[:1500], 0))

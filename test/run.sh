@@ -26,6 +26,13 @@ mv out plan.json
 expect_exit 0 "$PROGRAM" check "$example" plan.json
 expect_text out 'The plan is safe'
 
+expect_exit 0 "$PROGRAM" no-show "$example" plan.json red-car
+mv out struck.json
+expect_exit 0 "$PROGRAM" check "$example" struck.json
+expect_text out "it didn't turn up"
+expect_exit 1 "$PROGRAM" no-show "$example" plan.json coach
+expect_text err 'over the limit'
+
 pickups=$here/../examples/pickups.json
 expect_exit 0 "$PROGRAM" pack "$pickups"
 mv out plan.json
