@@ -92,6 +92,17 @@ pub fn with_reasons(sailing: Sailing, plan: Plan) -> Plan? {
 // afresh. Nobody else moves or boards. Fails if no name is given or one isn't booked, if the plan
 // has faults, or if the list would be over the limit without them.
 pub fn strike_off(sailing: Sailing, plan: Plan, names: [Text]) -> Plan fails RefusedStrike {
+  claim succeeds == rules.can_strike(sailing, plan, names)
+  claim if succeeds {
+    rules.is_safe(sailing, result) and rules.reasons_are_true(sailing, result)
+  }
+
+  claim if succeeds {
+    result.aboard == plan.aboard.filter(placed => not names.has(placed.vehicle))
+  }
+
+  claim if succeeds { rules.marks_no_shows(result.ashore, plan.ashore, names) }
+
   strike.strike_off(sailing, plan, names)
 }
 

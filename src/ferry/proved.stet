@@ -1,9 +1,12 @@
-// The harm that a plan with no faults never does, worded from the deck and not from the rules.
+// The harm that a plan with no faults, or a strike, never does, worded from the deck and not from
+// the rules.
 import ./faults { find_faults }
 import ./parked { Parked, park_all }
 import ./plan { Plan }
+import ./reasons { with_reasons }
 import ./rules
 import ./sailing { Sailing }
+import ./strike { strike_off }
 
 spec fn covers(parked: Parked, leg: Int, lane_id: Str, spot_mm: Int) -> Bool {
   parked.trip.start <= leg <= parked.trip.stop
@@ -82,4 +85,27 @@ pub proof fn those_who_stay_are_balanced(
   )
   prove moment == rules.moment_on(deck, calls_made)
   prove if calls_made >= sailing.ports.size { staying.is_empty() }
+}
+
+// Whoever is marshalled and isn't named stays in the same lane and position, and has no other.
+pub proof fn a_strike_moves_nobody(sailing: Sailing, plan: Plan, names: [Text]) {
+  require rules.can_strike(sailing, plan, names)
+
+  spec struck = strike_off(sailing, plan, names)
+  claim every placed in plan.aboard { names.has(placed.vehicle) or struck.aboard.has(placed) }
+  claim every placed in struck.aboard { plan.aboard.has(placed) }
+}
+
+spec fn is_no_show(plan: Plan, id: Str) -> Bool {
+  (any left in plan.ashore { left.vehicle == id and left.reason == :no_show })
+    and every placed in plan.aboard { placed.vehicle != id }
+}
+
+// Nobody waits for a vehicle that's been struck off, after the check or after another strike.
+pub proof fn a_no_show_stays_one(sailing: Sailing, plan: Plan, names: [Text], id: Str) {
+  require is_no_show(plan, id)
+  claim if with_reasons(sailing, plan) is some(explained) { is_no_show(explained, id) }
+  claim if rules.can_strike(sailing, plan, names) {
+    is_no_show(strike_off(sailing, plan, names), id)
+  }
 }
