@@ -1,6 +1,6 @@
 # lanepack
 
-A library, with a small command, that packs vehicles into ferry lanes so that they fit, can board and leave at their ports and keep the ship balanced. It also checks a plan that someone has edited by hand.
+A library, with a small command, that packs vehicles into ferry lanes so that they fit, can board and leave at their ports and keep the ship balanced. It also checks a plan that someone has edited by hand, and strikes no-shows off a finished one.
 
 ## The command
 
@@ -30,8 +30,21 @@ A library, with a small command, that packs vehicles into ferry lanes so that th
 | `no_room` | The lanes that it fits are too full |
 | `unbalanced` | Wherever there's room, it would put the list over the limit on some leg of its trip |
 | `no_room_and_unbalanced` | The lanes that it fits are too full, and it would put the list over the limit in each |
+| `no_show` | You've said that it didn't turn up. `pack` never gives this |
 
-A reason says why the vehicle can't be added to the finished plan. A lane has room for it if it and all the lane's others could be parked there, at whatever positions. You can leave it out of an edited plan, since `check` works it out afresh. If `check` says that a vehicle could still board, others in the lane may have to move along to let it in.
+Any other reason says why the vehicle can't be added to the finished plan. A lane has room for it if it and all the lane's others could be parked there, at whatever positions. You can leave it out of an edited plan, since `check` works it out afresh. If `check` says that a vehicle could still board, others in the lane may have to move along to let it in.
+
+## No-shows
+
+    tmp/main pack examples/islands.json > tmp/plan.json
+    tmp/main no-show examples/islands.json tmp/plan.json red-car camper > tmp/new-plan.json
+    tmp/main check examples/islands.json tmp/new-plan.json
+
+`no-show` prints the plan with one or more vehicles struck off, and changes neither file. Each goes to the end of `ashore` as `no_show`, in the order named, or keeps its place there if it's already ashore. Everyone else aboard keeps their lane, position and order, and nobody is boarded in the room that's freed. The other reasons are worked out afresh, so a vehicle that could now board stays ashore with none.
+
+You can also type `no_show` into a plan. It stays through `check`, whose sheet says "it didn't turn up", and through later strikes.
+
+The command exits with 2 if a file can't be used, no name is given or a name isn't booked. It exits with 1 if the plan has faults, or if **the list would be over the limit without those vehicles,** as it would without this example's coach. Either way it prints no plan, and says why on standard error. If a counterweight doesn't turn up, someone else has to move or stay behind, so edit the plan by hand and `check` it, or pack again without that booking.
 
 ## Pickups
 
@@ -69,7 +82,8 @@ The library is the folder src/ferry, and [ferry.stet](src/ferry/ferry.stet) list
 | `ferry.Sailing(description)` | A sailing, or fails if a name is repeated, a port is unknown or an origin doesn't come before its destination |
 | `ferry.pack(sailing)` | A safe plan, and always the same one for the same sailing |
 | `ferry.find_faults(sailing, plan)` | What's wrong with a plan, which is nothing if it's safe |
-| `ferry.with_reasons(sailing, plan)` | The plan, with its reasons brought up to date |
+| `ferry.with_reasons(sailing, plan)` | The plan, with its reasons brought up to date, apart from `no_show` |
+| `ferry.strike_off(sailing, plan, names)` | The plan with those vehicles ashore as `no_show`, or fails where the `no-show` command would |
 | `ferry.leg_moments(sailing, plan)` | The list moment on the leg to each port |
 
 ## Who sails
@@ -90,18 +104,21 @@ A plan is *safe* if it lists each vehicle once, everyone fits their lane with th
 
 **Proved,** for any gap and any effort:
 
-- `pack` gives a safe plan, with a true reason for everyone ashore. So nobody is left who could be added without changing anyone else's lane. That's proved of the search, its running totals and the layout themselves. `pack` still checks its plan on every call, and that check is proved never to fail.
+- `pack` gives a safe plan, with a true reason for everyone ashore, which is never `no_show`. So nobody is left who could be added without changing anyone else's lane. That's proved of the search, its running totals and the layout themselves. `pack` still checks its plan on every call, and that check is proved never to fail.
 - On a sailing of up to 1,048,576 arrangements, priority is exact: any safe plan that takes a vehicle which `pack` leaves has to leave an earlier booking that `pack` takes.
 - On a sailing of any size, nobody is left ashore who could take the lane of one later booking in its stead, with everyone else keeping theirs.
 - Making way for a vehicle never sends an earlier booking back, leveling sends nobody back, and the last step sends a vehicle back only to board an earlier booking. That's proved of each of those steps, and isn't a claim about the finished plan.
 - `pack` always comes to an end, and doesn't panic, with the exceptions below.
 - `find_faults` finds nothing if a plan is safe, and finds something if it isn't. In a plan with no faults, no two vehicles touch on any leg, nobody who's staying is in the way of anyone driving off or on, and those aboard on any leg don't tip the ship.
-- `with_reasons` answers whenever every name is known. It changes only the reasons, and each is true of the plan. `leg_moments` answers whenever the names aboard are known, and is exact.
+- `with_reasons` answers whenever every name is known. It changes only the reasons, and each is true of the plan, except that `no_show` is taken on your word, and is never added or dropped. `leg_moments` answers whenever the names aboard are known, and is exact.
+- `strike_off` takes just those named out of `aboard`, and the rest keep their lanes, positions and order. Those already ashore keep their places in that list. The no-shows are just those named and those who were no-shows before, and every other reason is true.
+- `strike_off` checks its new plan on every call, so that plan is safe. It refuses exactly when there's no name, a name isn't booked, the plan that it's given isn't safe, or the list would be over the limit without those named.
 - A description is refused exactly when it has no port or no lane, repeats a name, has an unknown destination or origin, or has an origin that doesn't come before the destination.
 
 **Where the proofs stop:**
 
 - The proof that `pack` doesn't panic leaves out std's `sum` and two functions that add up lengths, which would overflow with billions of vehicles or lanes, or with tens of thousands of the longest possible vehicles blocking each other in one lane. It also leaves out running out of memory or stack, and sets no limit on time.
+- Only `pack` is proved never to panic. What's proved of the other calls holds whenever they return.
 - On a larger sailing, nothing proves that the search finds a way to board a vehicle that needs others moved, several later bookings sent back, or a counterweight.
 - The proofs trust the claims of Stet's own libraries, and don't cover the command.
 
@@ -109,5 +126,6 @@ A plan is *safe* if it lists each vehicle once, everyone fits their lane with th
 
 - The rest of priority on a larger sailing. The tests compare it with the exact answer on 400 drawn sailings just too large for the exact search, half of them with pickups, and fill decks whose answer is known, with up to 10,000 vehicles.
 - That each vehicle is parked as near the exit as it can be, in booking order for each trip, that `aboard` is listed by boarding place, and the evening out of the list.
-- Which faults are named, and which reason is given for refusing a description.
+- That new no-shows are listed in the order named.
+- Which faults are named, and which reason is given for refusing a description or a strike.
 - The command's reading and printing.

@@ -1,4 +1,4 @@
-// Packs a small sailing with the library, and then checks an edit of the plan.
+// Packs a small sailing with the library, strikes off a no-show, and checks an edit by hand.
 import ferry { Description, Lane, Sailing, Vehicle }
 
 fn main() {
@@ -46,7 +46,11 @@ fn main() {
     if left.reason is some(reason) { Console.print("Leave {left.vehicle}: {reason.explanation}.") }
   }
 
-  // The coach doesn't turn up, and it was the tanker's counterweight.
+  // The car doesn't turn up. This would fail if the ship needed its weight.
+  plan = ferry.strike_off(sailing, plan, ["car"])
+  Console.print("Without the car, {plan.aboard.size} sail.")
+
+  // The coach is taken off by hand, and it was the tanker's counterweight.
   plan.aboard.retain(placed => placed.vehicle != "coach")
   plan.ashore.push(ferry.Ashore { vehicle: "coach" })
   for fault in ferry.find_faults(sailing, plan) { Console.print("Without the coach: {fault}.") }
