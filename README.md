@@ -104,28 +104,29 @@ A plan is *safe* if it lists each vehicle once, everyone fits their lane with th
 
 **Proved,** for any gap and any effort:
 
-- `pack` gives a safe plan, with a true reason for everyone ashore, which is never `no_show`. So nobody is left who could be added without changing anyone else's lane. That's proved of the search, its running totals and the layout themselves. `pack` still checks its plan on every call, and that check is proved never to fail.
-- On a sailing of up to 1,048,576 arrangements, priority is exact: any safe plan that takes a vehicle which `pack` leaves has to leave an earlier booking that `pack` takes.
-- On a sailing of any size, nobody is left ashore who could take the lane of one later booking in its stead, with everyone else keeping theirs.
-- Making way for a vehicle never sends an earlier booking back, leveling sends nobody back, and the last step sends a vehicle back only to board an earlier booking. That's proved of each of those steps, and isn't a claim about the finished plan.
-- `pack` always comes to an end, and doesn't panic, with the exceptions below.
-- `find_faults` finds nothing if a plan is safe, and finds something if it isn't. In a plan with no faults, no two vehicles touch on any leg, nobody who's staying is in the way of anyone driving off or on, and those aboard on any leg don't tip the ship.
-- `with_reasons` answers whenever every name is known. It changes only the reasons, and each is true of the plan, except that `no_show` is taken on your word, and is never added or dropped. `leg_moments` answers whenever the names aboard are known, and is exact.
-- `strike_off` takes just those named out of `aboard`, and the rest keep their lanes, positions and order. Those already ashore keep their places in that list. The no-shows are just those named and those who were no-shows before, and every other reason is true.
-- `strike_off` checks its new plan on every call, so that plan is safe. It refuses exactly when there's no name, a name isn't booked, the plan that it's given isn't safe, or the list would be over the limit without those named.
-- A description is refused exactly when it has no port or no lane, repeats a name, has an unknown destination or origin, or has an origin that doesn't come before the destination.
+- `pack` gives a safe plan, and a true reason for everyone ashore, which is never `no_show`. So nobody is left who could be added without changing anyone else's lane.
+- On a sailing of up to 1,048,576 arrangements, priority is exact. A vehicle is left ashore only if no safe plan takes it along with the earlier bookings that sail.
+- On a sailing of any size, nobody is left ashore who could simply take one later booking's lane, with everyone else keeping theirs.
+- A vehicle that has a place at its turn is never sent back for a later booking. That's proved of each step of the search, and not of the search as a whole.
+- `pack` always finishes, and doesn't crash, with the exceptions below.
+- `find_faults`, which `check` uses, finds a fault exactly when a plan isn't safe. In a plan with no faults, no two vehicles touch, nobody who's staying is in the way of anyone driving off or on, and the list is within its limit on every leg.
+- `with_reasons` answers whenever every name is known, and changes only the reasons. Each is then true, except that `no_show` is taken on your word, and is never added or dropped.
+- `leg_moments` answers whenever the names aboard are known, and is exact.
+- `strike_off` takes off just those named. Everyone else aboard keeps their lane, position and order, and those already ashore keep their places in that list. The no-shows are then just those named and those who were no-shows before, and every other reason is true.
+- `strike_off` refuses exactly when there's no name, a name isn't booked, the plan that it's given isn't safe, or the list would be over the limit without those named. It checks on every call that its new plan is safe.
+- `ferry.Sailing` refuses a description exactly when it has no port or no lane, repeats a name, has an unknown destination or origin, or has an origin that doesn't come before the destination.
 
 **Where the proofs stop:**
 
-- The proof that `pack` doesn't panic leaves out std's `sum` and two functions that add up lengths, which would overflow with billions of vehicles or lanes, or with tens of thousands of the longest possible vehicles blocking each other in one lane. It also leaves out running out of memory or stack, and sets no limit on time.
-- Only `pack` is proved never to panic. What's proved of the other calls holds whenever they return.
-- On a larger sailing, nothing proves that the search finds a way to board a vehicle that needs others moved, several later bookings sent back, or a counterweight.
-- The proofs trust the claims of Stet's own libraries, and don't cover the command.
+- On a larger sailing, `pack` can leave a vehicle that could have sailed if others changed lanes, several later bookings stayed behind, or a counterweight came too. It doesn't say when that has happened, and the reason that it gives is true only of the plan that it found. See [Who sails](#who-sails).
+- `pack` could still run out of memory or stack, and nothing limits its time. Its sums could overflow with billions of vehicles or lanes, or with tens of thousands of the longest possible vehicles blocking each other in one lane.
+- Only `pack` is proved not to crash. What's proved of the other calls holds whenever they return.
+- The proofs are about the library, and trust what Stet's own libraries claim.
 
 **Only tested:**
 
-- The rest of priority on a larger sailing. The tests compare it with the exact answer on 400 drawn sailings just too large for the exact search, half of them with pickups, and fill decks whose answer is known, with up to 10,000 vehicles.
+- How close a larger sailing comes to exact priority. The tests compare it with the exact answer on 400 drawn sailings just too large for the exact search, half of them with pickups. They use a tenth of the usual effort, and allow it to miss 1 sailing in 50. They also fill decks whose answer is known, with up to 10,000 vehicles.
 - That each vehicle is parked as near the exit as it can be, in booking order for each trip, that `aboard` is listed by boarding place, and the evening out of the list.
 - That new no-shows are listed in the order named.
 - Which faults are named, and which reason is given for refusing a description or a strike.
-- The command's reading and printing.
+- The command: reading its files, printing plans and the loading sheet, and its exit codes.
