@@ -2,7 +2,7 @@
 import ./ferry { leg_moments, pack }
 import ./plan { Ashore, Plan, Reason }
 import ./sailing { End, Lane, Sailing, Vehicle }
-import ./samples { car, pickup, plan_of, sailing_of }
+import ./samples { car, pickup, plan_of, sailing_of, several, van }
 
 fn stern_lane(id: Str, length_mm: Int, offset_mm: Int = 0) -> Lane {
   Lane { id, length_mm, headroom_mm: 2000, offset_mm, exit: :stern }
@@ -65,4 +65,40 @@ test "a counterweight can be one vehicle on the first leg, and another after it"
 test "an earlier booking has priority, even if it boards last" {
   cars = [pickup("ambulance", "Coll", "Tiree"), car("a", "Tiree"), car("b", "Coll")]
   expect pack_lane(4000, cars) == plan_for_lane([("b", 0), ("ambulance", 0)], [("a", :no_room)])
+}
+
+// Vans only fit the high lane.
+fn low_and_high(vehicles: [Vehicle], entry: End? = none) -> Sailing {
+  low = Lane { ..stern_lane("low", 100_000, -1500), entry }
+  high = Lane { ..stern_lane("high", 100_000, 1500), headroom_mm: 4500, entry }
+  sailing_of([low, high], vehicles)
+}
+
+fn ids_in(plan: Plan, lane: Str) -> List<Text> {
+  plan.aboard.filter(placed => placed.lane == lane).map(placed => copy placed.vehicle).sorted()
+}
+
+fn ids_of(vehicles: [Vehicle]) -> List<Text> { vehicles.map(vehicle => copy vehicle.id).sorted() }
+
+test "two groups of cars change lanes, so that vans can have the high one" {
+  (cars, vans) = each((4, 5), (4, 10), (10, 5))
+  a = several(cars, car("a", "Coll"))
+  b = several(cars, pickup("b", "Mull", "Tiree"))
+  v = several(vans, van("v", "Coll"))
+  plan = pack(low_and_high(a + b + v))
+  expect ids_in(plan, "low") == ids_of(b) and ids_in(plan, "high") == ids_of(a + v)
+}
+
+test "so they do in drive-through lanes" {
+  a = several(10, car("a", "Tiree"))
+  b = several(10, pickup("b", "Mull", "Coll"))
+  v = several(5, van("v", "Tiree"))
+  plan = pack(low_and_high(a + b + v, :bow))
+  expect ids_in(plan, "low") == ids_of(b) and ids_in(plan, "high") == ids_of(a + v)
+}
+
+test "a last booking that's too tall costs nobody else a place" {
+  cars = several(4, car("a", "Coll")) + several(4, pickup("b", "Mull", "Tiree"))
+  vans = several(4, van("v", "Coll")) + [Vehicle { ..van("v5", "Coll"), height_mm: 5000 }]
+  expect pack(low_and_high(cars + vans)).ashore == [Ashore { vehicle: "v5", reason: :too_tall }]
 }

@@ -20,6 +20,15 @@ pub fn truck(id: Str, destination: Str = "Mull") -> Vehicle {
   Vehicle { id, length_mm: 12_000, height_mm: 4000, weight_kg: 20_000, destination }
 }
 
+pub fn van(id: Str, destination: Str = "Mull") -> Vehicle {
+  Vehicle { id, length_mm: 7000, height_mm: 3000, weight_kg: 4000, destination }
+}
+
+// Returns that many like this one, with a number from 1 up after its id.
+pub fn several(count: Int, vehicle: Vehicle) -> List<Vehicle> {
+  List.filled_by(count, at => Vehicle { ..vehicle, id: "{vehicle.id}{at + 1}" })
+}
+
 // The route is Mull, Coll and then Tiree, and the gap is the default.
 pub fn describe(lanes: [Lane], vehicles: [Vehicle], limit: Int = 1_000_000_000) -> Description {
   Description {
