@@ -203,7 +203,7 @@ pub fn full_sailing(seed: u64, lane_count: Int, latecomers: Int, gap_mm: Int = 5
   sailing_of(lanes, vehicles, limit, gap_mm)
 }
 
-fn random_vehicle(edit rng: random.Rng, id: Str, may_be_truck: Bool, stop: Int) -> Vehicle {
+pub fn random_vehicle(edit rng: random.Rng, id: Str, may_be_truck: Bool, stop: Int) -> Vehicle {
   destination = ["Mull", "Coll", "Tiree"][stop]
   if may_be_truck and rng.below(3) == 0 {
     Vehicle {
