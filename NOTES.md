@@ -26,6 +26,7 @@
 - A sailing needs a lane and a port, but may have no vehicles.
 - `pack` parks each vehicle as near the exit as the rules allow, given who shares its lane. Those in a lane with the same trip line up from the exit in booking order.
 - The search evens out the list further than the limit asks, where it easily can. The loading order alternates between lanes to keep the list small at each berth. Neither is a guarantee.
+- With pickups, a deck with length and balance to spare should load everyone at the usual effort, even if whole groups have to change lanes for that. README.md gives what's still missed.
 - With pickups, the same effort buys half as many steps of the random search, since each takes longer.
 - A file with a field that we don't know is refused, so that a misspelled `gap_mm` can't pass unnoticed.
 - The check names at most one other vehicle for each vehicle and kind of fault. If a vehicle aboard or its lane is unknown, it reports only faults in the names.

@@ -1,12 +1,17 @@
-// A random trade of a few vehicles between two places, which can be taken back.
+// A random change to a stowage, which can be taken back. It's a trade of a few vehicles between two
+// places, or a chain of whole blocks that make way for each other.
 import random { Rng }
 import ./places { may_go, takes_all, takes_the_same }
+import ./sailing { Trip }
 import ./stowage { Stowage }
 
 data Move { vehicle: Size, origin: Size, target: Size }
 
+// A move for a whole block, which is everyone in one lane who's on the same trip.
+data Shift { trip: Trip, origin: Size, target: Size }
+
 // With `may_use_shore`, vehicles can come aboard, and those who needn't sail can go ashore.
-pub data Terms { must_sail: [Bool], may_use_shore: Bool }
+pub data Terms { must_sail: [Bool], may_use_shore: Bool, may_chain: Bool = false }
 
 // `start` is where everyone was before the last exchange.
 pub type Exchanger { rng: Rng, moves: List<Move>, pub readonly start: ProofOnly<List<Size>> }
@@ -18,6 +23,9 @@ pub fn Exchanger.new() -> Exchanger {
 
 // How many vehicles go each way. Uneven trades let a truck change places with several cars.
 const trades = [(1, 0), (1, 0), (1, 1), (1, 1), (1, 1), (1, 2), (1, 3), (2, 1), (2, 2)]
+
+// At most one exchange in this many is a chain.
+const chain_odds = 8
 
 // Moves nobody into a lane that doesn't suit them, and nobody ashore who must sail. It may overfill
 // a lane or tip the ship, and may move nobody at all.
@@ -38,9 +46,19 @@ pub fn Exchanger.exchange(edit self, edit stowage: Stowage, terms: Terms) {
 
   first = @pick_first_place(stowage, places)
   second = (first + 1 + @rng.below(places - 1)) % places
-  (outgoing, incoming) = trades[@rng.below(trades.size)]
-  @pick_moves(stowage, terms, outgoing, first, second)
-  @pick_moves(stowage, terms, incoming, second, first)
+
+  // A chain takes longer from a lane with more vehicles, so it's tried less often there.
+  if terms.may_chain
+      and stowage.misfit_mm > 0
+      and max(first, second) < stowage.ashore()
+      and @rng.below(max(chain_odds, stowage.occupants[first].size)) == 0 {
+    @pick_chain(stowage, terms, first, second)
+  } else {
+    (outgoing, incoming) = trades[@rng.below(trades.size)]
+    @pick_moves(stowage, terms, outgoing, first, second)
+    @pick_moves(stowage, terms, incoming, second, first)
+  }
+
   for move in @moves { stowage.move(move.vehicle, move.target) }
 }
 
@@ -127,4 +145,46 @@ fn is_worth_trying(stowage: Stowage, vehicle: Size, lane: Size) -> Bool {
 
   stay = stowage.stay(vehicle)
   stowage.lineups[lane].clashing_mm(stay.trip) <= 3 * stay.space_mm
+}
+
+// Moves a block to another lane. Each block that it clashes with there has to leave, and so does
+// each that those clash with in turn. Moves nobody if any of them doesn't suit their new lane.
+fn Exchanger.pick_chain(edit self, stowage: Stowage, terms: Terms, origin: Size, target: Size) {
+  proved require max(origin, target) < stowage.ashore() and @moves.is_empty()
+  claim every move in @moves { is_allowed(move, stowage, terms) }
+  claim @start == old @start
+
+  leader = @rng.choice(stowage.occupants[origin]) else return
+  var chain: List<Shift> = [Shift { trip: stowage.sailing.trip(leader), origin, target }]
+
+  // No block moves twice, and there are no more blocks than vehicles.
+  for at in 0..stowage.place_of.size {
+    shift = chain.get(at) else return
+    for vehicle in stowage.occupants[shift.origin] {
+      if stowage.sailing.trip(vehicle) != shift.trip { continue }
+      if not stowage.suits(vehicle, shift.target) {
+        @moves.clear()
+        return
+      }
+
+      @moves.push(Move { vehicle, origin: shift.origin, target: shift.target })
+    }
+
+    for trip in stowage.lineups[shift.target].clashing_trips(shift.trip) {
+      if chain.any(known => known.trip == trip and known.origin == shift.target) { continue }
+      chain.push(Shift { trip, origin: shift.target, target: @pick_way_out(stowage, trip, shift) })
+    }
+  }
+}
+
+// Picks a lane for a block that's in the way of this shift. That's the one that the shift leaves,
+// unless a random third lane has no more in the block's way.
+fn Exchanger.pick_way_out(edit self, stowage: Stowage, trip: Trip, shift: Shift) -> Size {
+  proved require shift.origin < stowage.ashore()
+  claim @moves == old @moves and @start == old @start and result < stowage.ashore()
+
+  other = @rng.below(stowage.ashore())
+  is_no_worse = other != shift.target
+    and stowage.lineups[other].clashing_mm(trip) <= stowage.lineups[shift.origin].clashing_mm(trip)
+  if is_no_worse { other } else { shift.origin }
 }

@@ -118,18 +118,22 @@ pub fn Lineup.has_room_instead(self, stay: Stay, other: Stay, rest: ProofOnly<Li
 pub fn Lineup.clashing_mm(self, trip: Trip) -> Int {
   var clashing_mm = 0
   for block in @blocks {
-    (ahead, behind) = if block.trip.stop < trip.stop {
-      (block.trip, trip)
-    } else {
-      (trip, block.trip)
-    }
-
-    if behind.start <= ahead.stop < behind.stop and enters_ahead(behind, ahead, @is_drive_through) {
+    if clash(block.trip, trip, @is_drive_through) {
       clashing_mm = add_lengths(clashing_mm, block.space_mm)
     }
   }
 
   clashing_mm
+}
+
+// Returns the trips in this lane that clash with this one.
+pub fn Lineup.clashing_trips(self, trip: Trip) -> List<Trip> {
+  @blocks.filter(block => clash(block.trip, trip, @is_drive_through)).map(block => block.trip)
+}
+
+fn clash(a: Trip, b: Trip, is_drive_through: Bool) -> Bool {
+  (ahead, behind) = if a.stop < b.stop { (a, b) } else { (b, a) }
+  behind.start <= ahead.stop < behind.stop and enters_ahead(behind, ahead, is_drive_through)
 }
 
 // Returns a position for each vehicle, as near the exit as it can be. Those on the same trip line

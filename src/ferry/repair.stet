@@ -11,6 +11,10 @@ import ./stowage { Stowage }
 const starting_steps = 400_000
 const steps_per_repair = 500
 
+// With pickups, rounds with at least this much memory may move whole blocks. That takes longer and
+// seldom helps on a full deck, so trades get the first few rounds to themselves.
+const memory_for_chains = 16
+
 // How long to search before giving up on a vehicle. Twice the effort allows twice the steps.
 pub type Effort = Int where 0 <= it <= 2_147_483_647
 
@@ -83,7 +87,12 @@ fn Repairer.settle(edit self, edit stowage: Stowage, terms: Terms, scale: Scale)
   while @steps_in_hand > reserve and not stowage.is_safe() {
     decreases @steps_in_hand - reserve
 
-    @steps_in_hand -= @descend(edit stowage, terms, scale, memory, @steps_in_hand - reserve)
+    round = Terms {
+      ..terms,
+      may_chain: stowage.sailing.has_pickups and memory >= memory_for_chains,
+    }
+
+    @steps_in_hand -= @descend(edit stowage, round, scale, memory, @steps_in_hand - reserve)
     memory *= 2
   }
 }
