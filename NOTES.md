@@ -2,7 +2,7 @@
 
 ## Open questions about the spec
 
-- What should happen when a no-show was a counterweight? Striking it off would put the list over the limit, against rule 2, and mending that would move someone, against rule 8. For now the strike is refused, with exit code 1 and the legs that would be over, and the plan has to be edited by hand or packed again.
+None.
 
 ## Rules that must always hold
 
@@ -13,7 +13,7 @@
 5. Every booked vehicle is either aboard once or left ashore, and the reason given for leaving it is true. `no_show` is taken on the user's word, and `pack` never gives it.
 6. A plan edited by hand passes the check if it keeps rules 1 to 4 and accounts for every vehicle, and never otherwise. Its order counts only among those who board at the same place.
 7. In `pack`, priority is the order of the bookings, wherever they board. A vehicle that's aboard at its turn is never sent back for a later booking. None is left ashore that could simply take a later booking's lane in its stead. On a small sailing, none is left ashore that could sail with the earlier ones aboard. On a large one that may happen, and README.md has to give the limits.
-8. Striking off a no-show never moves another vehicle, and boards nobody in the room that's freed.
+8. Striking off a no-show never moves another vehicle, and boards nobody in the room that's freed. So a strike that would put the list over the limit is refused, with exit code 1.
 9. A vehicle that's ashore as `no_show` stays so through `check` and through later strikes.
 
 ## Other rules that a user would notice

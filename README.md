@@ -44,7 +44,9 @@ Any other reason says why the vehicle can't be added to the finished plan. A lan
 
 You can also type `no_show` into a plan. It stays through `check`, whose sheet says "it didn't turn up", and through later strikes.
 
-The command exits with 2 if a file can't be used, no name is given or a name isn't booked. It exits with 1 if the plan has faults, or if **the list would be over the limit without those vehicles,** as it would without this example's coach. Either way it prints no plan, and says why on standard error. If a counterweight doesn't turn up, someone else has to move or stay behind, so edit the plan by hand and `check` it, or pack again without that booking.
+The command exits with 2 if a file can't be used, no name is given or a name isn't booked. It exits with 1 if the plan has faults, or if **the list would be over the limit without those vehicles,** as it would without this example's coach. Either way it prints no plan, and says why on standard error. If a counterweight doesn't turn up, someone else has to move or stay behind, so edit the plan by hand and `check` it, or pack again.
+
+**Before you pack again, delete every no-show's booking from the sailing, including those already struck off.** `pack` reads no plan, so it doesn't know who's been struck off, and may board one of them as a counterweight. `check` would count that vehicle's weight and call the plan safe, though the ship that really sails could be over its limit.
 
 ## Pickups
 

@@ -113,3 +113,21 @@ test "a run of strikes agrees with crossing the names off by hand" (
     }
   }
 }
+
+// This follows README.md's advice.
+test "after a refused strike, packing without any no-show's booking balances those who came" {
+  lanes = [lane("P", 100_000, -1000), lane("S", 100_000, 1000)]
+  cars = [("a", 5000), ("b", 5000), ("c", 2000), ("d", 2000)].map(((id, weight_kg)) => Vehicle {
+    ..car(id, "Coll"),
+    weight_kg,
+  })
+
+  sailing = sailing_of(lanes, cars, 2_000_000)
+  expect pack(sailing).ashore.is_empty()
+  struck = strike_off(sailing, pack(sailing), ["c"])
+  expect strike_off(sailing, struck, ["a"]) fails :would_tip(_)
+
+  repacked = pack(sailing_of(lanes, [cars[1], cars[3]], 2_000_000))
+  expect repacked.aboard.map(placed => placed.vehicle) == ["d"]
+  expect repacked.ashore == [Ashore { vehicle: "b", reason: :unbalanced }]
+}
