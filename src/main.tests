@@ -422,3 +422,72 @@ test "no-show refuses to leave the ship over its limit, and names each leg" with
       == refused_strike("the plan wouldn't be safe after the strike: {legs.join("; ")}")
   })
 }
+
+fn stern_lane(id: Str, length_mm: Int, offset_mm: Int) -> ferry.Lane {
+  ferry.Lane { id, length_mm, headroom_mm: 2000, offset_mm, exit: :stern }
+}
+
+fn car(id: Str) -> ferry.Vehicle {
+  ferry.Vehicle { id, length_mm: 4000, height_mm: 1500, weight_kg: 1000, destination: "Coll" }
+}
+
+fn cars(count: Int) -> List<ferry.Vehicle> { List.filled_by(count, at => car("c{at + 1}")) }
+
+fn both_sides() -> List<ferry.Lane> {
+  [stern_lane("P", 100_000, -1000), stern_lane("S", 100_000, 1000)]
+}
+
+// Writes a sailing that allows no list at all to level.json, and packs it.
+fn pack_level(lanes: [ferry.Lane], vehicles: [ferry.Vehicle], options: Str = "") -> CommandResult {
+  description = Description {
+    ports: ["Mull", "Coll", "Tiree"],
+    moment_limit_kg_mm: 0,
+    lanes: copy lanes,
+    vehicles: copy vehicles,
+  }
+
+  write_file("level.json", json.encode(description))
+  run_command("pack level.json {options}".trim())
+}
+
+// The plan must have been printed with exit code 0.
+fn ashore_in(packed: CommandResult) -> List<ferry.Ashore> {
+  expect packed.exit_code == 0
+  json.decode_strict<Plan>(packed.stdout).ashore
+}
+
+fn left_as(reason: ferry.Reason, vehicles: [ferry.Vehicle]) -> List<ferry.Ashore> {
+  vehicles.map(vehicle => ferry.Ashore { vehicle: vehicle.id, reason })
+}
+
+fn warning(name: Str) -> Text {
+  "lanepack: {name} is left ashore, but might have been able to sail; try a larger --effort\n"
+}
+
+test "pack names the first booking that it gave up on" with scenarios {
+  with_tool(() => {
+    packed = pack_level(both_sides(), cars(14))
+    expect ashore_in(packed) == [] and packed.stderr == ""
+
+    hurried = pack_level(both_sides(), cars(14), "--effort 0")
+    expect ashore_in(hurried) == left_as(:unbalanced, cars(14))
+    expect hurried.stderr == warning("c1")
+  })
+}
+
+test "pack gives no warning for those who are too tall, or whom the deck has no length for"
+    with scenarios {
+  with_tool(() => {
+    crane = ferry.Vehicle { ..car("crane"), height_mm: 5000 }
+    packed = pack_level([stern_lane("A", 13_000, 0)], [crane] + cars(21))
+    expect ashore_in(packed) == left_as(:too_tall, [crane]) + left_as(:no_room, cars(21)[3..])
+    expect packed.stderr == ""
+  })
+}
+
+test "pack gives no warning on a small sailing" with scenarios {
+  with_tool(() => {
+    packed = pack_level(both_sides(), cars(3))
+    expect ashore_in(packed) == left_as(:unbalanced, [car("c3")]) and packed.stderr == ""
+  })
+}
