@@ -34,6 +34,7 @@ pub type Placement = plan.Placement
 pub type Reason = plan.Reason
 pub type Ashore = plan.Ashore
 pub type Plan = plan.Plan
+pub type Packing = packing.Packing
 pub type Fault = faults.Fault
 pub type RefusedStrike = strike.RefusedStrike
 pub type Effort = repair.Effort
@@ -59,12 +60,24 @@ pub fn pack(sailing: Sailing, effort: Effort = default_effort) -> Plan {
     "deep recursion",
   ]
 
-  plan = packing.make_plan(sailing, effort)
+  pack_with_warning(sailing, effort).plan
+}
+
+// Makes the same plan as `pack`. It also names the earliest booking that's left ashore though it
+// might have been able to sail with the earlier ones aboard, if there is one.
+pub fn pack_with_warning(sailing: Sailing, effort: Effort = default_effort) -> Packing {
+  claim rules.is_safe(sailing, result.plan) and rules.reasons_are_true(sailing, result.plan)
+  claim every left in result.plan.ashore { left.reason is not none and left.reason != :no_show }
+  claim rules.is_true_warning(sailing, result.plan, result.gave_up_on)
+  claim rules.nobody_jumps_the_queue(sailing, result.plan)
+
+  packed = packing.make_plan(sailing, effort)
+  plan = packed.plan
 
   // These checks are proved to pass. They stay to guard a build whose proofs haven't been run.
   if not find_faults(sailing, plan).is_empty() { panic("the search made an unsafe plan") }
   if plan.ashore.any(left => left.reason is none) { panic("the search left a vehicle that fits") }
-  plan
+  packed
 }
 
 // Checks a plan, such as one that was edited by hand. It has no faults if it's safe to sail with.

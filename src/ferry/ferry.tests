@@ -355,3 +355,26 @@ test "with no effort, a large sailing is still safe, but takes fewer" {
   sailing = full_sailing(1, 8, latecomers: 0)
   expect pack(sailing).ashore.is_empty() and not pack(sailing, effort: 0).ashore.is_empty()
 }
+
+// With no effort the search gives up often, so many of these have a warning and many don't.
+test "priority is exact up to the booking that the warning names, or throughout if there's none" {
+  set_time_limit(120s)
+  (lanes, vehicles) = just_too_large[each(0..just_too_large.size)]
+  for seed in 0..20 {
+    for sailing in [
+      random_sailing(u64(seed), lanes, vehicles),
+      random_route(u64(seed), lanes, vehicles),
+    ] {
+      packed = pack_with_warning(sailing, effort: 0)
+      expect packed.plan == pack(sailing, effort: 0)
+      ashore = packed.plan.ashore.map(left => copy left.vehicle)
+      if packed.gave_up_on is some(id) { expect ashore.has(id) }
+
+      fairest = fairest_ashore(sailing)
+      for vehicle in sailing.vehicles {
+        if packed.gave_up_on == vehicle.id { break }
+        expect ashore.has(vehicle.id) == fairest.has(vehicle.id)
+      }
+    }
+  }
+}

@@ -7,15 +7,20 @@ import ./priority { no_displacing_means_no_jumping, priority_holds_for_plans }
 import ./reasons { with_reasons }
 import ./repair { Effort }
 import ./rules
-import ./sailing { Sailing }
+import ./sailing { Name, Sailing }
 import ./search
 import ./stowage { Stowage, occupants_are_listed_once }
 
-pub fn make_plan(sailing: Sailing, effort: Effort) -> Plan {
-  claim rules.is_safe(sailing, result) and rules.reasons_are_true(sailing, result)
-  claim every left in result.ashore { left.reason is not none and left.reason != :no_show }
-  claim if rules.is_small(sailing) { rules.is_fair(sailing, result) }
-  claim rules.nobody_jumps_the_queue(sailing, result)
+pub data Packing {
+  plan: Plan,
+  gave_up_on: Name?,  // The earliest booking ashore that might have been able to sail.
+}
+
+pub fn make_plan(sailing: Sailing, effort: Effort) -> Packing {
+  claim rules.is_safe(sailing, result.plan) and rules.reasons_are_true(sailing, result.plan)
+  claim every left in result.plan.ashore { left.reason is not none and left.reason != :no_show }
+  claim rules.is_true_warning(sailing, result.plan, result.gave_up_on)
+  claim rules.nobody_jumps_the_queue(sailing, result.plan)
 
   stowage = search.choose_lanes(sailing, effort)
   draft = Plan { aboard: lay_out(stowage), ashore: list_ashore(stowage) }
@@ -32,9 +37,9 @@ pub fn make_plan(sailing: Sailing, effort: Effort) -> Plan {
     }
   }
 
-  proof priority_holds_for_plans(sailing, stowage.place_of, plan)
+  proof priority_holds_for_plans(sailing, stowage.place_of, plan, sailing.vehicles.size)
   proof no_displacing_means_no_jumping(sailing, stowage.place_of, plan, deck)
-  plan
+  Packing { plan, gave_up_on: none }
 }
 
 // Lists those ashore in booking order, with no reasons yet.

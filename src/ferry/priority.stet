@@ -16,18 +16,18 @@ spec fn takes_just(sailing: Sailing, plan: Plan, places: [Size]) -> Bool {
   }
 }
 
-pub proof fn priority_holds_for_plans(sailing: Sailing, places: [Size], plan: Plan) {
+pub proof fn priority_holds_for_plans(sailing: Sailing, places: [Size], plan: Plan, count: Int) {
   require every number, vehicle in sailing.vehicles {
     plan.aboard.count(placed => placed.vehicle == vehicle.id)
       == Int(is_aboard(sailing, places, number))
   }
 
-  claim if follows_priority(sailing, places, sailing.vehicles.size) { rules.is_fair(sailing, plan) }
+  claim if follows_priority(sailing, places, count) { rules.is_fair_to_first(sailing, plan, count) }
 
   prove takes_just(sailing, plan, places)
   prove every other: Plan {
-    if rules.is_safe(sailing, other) and follows_priority(sailing, places, sailing.vehicles.size) {
-      rules.is_no_fairer(sailing, other, plan)
+    if rules.is_safe(sailing, other) and follows_priority(sailing, places, count) {
+      rules.is_no_fairer(sailing, other, plan, count)
     }
   } by {
     safe_plan_can_sail(sailing, other)

@@ -2,7 +2,7 @@
 // the lookup of names with the code that's proved against them.
 import ./parked { Parked, is_known, park_all }
 import ./plan { Ashore, Plan, Reason }
-import ./sailing { Lane, Millimeters, Sailing, Trip, Vehicle }
+import ./sailing { Lane, Millimeters, Name, Sailing, Trip, Vehicle }
 import ./stays { Stay }
 
 pub spec fn is_safe(sailing: Sailing, plan: Plan) -> Bool {
@@ -105,17 +105,56 @@ pub spec fn is_small(sailing: Sailing) -> Bool {
 // No safe plan finds a place for a vehicle that this one leaves, without leaving an earlier booking
 // that this one takes.
 pub spec fn is_fair(sailing: Sailing, plan: Plan) -> Bool {
+  is_fair_to_first(sailing, plan, sailing.vehicles.size)
+}
+
+// The same, for just the first `count` bookings.
+pub spec fn is_fair_to_first(sailing: Sailing, plan: Plan, count: Int) -> Bool {
   every other: Plan {
-    if is_safe(sailing, other) { is_no_fairer(sailing, other, plan) }
+    if is_safe(sailing, other) { is_no_fairer(sailing, other, plan, count) }
   }
 }
 
-pub spec fn is_no_fairer(sailing: Sailing, other: Plan, plan: Plan) -> Bool {
+pub spec fn is_no_fairer(sailing: Sailing, other: Plan, plan: Plan, count: Int) -> Bool {
   every at, vehicle in sailing.vehicles {
-    if takes(other, vehicle) and not takes(plan, vehicle) {
+    if at < count and takes(other, vehicle) and not takes(plan, vehicle) {
       any earlier in sailing.vehicles[..at] { takes(plan, earlier) and not takes(other, earlier) }
     }
   }
+}
+
+// With no warning, priority is exact. With one, it's exact up to the booking that's named, which is
+// ashore and isn't plainly ruled out.
+pub spec fn is_true_warning(sailing: Sailing, plan: Plan, gave_up_on: Name?) -> Bool {
+  id = gave_up_on else return is_fair(sailing, plan)
+  sailing.find_vehicle(id) is some(number)
+    and is_fair_to_first(sailing, plan, number)
+    and not takes(plan, sailing.vehicles[number])
+    and not is_small(sailing)
+    and (any lane in sailing.lanes { suits(sailing.vehicles[number], lane) })
+    and every leg in sailing.starts[number]..sailing.stops[number] + 1 {
+      queue_mm(sailing, plan, number, leg) <= deck_mm(sailing)
+    }
+}
+
+// The length that a booking and the earlier ones aboard need on a leg, with a gap for each.
+pub spec fn queue_mm(sailing: Sailing, plan: Plan, number: Int, leg: Int) -> Int {
+  range_list(0, sailing.vehicles.size)
+    .sum(
+      at => if sailing.vehicles.get(at) is some(vehicle)
+          and (at == number or (at < number and takes(plan, vehicle)))
+          and sailing.starts[at] <= leg <= sailing.stops[at] {
+        vehicle.length_mm + sailing.gap_mm
+      } else {
+        0
+      }
+    )
+}
+
+// The length of all the lanes together, with the one gap that each lane's last vehicle doesn't
+// need.
+pub spec fn deck_mm(sailing: Sailing) -> Int {
+  sailing.lanes.sum(lane => lane.length_mm + sailing.gap_mm)
 }
 
 // Nobody is left ashore who could take the lane of a later booking, in its stead.
