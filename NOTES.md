@@ -12,9 +12,11 @@ None.
 4. Every vehicle can drive to its position where it boards: nobody has to pass a vehicle that's parked, wherever that one boarded. It keeps that lane and position for its whole trip.
 5. Every booked vehicle is either aboard once or left ashore, and the reason given for leaving it is true. `no_show` is taken on the user's word, and `pack` never gives it.
 6. A plan edited by hand passes the check if it keeps rules 1 to 4 and accounts for every vehicle, and never otherwise. Its order counts only among those who board at the same place.
-7. In `pack`, priority is the order of the bookings, wherever they board. A vehicle that's aboard at its turn is never sent back for a later booking. None is left ashore that could simply take a later booking's lane in its stead. On a small sailing, none is left ashore that could sail with the earlier ones aboard. On a large one that may happen, and README.md has to give the limits.
+7. In `pack`, priority is the order of the bookings, wherever they board. A vehicle that's aboard at its turn is never sent back for a later booking. None is left ashore that could simply take a later booking's lane in its stead. On a small sailing, none is left ashore that could sail with the earlier ones aboard. On a large one that may happen, but only with a warning, and README.md has to give the limits.
 8. Striking off a no-show never moves another vehicle, and boards nobody in the room that's freed. So a strike that would put the list over the limit is refused, with exit code 1.
 9. A vehicle that's ashore as `no_show` stays so through `check` and through later strikes.
+10. If `pack` gives no warning, priority is exact, whatever the sailing's size. If it names a booking, that one is ashore, and priority is exact for all the bookings before it.
+11. The same sailing and effort give the same plan.
 
 ## Other rules that a user would notice
 

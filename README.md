@@ -8,7 +8,7 @@ A library, with a small command, that packs vehicles into ferry lanes so that th
     tmp/main pack examples/islands.json > tmp/plan.json
     tmp/main check examples/islands.json tmp/plan.json
 
-`pack` prints a plan. `check` prints a plan's loading sheet if it's safe, and otherwise lists its faults and exits with 1. Both exit with 2 if a file can't be used. `pack` exits with 0 even if it leaves vehicles ashore.
+`pack` prints a plan. `check` prints a plan's loading sheet if it's safe, and otherwise lists its faults and exits with 1. Both exit with 2 if a file can't be used. `pack` exits with 0 even if it leaves vehicles ashore, and [warns on standard error](#when-pack-gives-up) if one of them might have been able to sail.
 
 **A sailing** is a JSON file like [examples/islands.json](examples/islands.json). Measurements are whole millimeters and kilograms, up to 2,147,483,647.
 
@@ -83,6 +83,7 @@ The library is the folder src/ferry, and [ferry.stet](src/ferry/ferry.stet) list
 |-|-|
 | `ferry.Sailing(description)` | A sailing, or fails if a name is repeated, a port is unknown or an origin doesn't come before its destination |
 | `ferry.pack(sailing)` | A safe plan, and always the same one for the same sailing |
+| `ferry.pack_with_warning(sailing)` | That `plan`, and `gave_up_on`, which is the booking that the command's warning would name, or none |
 | `ferry.find_faults(sailing, plan)` | What's wrong with a plan, which is nothing if it's safe |
 | `ferry.with_reasons(sailing, plan)` | The plan, with its reasons brought up to date, apart from `no_show` |
 | `ferry.strike_off(sailing, plan, names)` | The plan with those vehicles ashore as `no_show`, or fails where the `no-show` command would |
@@ -100,6 +101,20 @@ Pickups make the search harder, and it gives up sooner. Of 600 bookings over six
 
 A sailing of 1,400 vehicles usually takes under a second, and one of 10,000 a few seconds. With 35 ports and a tight limit, those sizes took about 4 and 40 seconds. With pickups, 600 bookings over six ports take under a second if they fit easily, and up to about 5 seconds if many are left. A full sailing of 10,000 took about 30.
 
+## When pack gives up
+
+If `pack` leaves a booking ashore without having ruled out every way for it to sail with the earlier ones aboard, it prints the plan as usual, and names the earliest such booking on standard error:
+
+    lanepack: c1 is left ashore, but might have been able to sail; try a larger --effort
+
+Priority is exact for all the bookings before that one, and with no warning it's exact for all of them. Later bookings that are ashore may be in doubt too. A booking is ruled out if:
+
+- the sailing is small enough for the exact search;
+- it's too tall or too long for every lane; or
+- on some leg of its trip, the earlier bookings aboard leave too little length for it in all the lanes put together. The same goes for just the lanes above some lower lane's headroom, and the vehicles that need them.
+
+The warning doesn't mean that there is a way. A booking that really can't be balanced, or is blocked however the others are parked, gets it at any effort.
+
 ## What's proved
 
 A plan is *safe* if it lists each vehicle once, everyone fits their lane with the gap between bumpers, nobody is behind a vehicle for a later port, everyone can drive to their position where they board, and the list is within its limit on every leg. The gap, and being in the way, count only between vehicles that share a leg. [rules.stet](src/ferry/rules.stet) has the exact terms. It says nothing of the list at the berth, which often goes over the limit while vehicles are driving on or off.
@@ -108,6 +123,7 @@ A plan is *safe* if it lists each vehicle once, everyone fits their lane with th
 
 - `pack` gives a safe plan, and a true reason for everyone ashore, which is never `no_show`. So nobody is left who could be added without changing anyone else's lane.
 - On a sailing of up to 1,048,576 arrangements, priority is exact. A vehicle is left ashore only if no safe plan takes it along with the earlier bookings that sail.
+- On a sailing of any size, priority is exact if `pack_with_warning` names nobody, and otherwise for all the bookings before the one that it names. That one is ashore, the sailing isn't small, some lane is high and long enough for it, and on each leg of its trip all the lanes together have the length for it and the earlier bookings aboard.
 - On a sailing of any size, nobody is left ashore who could simply take one later booking's lane, with everyone else keeping theirs.
 - A vehicle that has a place at its turn is never sent back for a later booking. That's proved of each step of the search, and not of the search as a whole.
 - `pack` always finishes, and doesn't crash, with the exceptions below.
@@ -120,7 +136,7 @@ A plan is *safe* if it lists each vehicle once, everyone fits their lane with th
 
 **Where the proofs stop:**
 
-- On a larger sailing, `pack` can leave a vehicle that could have sailed if others changed lanes, several later bookings stayed behind, or a counterweight came too. It doesn't say when that has happened, and the reason that it gives is true only of the plan that it found. See [Who sails](#who-sails).
+- On a larger sailing, `pack` can leave a vehicle that could have sailed if others changed lanes, several later bookings stayed behind, or a counterweight came too. It then warns, naming that vehicle or an earlier one, and the reason that it gives is true only of the plan that it found. See [Who sails](#who-sails).
 - `pack` could still run out of memory or stack, and nothing limits its time. Its sums could overflow with billions of vehicles or lanes, or with tens of thousands of the longest possible vehicles blocking each other in one lane.
 - Only `pack` is proved not to crash. What's proved of the other calls holds whenever they return.
 - The proofs are about the library, and trust what Stet's own libraries claim.
@@ -131,4 +147,4 @@ A plan is *safe* if it lists each vehicle once, everyone fits their lane with th
 - That each vehicle is parked as near the exit as it can be, in booking order for each trip, that `aboard` is listed by boarding place, and the evening out of the list.
 - That new no-shows are listed in the order named.
 - Which faults are named, and which reason is given for refusing a description or a strike.
-- The command: reading its files, printing plans and the loading sheet, and its exit codes.
+- The command: reading its files, printing plans, the warning and the loading sheet, and its exit codes.

@@ -37,6 +37,14 @@ fn read_sailing(file: cli.File) -> Sailing {
   Sailing(description) catch e { fail BadInput { message: "{file}: {e}" } }
 }
 
+// Returns the exit code, which is 0 even with a warning.
+fn pack(sailing: Sailing, effort: ferry.Effort) -> u8 {
+  packed = ferry.pack_with_warning(sailing, effort)
+  Console.print(report.plan_json(packed.plan))
+  name = packed.gave_up_on else return 0
+  tell(0, "{name} is left ashore, but might have been able to sail; try a larger --effort")
+}
+
 // Returns the exit code, which is 1 if the plan isn't safe.
 fn check_plan(sailing: Sailing, plan: Plan) -> u8 {
   faults = ferry.find_faults(sailing, plan)
@@ -53,8 +61,8 @@ fn check_plan(sailing: Sailing, plan: Plan) -> u8 {
 fn strike_off(sailing: Sailing, plan: Plan, names: [Text]) -> u8 {
   struck = ferry.strike_off(sailing, plan, names) catch e {
     return match e {
-      :no_names | :not_booked(_) => refuse(2, "{e}")
-      :unsafe_plan(_) | :would_tip(_) => refuse(1, "{e}")
+      :no_names | :not_booked(_) => tell(2, "{e}")
+      :unsafe_plan(_) | :would_tip(_) => tell(1, "{e}")
     }
   }
 
@@ -62,16 +70,14 @@ fn strike_off(sailing: Sailing, plan: Plan, names: [Text]) -> u8 {
   0
 }
 
-fn refuse(code: u8, message: Str) -> u8 {
+// Prints one line on standard error, and returns the exit code that it's given.
+fn tell(code: u8, message: Str) -> u8 {
   io.report(code, "lanepack: {system.unquoted_line(message)}")
 }
 
 fn run(command: Command) -> u8 {
   match command {
-    :pack(sailing, options) => {
-      Console.print(report.plan_json(ferry.pack(read_sailing(sailing), options.effort)))
-      0
-    }
+    :pack(sailing, options) => pack(read_sailing(sailing), options.effort)
     :check(sailing, plan) => check_plan(read_sailing(sailing), read_json<Plan>(plan))
     :no_show(sailing, plan, names) =>
       strike_off(read_sailing(sailing), read_json<Plan>(plan), names)
@@ -80,5 +86,5 @@ fn run(command: Command) -> u8 {
 
 fn main() -> u8 {
   options = cli.read<Options>("lanepack") catch e { return cli.report(e) }
-  run(options.command) catch e { refuse(2, e.message) }
+  run(options.command) catch e { tell(2, e.message) }
 }

@@ -475,6 +475,13 @@ test "pack names the first booking that it gave up on" with scenarios {
   })
 }
 
+test "the warning is one line, whatever the booking is named" with scenarios {
+  with_tool(() => {
+    expect pack_level(both_sides(), [car("red\n\u{1b}[2J car")] + cars(13), "--effort 0").stderr
+      == warning(`red\x0a\x1b[2J car`)
+  })
+}
+
 test "pack gives no warning for those who are too tall, or whom the deck has no length for"
     with scenarios {
   with_tool(() => {

@@ -2,8 +2,8 @@ import ./exhaustive
 import ./fairest { fairest_ashore }
 import ./parking { Visit, can_share, visit_of }
 import ./samples {
-  SmallSailing, car, full_sailing, lane, random_route, random_sailing, sailing_of, standard_sailing,
-  truck,
+  SmallSailing, car, full_sailing, lane, pickup, random_route, random_sailing, sailing_of, several,
+  standard_sailing, truck,
 }
 
 fn left_ashore(sailing: Sailing) -> List<Text> {
@@ -377,4 +377,21 @@ test "priority is exact up to the booking that the warning names, or throughout 
       }
     }
   }
+}
+
+test "the library names the first booking that it gave up on, past those that can never sail" {
+  lanes = [lane("P", 100_000, -1000), lane("S", 100_000, 1000)]
+  crane = Vehicle { ..truck("crane"), height_mm: 5000 }
+  train = Vehicle { ..truck("train"), length_mm: 100_001 }
+  misfits: List<Vehicle> = each([], [crane, train])
+  sailing = sailing_of(lanes, misfits + several(14, car("c", "Coll")), limit: 0)
+  expect pack_with_warning(sailing, effort: 0).gave_up_on == "c1"
+  expect pack_with_warning(sailing).gave_up_on is none
+}
+
+test "a booking is ruled out if just the last leg of its trip is full" {
+  cars = several(20, pickup("c", "Coll", "Tiree")) + [car("through", "Tiree")]
+  packed = pack_with_warning(sailing_of([lane("A", 44_500), lane("B", 44_500)], cars))
+  expect packed.plan.ashore == [Ashore { vehicle: "through", reason: :no_room }]
+  expect packed.gave_up_on is none
 }

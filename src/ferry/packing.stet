@@ -3,7 +3,9 @@ import ./layout { lay_out }
 import ./parked { Parked, park_all }
 import ./places { can_join, can_sail, has_totals, is_aboard, one_move, room_is_the_same }
 import ./plan { Ashore, Plan }
-import ./priority { no_displacing_means_no_jumping, priority_holds_for_plans }
+import ./priority {
+  length_holds_for_plans, no_displacing_means_no_jumping, priority_holds_for_plans,
+}
 import ./reasons { with_reasons }
 import ./repair { Effort }
 import ./rules
@@ -37,9 +39,19 @@ pub fn make_plan(sailing: Sailing, effort: Effort) -> Packing {
     }
   }
 
-  proof priority_holds_for_plans(sailing, stowage.place_of, plan, sailing.vehicles.size)
+  in_doubt = search.first_in_doubt(stowage)
+  proof priority_holds_for_plans(
+    sailing,
+    stowage.place_of,
+    plan,
+    in_doubt else sailing.vehicles.size,
+  )
+  proof if in_doubt is some(vehicle) {
+    length_holds_for_plans(sailing, stowage.place_of, plan, vehicle)
+  }
+
   proof no_displacing_means_no_jumping(sailing, stowage.place_of, plan, deck)
-  Packing { plan, gave_up_on: none }
+  Packing { plan, gave_up_on: in_doubt.map(vehicle => copy sailing.vehicles[vehicle].id) }
 }
 
 // Lists those ashore in booking order, with no reasons yet.

@@ -1,5 +1,6 @@
 // The ticket's cases of vehicles that board at later ports.
-import ./ferry { leg_moments, pack }
+import ./ferry { leg_moments, pack, pack_with_warning }
+import ./packing { Packing }
 import ./plan { Ashore, Plan, Reason }
 import ./sailing { End, Lane, Sailing, Vehicle }
 import ./samples { car, pickup, plan_of, sailing_of, several, van }
@@ -85,7 +86,8 @@ test "two groups of cars change lanes, so that vans can have the high one" {
   a = several(cars, car("a", "Coll"))
   b = several(cars, pickup("b", "Mull", "Tiree"))
   v = several(vans, van("v", "Coll"))
-  plan = pack(low_and_high(a + b + v))
+  Packing { plan, gave_up_on } = pack_with_warning(low_and_high(a + b + v))
+  expect gave_up_on is none
   expect ids_in(plan, "low") == ids_of(b) and ids_in(plan, "high") == ids_of(a + v)
 }
 
@@ -100,5 +102,6 @@ test "so they do in drive-through lanes" {
 test "a last booking that's too tall costs nobody else a place" {
   cars = several(4, car("a", "Coll")) + several(4, pickup("b", "Mull", "Tiree"))
   vans = several(4, van("v", "Coll")) + [Vehicle { ..van("v5", "Coll"), height_mm: 5000 }]
-  expect pack(low_and_high(cars + vans)).ashore == [Ashore { vehicle: "v5", reason: :too_tall }]
+  Packing { plan, gave_up_on } = pack_with_warning(low_and_high(cars + vans))
+  expect plan.ashore == [Ashore { vehicle: "v5", reason: :too_tall }] and gave_up_on is none
 }

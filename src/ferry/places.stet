@@ -112,6 +112,12 @@ pub spec fn takes_all(sailing: Sailing, places: [Size], must_sail: [Bool]) -> Bo
   }
 }
 
+// Marks this vehicle, and the earlier ones who are aboard.
+pub spec fn with_earlier(sailing: Sailing, places: [Size], vehicle: Int) -> [Bool] {
+  range_list(0, places.size)
+    .map(at => at == vehicle or (at < vehicle and is_aboard(sailing, places, at)))
+}
+
 // Each of the first `count` vehicles that's aboard in `before` is aboard in `after` too.
 pub spec fn keeps_first(sailing: Sailing, before: [Size], after: [Size], count: Int) -> Bool {
   every vehicle in 0..count {
@@ -238,6 +244,17 @@ pub spec fn need_above(
         0
       }
     )
+}
+
+// On each leg of the vehicle's trip, all the lanes together are long enough for those who must
+// sail.
+pub spec fn has_length_for(sailing: Sailing, must_sail: [Bool], vehicle: Int) -> Bool {
+  every leg in 0..sailing.ports.size {
+    if sails_on(sailing, vehicle, leg) {
+      need_above(sailing, must_sail, must_sail.size, leg, 0)
+        <= room_above(sailing, sailing.lanes.size, 0)
+    }
+  }
 }
 
 // The deck has these vehicles, in this order, each in its own lane.

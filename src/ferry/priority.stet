@@ -3,7 +3,8 @@
 import ./parked { Parked, park_all }
 import ./places {
   can_displace, can_sail, follows_priority, has_lanes, has_totals, is_aboard, nobody_can_displace,
-  boarding_adds, one_move, parks, stay_in, stays_of, totals_agree,
+  boarding_adds, one_move, parks, stay_in, stays_of, totals_agree, has_length_for, need_above,
+  room_above, with_earlier,
 }
 import ./plan { Plan }
 import ./rules
@@ -31,6 +32,31 @@ pub proof fn priority_holds_for_plans(sailing: Sailing, places: [Size], plan: Pl
     }
   } by {
     safe_plan_can_sail(sailing, other)
+  }
+}
+
+pub proof fn length_holds_for_plans(sailing: Sailing, places: [Size], plan: Plan, vehicle: Size) {
+  require vehicle < places.size, places.size == sailing.vehicles.size
+  require has_length_for(sailing, with_earlier(sailing, places, vehicle), vehicle)
+  require every number, booking in sailing.vehicles {
+    plan.aboard.count(placed => placed.vehicle == booking.id)
+      == Int(is_aboard(sailing, places, number))
+  }
+
+  claim every leg in sailing.starts[vehicle]..sailing.stops[vehicle] + 1 {
+    rules.queue_mm(sailing, plan, vehicle, leg) <= rules.deck_mm(sailing)
+  }
+
+  prove takes_just(sailing, plan, places)
+  prove every count in 0..sailing.lanes.size + 1 {
+    room_above(sailing, count, 0)
+      == sailing.lanes[..count].sum(lane => lane.length_mm + sailing.gap_mm)
+  }
+
+  prove rules.deck_mm(sailing) == room_above(sailing, sailing.lanes.size, 0)
+  prove every leg in 0..sailing.ports.size {
+    rules.queue_mm(sailing, plan, vehicle, leg)
+      == need_above(sailing, with_earlier(sailing, places, vehicle), places.size, leg, 0)
   }
 }
 

@@ -143,6 +143,14 @@ pub proof fn fewer_fit(sailing: Sailing, fewer: [Size], places: [Size]) {
   }
 }
 
+pub proof fn first_leg_is_fullest(sailing: Sailing, must_sail: [Bool]) {
+  require not sailing.has_pickups
+  claim every leg in 0..sailing.ports.size {
+    need_above(sailing, must_sail, must_sail.size, leg, 0)
+      <= need_above(sailing, must_sail, must_sail.size, 0, 0)
+  }
+}
+
 pub proof fn tall_vehicles_need_high_lanes(
   sailing: Sailing,
   places: [Size],
