@@ -61,10 +61,10 @@ test "a safe plan is printed as a loading sheet, with up-to-date reasons" with s
     Ashore        Reason
     crane         it's too tall for every lane
     gravel-truck  wherever there's room, it would put the list over the limit
-    red-car       none: it could still board
-    blue-car      none: it could still board
-    post-van      none: it could still board
-    camper        none: it could still board
+    red-car       none: it could still board, but others may have to move along
+    blue-car      none: it could still board, but others may have to move along
+    post-van      none: it could still board, but others may have to move along
+    camper        none: it could still board, but others may have to move along
 
     Leg to   List moment (kg·mm)
     Mull              -7,500,000
@@ -496,5 +496,20 @@ test "pack gives no warning on a small sailing" with scenarios {
   with_tool(() => {
     packed = pack_level(both_sides(), cars(3))
     expect ashore_in(packed) == left_as(:unbalanced, [car("c3")]) and packed.stderr == ""
+  })
+}
+
+test "the sheet says that others may have to move along for one who could still board"
+    with scenarios {
+  with_tool(() => {
+    long = ferry.Vehicle { ..car("d"), length_mm: 5000 }
+    packed = pack_level([stern_lane("A", 14_000, 0)], [car("a"), car("b"), car("c"), long])
+    expect packed == printed_plan([("c", 9000), ("b", 4500), ("a", 0)], [("d", :no_room)])
+
+    // Neither free stretch takes d until c moves.
+    write_file("packed.json", packed.stdout)
+    write_file("struck.json", run_command("no-show level.json packed.json b").stdout)
+    expect run_command("check level.json struck.json").stdout
+      .contains("\nd       none: it could still board, but others may have to move along\n")
   })
 }
