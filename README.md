@@ -32,7 +32,7 @@ A library, with a small command, that packs vehicles into ferry lanes so that th
 | `no_room_and_unbalanced` | The lanes that it fits are too full, and it would put the list over the limit in each |
 | `no_show` | You've said that it didn't turn up. `pack` never gives this |
 
-Any other reason says why the vehicle can't be added to the finished plan. A lane has room for it if it and all the lane's others could be parked there, at whatever positions. You can leave it out of an edited plan, since `check` works it out afresh. If `check` says that a vehicle could still board, others in the lane may have to move along to let it in.
+Any other reason says why the vehicle can't be added to the finished plan. A lane has room for it if it and all the lane's others could be parked there, at whatever positions. You can leave it out of an edited plan, since `check` works it out afresh. If there's no reason, the sheet says "none: it could still board, but others may have to move along".
 
 ## No-shows
 

@@ -78,7 +78,9 @@ fn ashore_table(sailing: Sailing, plan: Plan) -> Text {
   explained = ferry.with_reasons(sailing, plan) else panic("a safe plan has no unknown name")
   var rows: List<List<Text>> = [["Ashore", "Reason"]]
   for left in explained.ashore {
-    rows.push([left.vehicle, left.reason?.explanation else "none: it could still board"])
+    reason =
+      left.reason?.explanation else "none: it could still board, but others may have to move along"
+    rows.push([left.vehicle, reason])
   }
 
   unicode.format_table(rows, [])
