@@ -93,11 +93,15 @@ The library is the folder src/ferry, and [ferry.stet](src/ferry/ferry.stet) list
 
 The first vehicle in the list gets a place if any safe plan has one for it, then the second if it can join the first, and so on. So put ambulances first. A later vehicle may use room that an earlier one couldn't, or come along as its counterweight.
 
-Up to 1,048,576 arrangements, such as 10 vehicles in 3 lanes, the search tries them all and follows that rule exactly. (Each vehicle has one choice for each lane, and one for staying ashore.) Beyond that it makes random exchanges between lanes, and may give up on a vehicle that could have sailed, even the first. That's most likely when the deck is full to the last few centimeters, or the limit is about one car's moment or less. On 2,500 drawn sailings that were one vehicle too large for the exact search, it differed from the rule on 14. A larger `--effort` than the usual 10, or `effort` in `ferry.pack`, may help: 100 mended 3 of those 14. With pickups it differed on 5 of 500.
+Up to 1,048,576 arrangements, such as 10 vehicles in 3 lanes, the search tries them all and follows that rule exactly. (Each vehicle has one choice for each lane, and one for staying ashore.) Beyond that it makes random exchanges between lanes, and may give up on a vehicle that could have sailed, even the first. [It warns](#when-pack-gives-up) whenever that may have happened. That's most likely when a sailing with pickups is overbooked, the deck is full to the last few centimeters, or the limit is about one car's moment or less. On 2,500 drawn sailings that were one vehicle too large for the exact search, it differed from the rule on 14. A larger `--effort` than the usual 10, or `effort` in `ferry.pack`, may help: 100 mended 3 of those 14. With pickups it differed on 5 of 500 such sailings, which have only 8 to 21 bookings.
 
 With many ports and a limit below one car's moment, the search can run out of effort long before the deck is full. On a deck that could take all of 960 vehicles, bound for 10 ports with a limit of one tonne-meter, it left over half, and `--effort 100` took them all. So try more effort if many are left as `unbalanced`.
 
-Pickups make the search harder, and it gives up sooner. Of 600 bookings over six ports that could all sail within one tonne-meter, it left about a third, and `--effort 100` took them all. On a deck that 600 could fill to the last half meter, it left 7 of the last 9 as `blocked`, even with that effort. With 5% more length it took them all.
+Pickups make the search harder, and it gives up sooner. These figures are for drawn sailings:
+
+- **Overbooked, it missed priority on at least 59 of 100.** Each had 80 bookings, four ports, 3 to 6 lanes, 20% more traffic than deck on its busiest leg, and a limit of 15 or 50 tonne-meters. A miss was counted when a better plan came from `--effort 100`, as it did for 47, or from deleting the last booking, as it did for 39. So the true rate may be higher. It warned on 87, including all 59. More effort isn't always better: 100 gave a worse plan for 17, so compare the two.
+- **With room to spare, it rarely misses.** These had a known plan for everyone, lanes twice as long as that needs, and a limit out of reach. It loaded everyone on all 3,400 with two lanes and 20 to 1,400 bookings. Of 5,824 more, with up to 12 lanes, 20 ports or 3,000 bookings, it missed on one, where it left one of 313 bookings for ten ports and four lanes. So a miss is still possible when many different trips have to be sorted among several lanes.
+- **A tight limit or a full deck costs more.** Of 600 bookings over six ports that could all sail within one tonne-meter, it left about a fifth on average. On three decks that 600 could fill to the last half meter, it left 8 to 29, and with 5% more length at most 4. Tried on three of each kind, `--effort 100` took everyone, apart from 8 on one of the fullest decks.
 
 A sailing of 1,400 vehicles usually takes under a second, and one of 10,000 a few seconds. With 35 ports and a tight limit, those sizes took about 4 and 40 seconds. With pickups, 600 bookings over six ports take under a second if they fit easily, and up to about 5 seconds if many are left. A full sailing of 10,000 took about 30.
 
@@ -138,12 +142,13 @@ A plan is *safe* if it lists each vehicle once, everyone fits their lane with th
 
 - On a larger sailing, `pack` can leave a vehicle that could have sailed if others changed lanes, several later bookings stayed behind, or a counterweight came too. It then warns, naming that vehicle or an earlier one, and the reason that it gives is true only of the plan that it found. See [Who sails](#who-sails).
 - `pack` could still run out of memory or stack, and nothing limits its time. Its sums could overflow with billions of vehicles or lanes, or with tens of thousands of the longest possible vehicles blocking each other in one lane.
-- Only `pack` is proved not to crash. What's proved of the other calls holds whenever they return.
+- Only `pack`, with the `pack_with_warning` that it calls, is proved not to crash. What's proved of the other calls holds whenever they return.
 - The proofs are about the library, and trust what Stet's own libraries claim.
 
 **Only tested:**
 
-- How close a larger sailing comes to exact priority. The tests compare it with the exact answer on 400 drawn sailings just too large for the exact search, half of them with pickups. They use a tenth of the usual effort, and allow it to miss 1 sailing in 50. They also fill decks whose answer is known, with up to 10,000 vehicles.
+- How close a larger sailing comes to exact priority. The tests compare it with the exact answer on 400 drawn sailings just too large for the exact search, half of them with pickups. They use a tenth of the usual effort, and allow it to miss 1 sailing in 50. They also fill decks whose answer is known, with up to 10,000 vehicles, and expect everyone aboard on 600 roomy sailings with pickups.
+- That the same sailing and effort give the same plan, from `pack` or `pack_with_warning`.
 - That each vehicle is parked as near the exit as it can be, in booking order for each trip, that `aboard` is listed by boarding place, and the evening out of the list.
 - That new no-shows are listed in the order named.
 - Which faults are named, and which reason is given for refusing a description or a strike.
