@@ -100,7 +100,7 @@ With many ports and a limit below one car's moment, the search can run out of ef
 Pickups make the search harder, and it gives up sooner. These figures are for drawn sailings:
 
 - **Overbooked, it missed priority on at least 59 of 100.** Each had 80 bookings, four ports, 3 to 6 lanes, 20% more traffic than deck on its busiest leg, and a limit of 15 or 50 tonne-meters. A miss was counted when a better plan came from `--effort 100`, as it did for 47, or from deleting the last booking, as it did for 39. So the true rate may be higher. It warned on 87, including all 59. More effort isn't always better: 100 gave a worse plan for 17, so compare the two.
-- **With room to spare, it rarely misses.** These had a known plan for everyone, lanes twice as long as that needs, and a limit out of reach. It loaded everyone on all 3,400 with two lanes and 20 to 1,400 bookings. Of 5,824 more, with up to 12 lanes, 20 ports or 3,000 bookings, it missed on one, where it left one of 313 bookings for ten ports and four lanes. So a miss is still possible when many different trips have to be sorted among several lanes.
+- **With room to spare, it rarely misses.** These had a known plan for everyone, lanes twice as long as that needs, and a limit out of reach. It loaded everyone on all 3,400 with two lanes and 20 to 1,400 bookings. Of 5,824 more, with up to 12 lanes, 20 ports or 3,000 bookings, it missed on one, where it left one of 313 bookings for ten ports and four lanes, even at `--effort 100`. So a miss is still possible when many different trips have to be sorted among several lanes.
 - **A tight limit or a full deck costs more.** Of 600 bookings over six ports that could all sail within one tonne-meter, it left about a fifth on average. On three decks that 600 could fill to the last half meter, it left 8 to 29, and with 5% more length at most 4. Tried on three of each kind, `--effort 100` took everyone, apart from 8 on one of the fullest decks.
 
 A sailing of 1,400 vehicles usually takes under a second, and one of 10,000 a few seconds. With 35 ports and a tight limit, those sizes took about 4 and 40 seconds. With pickups, 600 bookings over six ports take under a second if they fit easily, and up to about 5 seconds if many are left. A full sailing of 10,000 took about 30.
