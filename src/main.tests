@@ -1,4 +1,5 @@
 // These tests run the real main on a simulated machine.
+import ferry/samples { plan_of }
 import server/scenarios { CommandResult, run_command, write_file }
 
 const islands: [u8] = embed "../examples/islands.json"
@@ -159,17 +160,8 @@ fn write_route(length_mm: Int, entry: Str, trips: [(Str, Str, Str)]) {
   write_file("route.json", sailing)
 }
 
-// Checks a plan for that sailing, with a position for each car that's aboard.
-fn check_route(aboard: [(Str, Int)], ashore: [Str] = []) -> CommandResult {
-  plan = Plan {
-    aboard: aboard.map(((vehicle, position_mm)) => ferry.Placement {
-      vehicle,
-      lane: "A",
-      position_mm,
-    }),
-    ashore: ashore.map(vehicle => ferry.Ashore { vehicle }),
-  }
-
+// Checks a plan for that sailing.
+fn run_check(plan: Plan) -> CommandResult {
   write_file("edited.json", json.encode(plan))
   run_command("check route.json edited.json")
 }
@@ -196,7 +188,7 @@ test "a vehicle that can't reach its position at a later port is named, with the
       ("b", "quay", "Tiree"),
       ("c", "Mull", "Tiree"),
     ])
-    expect check_route([("a", 0), ("b", 4500), ("c", 0)])
+    expect run_check(plan_of([("a", "A", 0), ("b", "A", 4500), ("c", "A", 0)]))
       == unsafe_plan(["c can't reach its position at Mull, since b is in its way"])
   })
 }
@@ -232,7 +224,7 @@ test "each boarding place has its own table, in route order however the plan is 
       ("c", "Coll", "Tiree"),
       ("d", "Mull", "Coll"),
     ])
-    expect check_route([("c", 0), ("d", 4500), ("a", 9000), ("b", 0)])
+    expect run_check(plan_of([("c", "A", 0), ("d", "A", 4500), ("a", "A", 9000), ("b", "A", 0)]))
       == CommandResult { stdout: "{sheet}\n" }
   })
 }
@@ -245,8 +237,9 @@ test "a place where nobody boards has no table, and an origin ashore still gives
     with scenarios {
   with_tool(() => {
     write_route(4000, "stern", [("a", "quay", "Mull"), ("b", "Mull", "Tiree")])
-    expect headings(check_route([("a", 0)], ["b"])) == ["Boarding at the first quay"]
-    expect headings(check_route([("b", 0)], ["a"])) == ["Boarding at Mull"]
+    expect headings(run_check(plan_of([("a", "A", 0)], [("b", none)])))
+      == ["Boarding at the first quay"]
+    expect headings(run_check(plan_of([("b", "A", 0)], [("a", none)]))) == ["Boarding at Mull"]
   })
 }
 
@@ -255,14 +248,14 @@ test "a port's name can't send control characters to the terminal in a heading" 
     write_route(4000, "stern", [("b", "Mull", "Tiree")])
     route = scenarios.read_file("route.json") else panic("it was just written")
     write_file("route.json", route.replace("Mull", `\u001b[2J\n`))
-    expect headings(check_route([("b", 0)])) == ["Boarding at \u{fffd}[2J\u{fffd}"]
+    expect headings(run_check(plan_of([("b", "A", 0)]))) == ["Boarding at \u{fffd}[2J\u{fffd}"]
   })
 }
 
 test "the sheet says when a vehicle is blocked" with scenarios {
   with_tool(() => {
     write_route(20_000, "stern", [("a", "quay", "Coll"), ("b", "Mull", "Tiree")])
-    expect check_route([("a", 0)], ["b"]).stdout
+    expect run_check(plan_of([("a", "A", 0)], [("b", none)])).stdout
       .contains("b       there's length free, but it would block or be blocked\n")
   })
 }
@@ -316,27 +309,16 @@ fn pack_four_cars() {
   write_file("packed.json", run_command("pack route.json").stdout)
 }
 
-fn printed_plan(aboard: [(Str, Int)], ashore: [(Str, ferry.Reason)]) -> CommandResult {
-  plan = Plan {
-    aboard: aboard.map(((vehicle, position_mm)) => ferry.Placement {
-      vehicle,
-      lane: "A",
-      position_mm,
-    }),
-    ashore: ashore.map(((vehicle, reason)) => ferry.Ashore { vehicle, reason }),
-  }
-
-  CommandResult { stdout: "{report.plan_json(plan)}\n" }
-}
+fn printed(plan: Plan) -> CommandResult { CommandResult { stdout: "{report.plan_json(plan)}\n" } }
 
 test "no-show prints the new plan, and changes neither file" with scenarios {
   with_tool(() => {
     pack_four_cars()
     before = (scenarios.read_file("route.json"), scenarios.read_file("packed.json"))
     expect run_command("no-show route.json packed.json b")
-      == printed_plan([("c", 9000), ("a", 0)], [("d", :too_tall), ("b", :no_show)])
+      == printed(plan_of([("c", "A", 9000), ("a", "A", 0)], [("d", :too_tall), ("b", :no_show)]))
     expect run_command("no-show route.json packed.json a c a")
-      == printed_plan([("b", 4500)], [("d", :too_tall), ("a", :no_show), ("c", :no_show)])
+      == printed(plan_of([("b", "A", 4500)], [("d", :too_tall), ("a", :no_show), ("c", :no_show)]))
     expect (scenarios.read_file("route.json"), scenarios.read_file("packed.json")) == before
   })
 }
@@ -359,7 +341,7 @@ test "a no-show stays one through the check and a later strike" with scenarios {
     checked = run_command("check route.json struck.json")
     expect checked.exit_code == 0 and checked.stdout.starts_with(sheet)
     expect run_command("no-show route.json struck.json d b")
-      == printed_plan([("c", 9000), ("a", 0)], [("d", :no_show), ("b", :no_show)])
+      == printed(plan_of([("c", "A", 9000), ("a", "A", 0)], [("d", :no_show), ("b", :no_show)]))
   })
 }
 
@@ -371,9 +353,12 @@ test "a port loses its table when its only pickup is struck off" with scenarios 
       ("c", "Coll", "Tiree"),
     ])
     edit_file("route.json", `"c", "length_mm": 4000`, `"c", "length_mm": 5000`)
-    write_file("packed.json", printed_plan([("a", 5500), ("b", 0), ("c", 0)], []).stdout)
+    write_file(
+      "packed.json",
+      printed(plan_of([("a", "A", 5500), ("b", "A", 0), ("c", "A", 0)])).stdout,
+    )
     struck = run_command("no-show route.json packed.json c")
-    expect struck == printed_plan([("a", 5500), ("b", 0)], [("c", :no_show)])
+    expect struck == printed(plan_of([("a", "A", 5500), ("b", "A", 0)], [("c", :no_show)]))
     write_file("struck.json", struck.stdout)
     expect headings(run_command("check route.json struck.json"))
       == ["Boarding at the first quay", "Boarding at Mull"]
@@ -504,7 +489,8 @@ test "the sheet says that others may have to move along for one who could still 
   with_tool(() => {
     long = ferry.Vehicle { ..car("d"), length_mm: 5000 }
     packed = pack_level([stern_lane("A", 14_000, 0)], [car("a"), car("b"), car("c"), long])
-    expect packed == printed_plan([("c", 9000), ("b", 4500), ("a", 0)], [("d", :no_room)])
+    expect packed
+      == printed(plan_of([("c", "A", 9000), ("b", "A", 4500), ("a", "A", 0)], [("d", :no_room)]))
 
     // Neither free stretch takes d until c moves.
     write_file("packed.json", packed.stdout)

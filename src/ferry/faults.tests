@@ -7,25 +7,28 @@ fn two_cars() -> Sailing {
 }
 
 test "each vehicle is listed once, aboard or ashore" {
-  expect find_faults(two_cars(), plan_of([("x", "A", 0)], ["y"])) == []
-  expect find_faults(two_cars(), plan_of([], ["y", "x"])) == []
+  expect find_faults(two_cars(), plan_of([("x", "A", 0)], [("y", none)])) == []
+  expect find_faults(two_cars(), plan_of([], [("y", none), ("x", none)])) == []
   expect find_faults(two_cars(), plan_of([("x", "A", 0)])) == [:not_listed("y")]
-  expect find_faults(two_cars(), plan_of([("x", "A", 0)], ["x", "y"])) == [:listed_again("x")]
-  expect find_faults(two_cars(), plan_of([("x", "A", 0), ("x", "B", 0)], ["y"]))
+  expect find_faults(two_cars(), plan_of([("x", "A", 0)], [("x", none), ("y", none)]))
+    == [:listed_again("x")]
+  expect find_faults(two_cars(), plan_of([("x", "A", 0), ("x", "B", 0)], [("y", none)]))
     == [:listed_again("x")]
 }
 
 test "a name that the sailing doesn't have is a fault" {
-  expect find_faults(two_cars(), plan_of([("x", "C", 0)], ["y"])) == [:unknown_lane("C")]
-  expect find_faults(two_cars(), plan_of([("z", "A", 0)], ["x", "y"])) == [:unknown_vehicle("z")]
-  expect find_faults(two_cars(), plan_of([], ["x", "y", "z"])) == [:unknown_vehicle("z")]
+  expect find_faults(two_cars(), plan_of([("x", "C", 0)], [("y", none)])) == [:unknown_lane("C")]
+  expect find_faults(two_cars(), plan_of([("z", "A", 0)], [("x", none), ("y", none)]))
+    == [:unknown_vehicle("z")]
+  expect find_faults(two_cars(), plan_of([], [("x", none), ("y", none), ("z", none)]))
+    == [:unknown_vehicle("z")]
 }
 
 test "an unknown name aboard hides the other faults, but one ashore doesn't" {
   heap = [("x", "A", 0), ("y", "A", 0)]
   expect find_faults(two_cars(), plan_of([("x", "A", 0), ("y", "A", 0), ("z", "B", 0)]))
     == [:unknown_vehicle("z")]
-  expect find_faults(two_cars(), plan_of(heap, ["z"]))
+  expect find_faults(two_cars(), plan_of(heap, [("z", none)]))
     == [:unknown_vehicle("z"), :too_close("y", "x")]
 }
 

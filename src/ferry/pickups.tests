@@ -1,7 +1,7 @@
 // The ticket's cases of vehicles that board at later ports.
 import ./ferry { leg_moments, pack, pack_with_warning }
 import ./packing { Packing }
-import ./plan { Ashore, Plan, Reason }
+import ./plan { Ashore, Plan }
 import ./sailing { End, Lane, Sailing, Vehicle }
 import ./samples { car, pickup, plan_of, sailing_of, several, van }
 
@@ -13,35 +13,30 @@ fn pack_lane(length_mm: Int, vehicles: [Vehicle], entry: End? = none) -> Plan {
   pack(sailing_of([Lane { ..stern_lane("A", length_mm), entry }], vehicles, 3_000_000))
 }
 
-fn plan_for_lane(aboard: [(Str, Int)], ashore: [(Str, Reason)] = []) -> Plan {
-  Plan {
-    aboard: plan_of(aboard.map(((vehicle, position_mm)) => (vehicle, "A", position_mm))).aboard,
-    ashore: ashore.map(((vehicle, reason)) => Ashore { vehicle, reason }),
-  }
-}
-
 test "room that's freed at one port is sold again" {
   cars = [car("a", "Mull"), pickup("b", "Mull", "Tiree"), pickup("c", "Coll", "Tiree")]
-  expect pack_lane(4000, cars) == plan_for_lane([("a", 0), ("b", 0)], [("c", :no_room)])
+  expect pack_lane(4000, cars) == plan_of([("a", "A", 0), ("b", "A", 0)], [("c", :no_room)])
 }
 
 test "a vehicle parks far enough in for those who'll board ahead of it" {
   long = Vehicle { ..pickup("c", "Coll", "Tiree"), length_mm: 5000 }
   cars = [car("a", "Tiree"), pickup("b", "Mull", "Coll"), long]
-  expect pack_lane(9500, cars) == plan_for_lane([("a", 5500), ("b", 0), ("c", 0)])
-  expect pack_lane(9499, cars) == plan_for_lane([("a", 4500), ("b", 0)], [("c", :no_room)])
+  expect pack_lane(9500, cars) == plan_of([("a", "A", 5500), ("b", "A", 0), ("c", "A", 0)])
+  expect pack_lane(9499, cars) == plan_of([("a", "A", 4500), ("b", "A", 0)], [("c", :no_room)])
 }
 
 test "overlapping trips can only share a drive-through lane" {
   cars = [car("a", "Coll"), pickup("b", "Mull", "Tiree")]
-  expect pack_lane(20_000, cars) == plan_for_lane([("a", 0)], [("b", :blocked)])
-  expect pack_lane(20_000, cars, :bow) == plan_for_lane([("a", 0), ("b", 4500)])
+  expect pack_lane(20_000, cars) == plan_of([("a", "A", 0)], [("b", :blocked)])
+  expect pack_lane(20_000, cars, :bow) == plan_of([("a", "A", 0), ("b", "A", 4500)])
 }
 
 test "nobody rolls forward to make room in a drive-through lane" {
   cars = [car("a", "Mull"), car("b", "Tiree"), pickup("c", "Mull", "Tiree")]
-  expect pack_lane(13_000, cars, :bow) == plan_for_lane([("a", 0), ("b", 4500), ("c", 9000)])
-  expect pack_lane(12_999, cars, :bow) == plan_for_lane([("a", 0), ("b", 4500)], [("c", :blocked)])
+  expect pack_lane(13_000, cars, :bow)
+    == plan_of([("a", "A", 0), ("b", "A", 4500), ("c", "A", 9000)])
+  expect pack_lane(12_999, cars, :bow)
+    == plan_of([("a", "A", 0), ("b", "A", 4500)], [("c", :blocked)])
 }
 
 test "a counterweight can be one vehicle on the first leg, and another after it" {
@@ -52,7 +47,7 @@ test "a counterweight can be one vehicle on the first leg, and another after it"
   })
 
   expect pack(sailing_of(lanes, heavy[..2], 3_000_000))
-    == plan_for_lane([], [("a", :unbalanced), ("b", :unbalanced)])
+    == plan_of([], [("a", :unbalanced), ("b", :unbalanced)])
 
   sailing = sailing_of(lanes, heavy, 3_000_000)
   plan = pack(sailing)
@@ -65,7 +60,7 @@ test "a counterweight can be one vehicle on the first leg, and another after it"
 
 test "an earlier booking has priority, even if it boards last" {
   cars = [pickup("ambulance", "Coll", "Tiree"), car("a", "Tiree"), car("b", "Coll")]
-  expect pack_lane(4000, cars) == plan_for_lane([("b", 0), ("ambulance", 0)], [("a", :no_room)])
+  expect pack_lane(4000, cars) == plan_of([("b", "A", 0), ("ambulance", "A", 0)], [("a", :no_room)])
 }
 
 // Vans only fit the high lane.

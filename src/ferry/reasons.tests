@@ -12,14 +12,14 @@ fn reason_in(sailing: Sailing, plan: Plan) -> Reason? {
 test "a vehicle that suits no lane is too tall or too long" {
   low = lane("low", 30_000, headroom_mm: 3999)
   short = lane("short", 11_999)
-  plan = plan_of([], ["x"])
+  plan = plan_of([], [("x", none)])
   expect reason_in(sailing_of([low], [truck("x")]), plan) == :too_tall
   expect reason_in(sailing_of([low, short], [truck("x")]), plan) == :too_long
 }
 
 test "room has to include the gap" {
   cars = [car("x"), car("y")]
-  plan = plan_of([("x", "A", 0)], ["y"])
+  plan = plan_of([("x", "A", 0)], [("y", none)])
   gap_mm = each(1, 500, 2500)
   expect reason_in(sailing_of([lane("A", 7999 + gap_mm)], cars, gap_mm: gap_mm), plan) == :no_room
   expect reason_in(sailing_of([lane("A", 8000 + gap_mm)], cars, gap_mm: gap_mm), plan) is none
@@ -27,14 +27,14 @@ test "room has to include the gap" {
 
 test "a vehicle is unbalanced if it would tip the ship on any leg that it sails" {
   lanes = [lane("P", 4000, -1000), lane("S", 4000, 2000)]
-  plan = plan_of([("x", "P", 0)], ["y"])
+  plan = plan_of([("x", "P", 0)], [("y", none)])
   expect reason_in(sailing_of(lanes, [car("x"), car("y", "Mull")], 1_000_000), plan) is none
   expect reason_in(sailing_of(lanes, [car("x"), car("y", "Coll")], 1_000_000), plan) == :unbalanced
 }
 
 test "a truck that's too heavy isn't told only that a later car took its room" {
   sailing = sailing_of([lane("S", 12_000, 3000)], [truck("x"), car("y")], 3_000_000)
-  expect reason_in(sailing, plan_of([("y", "S", 0)], ["x"])) == :no_room_and_unbalanced
+  expect reason_in(sailing, plan_of([("y", "S", 0)], [("x", none)])) == :no_room_and_unbalanced
 }
 
 test "only the reasons change, even if those ashore are out of order or repeated" {
@@ -48,24 +48,24 @@ test "only the reasons change, even if those ashore are out of order or repeated
 
 test "a no-show stays one, whether or not it could board" {
   sailing = sailing_of([lane("A", 8500)], [each(car("x"), truck("x"))])
-  plan = Plan { aboard: [], ashore: [Ashore { vehicle: "x", reason: :no_show }] }
+  plan = plan_of([], [("x", :no_show)])
   expect with_reasons(sailing, plan) == plan
 }
 
 test "a plan with an unknown name can't be explained" {
   sailing = sailing_of([lane("A", 9000)], [car("x")])
-  expect with_reasons(sailing, plan_of([], ["z"])) is none
+  expect with_reasons(sailing, plan_of([], [("z", none)])) is none
   expect with_reasons(sailing, plan_of([("x", "B", 0)])) is none
 }
 
 test "room that's freed at a port can be used from there" {
   sailing = sailing_of([lane("A", 4000)], [car("x", "Mull"), pickup("y", "Mull", "Tiree")])
-  expect reason_in(sailing, plan_of([("x", "A", 0)], ["y"])) is none
+  expect reason_in(sailing, plan_of([("x", "A", 0)], [("y", none)])) is none
 }
 
 test "a vehicle whose trip clashes is blocked, unless the lane lacks the length too" {
   cars = [car("x", "Coll"), pickup("y", "Mull", "Tiree")]
-  plan = plan_of([("x", "A", 0)], ["y"])
+  plan = plan_of([("x", "A", 0)], [("y", none)])
   expect reason_in(sailing_of([lane("A", 8500)], cars), plan) == :blocked
   expect reason_in(sailing_of([lane("A", 8499)], cars), plan) == :no_room
   expect reason_in(sailing_of([Lane { ..lane("A", 8500), entry: :stern }], cars), plan) is none
@@ -74,12 +74,12 @@ test "a vehicle whose trip clashes is blocked, unless the lane lacks the length 
 test "a vehicle that would also tip the ship is still blocked" {
   sailing =
     sailing_of([lane("S", 8500, 3000)], [car("x", "Coll"), pickup("y", "Mull", "Tiree")], 3_000_000)
-  expect reason_in(sailing, plan_of([("x", "S", 0)], ["y"])) == :blocked
+  expect reason_in(sailing, plan_of([("x", "S", 0)], [("y", none)])) == :blocked
 }
 
 test "a lane has room if its vehicles could be parked elsewhere in it" {
   sailing = sailing_of([lane("A", 8500)], [pickup("x", "Mull", "Coll"), car("y", "Tiree")])
-  expect reason_in(sailing, plan_of([("x", "A", 2000)], ["y"])) is none
+  expect reason_in(sailing, plan_of([("x", "A", 2000)], [("y", none)])) is none
 }
 
 // Works out the reason for a vehicle that's ashore. `lane_of` is -1 for each of those.

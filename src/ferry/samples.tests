@@ -1,6 +1,6 @@
 // Short ways for the tests to describe a sailing.
 import random
-import ./plan { Ashore, Placement, Plan }
+import ./plan { Ashore, Placement, Plan, Reason }
 import ./sailing { Description, End, Lane, Name, Sailing, Vehicle }
 
 pub fn lane(id: Str, length_mm: Int, offset_mm: Int = 0, headroom_mm: Int = 4500) -> Lane {
@@ -48,15 +48,15 @@ pub fn sailing_of(
   Sailing(Description { ..describe(lanes, vehicles, limit), gap_mm })
 }
 
-// Each placement is a vehicle, a lane and a position.
-pub fn plan_of(aboard: [(Str, Str, Int)], ashore: [Str] = []) -> Plan {
+// Each vehicle aboard has a lane and a position, and each one ashore has a reason or none.
+pub fn plan_of(aboard: [(Str, Str, Int)], ashore: [(Str, Reason?)] = []) -> Plan {
   Plan {
     aboard: aboard.map(((vehicle, lane_id, position_mm)) => Placement {
       vehicle,
       lane: lane_id,
       position_mm,
     }),
-    ashore: ashore.map(vehicle => Ashore { vehicle }),
+    ashore: ashore.map(((vehicle, reason)) => Ashore { vehicle, reason }),
   }
 }
 

@@ -1,5 +1,4 @@
 import ./ferry { pack }
-import ./plan { Reason }
 import ./sailing { Vehicle }
 import ./samples { SmallSailing, car, lane, pickup, plan_of, sailing_of, truck }
 
@@ -9,19 +8,15 @@ fn four_cars() -> Sailing {
   sailing_of([lane("A", 13_000, headroom_mm: 2000)], cars, 3_000_000)
 }
 
-fn plan_with(aboard: [(Str, Str, Int)], ashore: [(Str, Reason)]) -> Plan {
-  Plan { ..plan_of(aboard), ashore: ashore.map(((vehicle, reason)) => Ashore { vehicle, reason }) }
-}
-
 test "a no-show goes ashore, and nobody closes up" {
   expect strike_off(four_cars(), pack(four_cars()), ["b"])
-    == plan_with([("c", "A", 9000), ("a", "A", 0)], [("d", :too_tall), ("b", :no_show)])
+    == plan_of([("c", "A", 9000), ("a", "A", 0)], [("d", :too_tall), ("b", :no_show)])
 }
 
 test "no-shows are listed in the order named, and a repeated name counts once" {
   plan = pack(four_cars())
   expect strike_off(four_cars(), plan, ["a", "c", "a"])
-    == plan_with([("b", "A", 4500)], [("d", :too_tall), ("a", :no_show), ("c", :no_show)])
+    == plan_of([("b", "A", 4500)], [("d", :too_tall), ("a", :no_show), ("c", :no_show)])
   expect strike_off(four_cars(), plan, ["c", "a", "c"]).ashore.map(left => left.vehicle)
     == ["d", "c", "a"]
 }
@@ -30,23 +25,20 @@ test "one that's already ashore keeps its place, and an earlier no-show stays on
   plan = strike_off(four_cars(), pack(four_cars()), ["b"])
   names: List<Text> = each(["d", "b"], ["b", "d"], ["d"])
   expect strike_off(four_cars(), plan, names)
-    == plan_with([("c", "A", 9000), ("a", "A", 0)], [("d", :no_show), ("b", :no_show)])
+    == plan_of([("c", "A", 9000), ("a", "A", 0)], [("d", :no_show), ("b", :no_show)])
 }
 
 test "a vehicle that was parked well in for a pickup stays there" {
   long = Vehicle { ..pickup("c", "Coll", "Tiree"), length_mm: 5000 }
   sailing = sailing_of([lane("A", 9500)], [car("a", "Tiree"), pickup("b", "Mull", "Coll"), long])
   expect strike_off(sailing, plan_of([("a", "A", 5500), ("b", "A", 0), ("c", "A", 0)]), ["c"])
-    == plan_with([("a", "A", 5500), ("b", "A", 0)], [("c", :no_show)])
+    == plan_of([("a", "A", 5500), ("b", "A", 0)], [("c", :no_show)])
 }
 
 test "nobody is boarded in the freed room, or still told that there's none" {
   sailing = sailing_of([lane("A", 4000)], [car("x"), car("y")])
-  plan = plan_with([("x", "A", 0)], [("y", :no_room)])
-  expect strike_off(sailing, plan, ["x"]) == Plan {
-    aboard: [],
-    ashore: [Ashore { vehicle: "y" }, Ashore { vehicle: "x", reason: :no_show }],
-  }
+  plan = plan_of([("x", "A", 0)], [("y", :no_room)])
+  expect strike_off(sailing, plan, ["x"]) == plan_of([], [("y", none), ("x", :no_show)])
 }
 
 test "there has to be a name, and each has to be booked" {
@@ -57,7 +49,7 @@ test "there has to be a name, and each has to be booked" {
 }
 
 test "a plan with faults is refused, even if the strike would mend them" {
-  plan = plan_of([("c", "A", 9000), ("b", "A", 4499), ("a", "A", 0)], ["d"])
+  plan = plan_of([("c", "A", 9000), ("b", "A", 4499), ("a", "A", 0)], [("d", none)])
   expect strike_off(four_cars(), plan, [each("c", "b")]) fails :unsafe_plan([:too_close("a", "b")])
 }
 
