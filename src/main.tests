@@ -1,5 +1,5 @@
 // These tests run the real main on a simulated machine.
-import ferry/samples { plan_of }
+import ferry/samples { car, describe, pickup, plan_of, several, stern_lane }
 import server/scenarios { CommandResult, run_command, write_file }
 
 const islands: [u8] = embed "../examples/islands.json"
@@ -133,49 +133,66 @@ test "a sailing that can't be used is refused, with the place and the reason" wi
   })
 }
 
-// Writes a sailing with one lane, and a car for each id, origin and destination.
-fn write_route(length_mm: Int, entry: Str, trips: [(Str, Str, Str)]) {
-  cars = trips.map(((id, origin, destination)) => {
-    boards = if origin == "quay" { "" } else { `"origin": "` + origin + `", ` }
-    `{"id": "`
-      + id
-      + `", "length_mm": 4000, "height_mm": 1500, "weight_kg": 1000, `
-      + boards
-      + `"destination": "`
-      + destination
-      + `"}`
-  })
-
+// The tests below encode their files, so they wouldn't notice if a field were renamed.
+test "every field is read by its name from files that are written by hand" with scenarios {
   sailing = """
     \{
-      "ports": ["Mull", "Coll", "Tiree"],
-      "moment_limit_kg_mm": 3000000,
-      "lanes": [\{
-        "id": "A", "length_mm": {length_mm}, "headroom_mm": 2000, "offset_mm": 0,
-        "exit": "stern", "entry": "{entry}"
-      }],
-      "vehicles": [{cars.join(", ")}]
+      "ports": ["Mull", "Coll"], "moment_limit_kg_mm": 0, "gap_mm": 100,
+      "lanes": [
+        \{"id": "A", "length_mm": 8100, "headroom_mm": 2000, "offset_mm": 0,
+         "exit": "stern", "entry": "bow"}
+      ],
+      "vehicles": [
+        \{"id": "a", "length_mm": 4000, "height_mm": 1500, "weight_kg": 1000,
+         "destination": "Coll"},
+        \{"id": "b", "length_mm": 4000, "height_mm": 1500, "weight_kg": 1000,
+         "origin": "Mull", "destination": "Coll"}
+      ]
     }
     """
-  write_file("route.json", sailing)
+  plan = """
+    \{
+      "aboard": [\{"vehicle": "a", "lane": "A", "position_mm": 250}],
+      "ashore": [\{"vehicle": "b", "reason": "no_room"}]
+    }
+    """
+  with_tool(() => {
+    write_file("sailing.json", sailing)
+    write_file("edited.json", plan)
+    expect run_command("pack sailing.json") == printed(plan_of([("a", "A", 0), ("b", "A", 4100)]))
+    expect run_command("no-show sailing.json edited.json b")
+      == printed(plan_of([("a", "A", 250)], [("b", :no_show)]))
+  })
 }
 
-// Checks a plan for that sailing.
+// Writes sailing.json. Unless it's given a limit, it allows no list at all.
+fn write_sailing(lanes: [ferry.Lane], vehicles: [ferry.Vehicle], limit: Int = 0) {
+  write_file("sailing.json", json.encode(describe(lanes, vehicles, limit)))
+}
+
+// Replaces a piece of text in a file that a test has written.
+fn edit_file(name: Str, before: Str, after: Str) {
+  contents = scenarios.read_file(name) else panic("it was just written")
+  write_file(name, contents.replace(before, after))
+}
+
+// Checks a plan for sailing.json.
 fn run_check(plan: Plan) -> CommandResult {
   write_file("edited.json", json.encode(plan))
-  run_command("check route.json edited.json")
+  run_command("check sailing.json edited.json")
 }
 
 test "a booking whose origin can't be used is refused by name" with scenarios {
-  command = each("pack route.json", "check route.json plan.json")
+  command = each("pack sailing.json", "check sailing.json plan.json")
   with_tool(() => {
     for (origin, destination, problem) in [
       ("Oban", "Tiree", "isn't one of the ports"),
       ("Coll", "Coll", "doesn't come before its destination, Coll"),
       ("Tiree", "Mull", "doesn't come before its destination, Mull"),
     ] {
-      write_route(4000, "stern", [("van", origin, destination)])
-      expect run_command(command) == refusal("route.json: van boards at {origin}, which {problem}")
+      write_sailing([stern_lane("A", 4000)], [pickup("van", origin, destination)])
+      expect run_command(command)
+        == refusal("sailing.json: van boards at {origin}, which {problem}")
     }
   })
 }
@@ -183,11 +200,8 @@ test "a booking whose origin can't be used is refused by name" with scenarios {
 test "a vehicle that can't reach its position at a later port is named, with the port"
     with scenarios {
   with_tool(() => {
-    write_route(13_000, "bow", [
-      ("a", "quay", "Mull"),
-      ("b", "quay", "Tiree"),
-      ("c", "Mull", "Tiree"),
-    ])
+    cars = [car("a", "Mull"), car("b", "Tiree"), pickup("c", "Mull", "Tiree")]
+    write_sailing([stern_lane("A", 13_000, entry: :bow)], cars)
     expect run_check(plan_of([("a", "A", 0), ("b", "A", 4500), ("c", "A", 0)]))
       == unsafe_plan(["c can't reach its position at Mull, since b is in its way"])
   })
@@ -218,12 +232,13 @@ test "each boarding place has its own table, in route order however the plan is 
     (limit)            3,000,000
     """
   with_tool(() => {
-    write_route(13_000, "stern", [
-      ("a", "quay", "Tiree"),
-      ("b", "Mull", "Coll"),
-      ("c", "Coll", "Tiree"),
-      ("d", "Mull", "Coll"),
-    ])
+    cars = [
+      car("a", "Tiree"),
+      pickup("b", "Mull", "Coll"),
+      pickup("c", "Coll", "Tiree"),
+      pickup("d", "Mull", "Coll"),
+    ]
+    write_sailing([stern_lane("A", 13_000, entry: :stern)], cars, 3_000_000)
     expect run_check(plan_of([("c", "A", 0), ("d", "A", 4500), ("a", "A", 9000), ("b", "A", 0)]))
       == CommandResult { stdout: "{sheet}\n" }
   })
@@ -236,7 +251,7 @@ fn headings(checked: CommandResult) -> List<Text> {
 test "a place where nobody boards has no table, and an origin ashore still gives headings"
     with scenarios {
   with_tool(() => {
-    write_route(4000, "stern", [("a", "quay", "Mull"), ("b", "Mull", "Tiree")])
+    write_sailing([stern_lane("A", 4000)], [car("a", "Mull"), pickup("b", "Mull", "Tiree")])
     expect headings(run_check(plan_of([("a", "A", 0)], [("b", none)])))
       == ["Boarding at the first quay"]
     expect headings(run_check(plan_of([("b", "A", 0)], [("a", none)]))) == ["Boarding at Mull"]
@@ -245,16 +260,16 @@ test "a place where nobody boards has no table, and an origin ashore still gives
 
 test "a port's name can't send control characters to the terminal in a heading" with scenarios {
   with_tool(() => {
-    write_route(4000, "stern", [("b", "Mull", "Tiree")])
-    route = scenarios.read_file("route.json") else panic("it was just written")
-    write_file("route.json", route.replace("Mull", `\u001b[2J\n`))
+    write_sailing([stern_lane("A", 4000)], [pickup("b", "Mull", "Tiree")])
+    edit_file("sailing.json", "Mull", `\u001b[2J\n`)
     expect headings(run_check(plan_of([("b", "A", 0)]))) == ["Boarding at \u{fffd}[2J\u{fffd}"]
   })
 }
 
 test "the sheet says when a vehicle is blocked" with scenarios {
   with_tool(() => {
-    write_route(20_000, "stern", [("a", "quay", "Coll"), ("b", "Mull", "Tiree")])
+    cars = [car("a", "Coll"), pickup("b", "Mull", "Tiree")]
+    write_sailing([stern_lane("A", 20_000, entry: :stern)], cars)
     expect run_check(plan_of([("a", "A", 0)], [("b", none)])).stdout
       .contains("b       there's length free, but it would block or be blocked\n")
   })
@@ -277,36 +292,19 @@ test "a route with pickups is packed, and its sheet has a table for each place w
     c       the lanes that it fits are too full
     """
   with_tool(() => {
-    write_route(4000, "stern", [
-      ("a", "quay", "Mull"),
-      ("b", "Mull", "Tiree"),
-      ("c", "Coll", "Tiree"),
-    ])
-    write_file("packed.json", run_command("pack route.json").stdout)
-    expect run_command("check route.json packed.json").stdout.starts_with(sheet)
+    cars = [car("a", "Mull"), pickup("b", "Mull", "Tiree"), pickup("c", "Coll", "Tiree")]
+    write_sailing([stern_lane("A", 4000)], cars)
+    write_file("packed.json", run_command("pack sailing.json").stdout)
+    expect run_command("check sailing.json packed.json").stdout.starts_with(sheet)
   })
-}
-
-// Replaces a piece of text in a file that a test has written.
-fn edit_file(name: Str, before: Str, after: Str) {
-  contents = scenarios.read_file(name) else panic("it was just written")
-  write_file(name, contents.replace(before, after))
 }
 
 // Packs c at 9,000, b at 4,500 and a at 0 into packed.json, with d ashore as too tall.
 fn pack_four_cars() {
-  write_route(13_000, "stern", [
-    ("a", "quay", "Mull"),
-    ("b", "quay", "Coll"),
-    ("c", "quay", "Tiree"),
-    ("d", "quay", "Mull"),
-  ])
-  edit_file(
-    "route.json",
-    `"d", "length_mm": 4000, "height_mm": 1500`,
-    `"d", "length_mm": 4000, "height_mm": 2500`,
-  )
-  write_file("packed.json", run_command("pack route.json").stdout)
+  tall = ferry.Vehicle { ..car("d", "Mull"), height_mm: 2500 }
+  cars = [car("a", "Mull"), car("b", "Coll"), car("c", "Tiree"), tall]
+  write_sailing([stern_lane("A", 13_000)], cars)
+  write_file("packed.json", run_command("pack sailing.json").stdout)
 }
 
 fn printed(plan: Plan) -> CommandResult { CommandResult { stdout: "{report.plan_json(plan)}\n" } }
@@ -314,12 +312,12 @@ fn printed(plan: Plan) -> CommandResult { CommandResult { stdout: "{report.plan_
 test "no-show prints the new plan, and changes neither file" with scenarios {
   with_tool(() => {
     pack_four_cars()
-    before = (scenarios.read_file("route.json"), scenarios.read_file("packed.json"))
-    expect run_command("no-show route.json packed.json b")
+    before = (scenarios.read_file("sailing.json"), scenarios.read_file("packed.json"))
+    expect run_command("no-show sailing.json packed.json b")
       == printed(plan_of([("c", "A", 9000), ("a", "A", 0)], [("d", :too_tall), ("b", :no_show)]))
-    expect run_command("no-show route.json packed.json a c a")
+    expect run_command("no-show sailing.json packed.json a c a")
       == printed(plan_of([("b", "A", 4500)], [("d", :too_tall), ("a", :no_show), ("c", :no_show)]))
-    expect (scenarios.read_file("route.json"), scenarios.read_file("packed.json")) == before
+    expect (scenarios.read_file("sailing.json"), scenarios.read_file("packed.json")) == before
   })
 }
 
@@ -337,30 +335,26 @@ test "a no-show stays one through the check and a later strike" with scenarios {
     """
   with_tool(() => {
     pack_four_cars()
-    write_file("struck.json", run_command("no-show route.json packed.json b").stdout)
-    checked = run_command("check route.json struck.json")
+    write_file("struck.json", run_command("no-show sailing.json packed.json b").stdout)
+    checked = run_command("check sailing.json struck.json")
     expect checked.exit_code == 0 and checked.stdout.starts_with(sheet)
-    expect run_command("no-show route.json struck.json d b")
+    expect run_command("no-show sailing.json struck.json d b")
       == printed(plan_of([("c", "A", 9000), ("a", "A", 0)], [("d", :no_show), ("b", :no_show)]))
   })
 }
 
 test "a port loses its table when its only pickup is struck off" with scenarios {
   with_tool(() => {
-    write_route(9500, "stern", [
-      ("a", "quay", "Tiree"),
-      ("b", "Mull", "Coll"),
-      ("c", "Coll", "Tiree"),
-    ])
-    edit_file("route.json", `"c", "length_mm": 4000`, `"c", "length_mm": 5000`)
+    long = ferry.Vehicle { ..pickup("c", "Coll", "Tiree"), length_mm: 5000 }
+    write_sailing([stern_lane("A", 9500)], [car("a", "Tiree"), pickup("b", "Mull", "Coll"), long])
     write_file(
       "packed.json",
       printed(plan_of([("a", "A", 5500), ("b", "A", 0), ("c", "A", 0)])).stdout,
     )
-    struck = run_command("no-show route.json packed.json c")
+    struck = run_command("no-show sailing.json packed.json c")
     expect struck == printed(plan_of([("a", "A", 5500), ("b", "A", 0)], [("c", :no_show)]))
     write_file("struck.json", struck.stdout)
-    expect headings(run_command("check route.json struck.json"))
+    expect headings(run_command("check sailing.json struck.json"))
       == ["Boarding at the first quay", "Boarding at Mull"]
   })
 }
@@ -368,11 +362,11 @@ test "a port loses its table when its only pickup is struck off" with scenarios 
 test "no-show needs files that it can use, and names that are booked" with scenarios {
   with_tool(() => {
     pack_four_cars()
-    expect run_command("no-show route.json packed.json b z")
+    expect run_command("no-show sailing.json packed.json b z")
       == refusal("the sailing has no vehicle named z")
-    expect run_command("no-show route.json packed.json")
+    expect run_command("no-show sailing.json packed.json")
       == refusal("too few arguments for SAILING PLAN VEHICLE...: expected at least 3 (see --help)")
-    expect run_command("no-show route.json missing.json b")
+    expect run_command("no-show sailing.json missing.json b")
       == refusal("missing.json: no such file or folder")
   })
 }
@@ -385,10 +379,10 @@ test "no-show refuses a plan with faults, and says what they are" with scenarios
   with_tool(() => {
     pack_four_cars()
     edit_file("packed.json", "4500", "4499")
-    expect run_command("no-show route.json packed.json c")
+    expect run_command("no-show sailing.json packed.json c")
       == refused_strike("the plan isn't safe: a is too close to b")
     edit_file("packed.json", `"d"`, `"\u001b[2J\n"`)
-    expect run_command("no-show route.json packed.json c") == refused_strike(
+    expect run_command("no-show sailing.json packed.json c") == refused_strike(
       `the plan isn't safe: the sailing has no vehicle named \x1b[2J\x0a; `
         + "d is neither aboard nor ashore; a is too close to b"
     )
@@ -408,31 +402,10 @@ test "no-show refuses to leave the ship over its limit, and names each leg" with
   })
 }
 
-fn stern_lane(id: Str, length_mm: Int, offset_mm: Int) -> ferry.Lane {
-  ferry.Lane { id, length_mm, headroom_mm: 2000, offset_mm, exit: :stern }
-}
-
-fn car(id: Str) -> ferry.Vehicle {
-  ferry.Vehicle { id, length_mm: 4000, height_mm: 1500, weight_kg: 1000, destination: "Coll" }
-}
-
-fn cars(count: Int) -> List<ferry.Vehicle> { List.filled_by(count, at => car("c{at + 1}")) }
+fn cars_to_coll(count: Int) -> List<ferry.Vehicle> { several(count, car("c", "Coll")) }
 
 fn both_sides() -> List<ferry.Lane> {
   [stern_lane("P", 100_000, -1000), stern_lane("S", 100_000, 1000)]
-}
-
-// Writes a sailing that allows no list at all to level.json, and packs it.
-fn pack_level(lanes: [ferry.Lane], vehicles: [ferry.Vehicle], options: Str = "") -> CommandResult {
-  description = Description {
-    ports: ["Mull", "Coll", "Tiree"],
-    moment_limit_kg_mm: 0,
-    lanes: copy lanes,
-    vehicles: copy vehicles,
-  }
-
-  write_file("level.json", json.encode(description))
-  run_command("pack level.json {options}".trim())
 }
 
 // The plan must have been printed with exit code 0.
@@ -451,51 +424,57 @@ fn warning(name: Str) -> Text {
 
 test "pack names the first booking that it gave up on" with scenarios {
   with_tool(() => {
-    packed = pack_level(both_sides(), cars(14))
+    write_sailing(both_sides(), cars_to_coll(14))
+    packed = run_command("pack sailing.json")
     expect ashore_in(packed) == [] and packed.stderr == ""
 
-    hurried = pack_level(both_sides(), cars(14), "--effort 0")
-    expect ashore_in(hurried) == left_as(:unbalanced, cars(14))
+    hurried = run_command("pack sailing.json --effort 0")
+    expect ashore_in(hurried) == left_as(:unbalanced, cars_to_coll(14))
     expect hurried.stderr == warning("c1")
   })
 }
 
 test "the warning is one line, whatever the booking is named" with scenarios {
   with_tool(() => {
-    expect pack_level(both_sides(), [car("red\n\u{1b}[2J car")] + cars(13), "--effort 0").stderr
-      == warning(`red\x0a\x1b[2J car`)
+    write_sailing(both_sides(), [car("red\n\u{1b}[2J car", "Coll")] + cars_to_coll(13))
+    expect run_command("pack sailing.json --effort 0").stderr == warning(`red\x0a\x1b[2J car`)
   })
 }
 
 test "pack gives no warning for those who are too tall, or whom the deck has no length for"
     with scenarios {
   with_tool(() => {
-    crane = ferry.Vehicle { ..car("crane"), height_mm: 5000 }
-    packed = pack_level([stern_lane("A", 13_000, 0)], [crane] + cars(21))
-    expect ashore_in(packed) == left_as(:too_tall, [crane]) + left_as(:no_room, cars(21)[3..])
+    crane = ferry.Vehicle { ..car("crane", "Coll"), height_mm: 5000 }
+    write_sailing([stern_lane("A", 13_000)], [crane] + cars_to_coll(21))
+    packed = run_command("pack sailing.json")
+    expect ashore_in(packed)
+      == left_as(:too_tall, [crane]) + left_as(:no_room, cars_to_coll(21)[3..])
     expect packed.stderr == ""
   })
 }
 
 test "pack gives no warning on a small sailing" with scenarios {
   with_tool(() => {
-    packed = pack_level(both_sides(), cars(3))
-    expect ashore_in(packed) == left_as(:unbalanced, [car("c3")]) and packed.stderr == ""
+    write_sailing(both_sides(), cars_to_coll(3))
+    packed = run_command("pack sailing.json")
+    expect ashore_in(packed) == left_as(:unbalanced, [car("c3", "Coll")]) and packed.stderr == ""
   })
 }
 
 test "the sheet says that others may have to move along for one who could still board"
     with scenarios {
   with_tool(() => {
-    long = ferry.Vehicle { ..car("d"), length_mm: 5000 }
-    packed = pack_level([stern_lane("A", 14_000, 0)], [car("a"), car("b"), car("c"), long])
+    long = ferry.Vehicle { ..car("d", "Coll"), length_mm: 5000 }
+    cars = [car("a", "Coll"), car("b", "Coll"), car("c", "Coll"), long]
+    write_sailing([stern_lane("A", 14_000)], cars)
+    packed = run_command("pack sailing.json")
     expect packed
       == printed(plan_of([("c", "A", 9000), ("b", "A", 4500), ("a", "A", 0)], [("d", :no_room)]))
 
     // Neither free stretch takes d until c moves.
     write_file("packed.json", packed.stdout)
-    write_file("struck.json", run_command("no-show level.json packed.json b").stdout)
-    expect run_command("check level.json struck.json").stdout
+    write_file("struck.json", run_command("no-show sailing.json packed.json b").stdout)
+    expect run_command("check sailing.json struck.json").stdout
       .contains("\nd       none: it could still board, but others may have to move along\n")
   })
 }

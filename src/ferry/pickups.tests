@@ -3,14 +3,10 @@ import ./ferry { leg_moments, pack, pack_with_warning }
 import ./packing { Packing }
 import ./plan { Ashore, Plan }
 import ./sailing { End, Lane, Sailing, Vehicle }
-import ./samples { car, pickup, plan_of, sailing_of, several, van }
-
-fn stern_lane(id: Str, length_mm: Int, offset_mm: Int = 0) -> Lane {
-  Lane { id, length_mm, headroom_mm: 2000, offset_mm, exit: :stern }
-}
+import ./samples { car, pickup, plan_of, sailing_of, several, stern_lane, van }
 
 fn pack_lane(length_mm: Int, vehicles: [Vehicle], entry: End? = none) -> Plan {
-  pack(sailing_of([Lane { ..stern_lane("A", length_mm), entry }], vehicles, 3_000_000))
+  pack(sailing_of([stern_lane("A", length_mm, entry: entry)], vehicles, 3_000_000))
 }
 
 test "room that's freed at one port is sold again" {
@@ -65,8 +61,8 @@ test "an earlier booking has priority, even if it boards last" {
 
 // Vans only fit the high lane.
 fn low_and_high(vehicles: [Vehicle], entry: End? = none) -> Sailing {
-  low = Lane { ..stern_lane("low", 100_000, -1500), entry }
-  high = Lane { ..stern_lane("high", 100_000, 1500), headroom_mm: 4500, entry }
+  low = stern_lane("low", 100_000, -1500, entry)
+  high = Lane { ..stern_lane("high", 100_000, 1500, entry), headroom_mm: 4500 }
   sailing_of([low, high], vehicles)
 }
 

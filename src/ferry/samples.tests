@@ -1,10 +1,15 @@
-// Short ways for the tests to describe a sailing.
+// Short ways to describe a sailing or a plan, for the library's tests and the command's.
 import random
 import ./plan { Ashore, Placement, Plan, Reason }
 import ./sailing { Description, End, Lane, Name, Sailing, Vehicle }
 
 pub fn lane(id: Str, length_mm: Int, offset_mm: Int = 0, headroom_mm: Int = 4500) -> Lane {
   Lane { id, length_mm, headroom_mm, offset_mm, exit: :bow }
+}
+
+// A lane that's only high enough for cars, with its exit at the stern.
+pub fn stern_lane(id: Str, length_mm: Int, offset_mm: Int = 0, entry: End? = none) -> Lane {
+  Lane { id, length_mm, headroom_mm: 2000, offset_mm, exit: :stern, entry }
 }
 
 pub fn car(id: Str, destination: Str = "Mull") -> Vehicle {
