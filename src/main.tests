@@ -1,5 +1,5 @@
 // These tests run the real main on a simulated machine.
-import ferry/samples { car, describe, pickup, plan_of, several, stern_lane }
+import ferry/samples { car, describe, pickup, plan_of, several, stern_lane, van }
 import server/scenarios { CommandResult, run_command, write_file }
 
 const islands: [u8] = embed "../examples/islands.json"
@@ -461,6 +461,37 @@ test "pack gives no warning on a small sailing" with scenarios {
   })
 }
 
+test "pack gives no warning for one whom the high lanes have no length for" with scenarios {
+  with_tool(() => {
+    high = ferry.Lane { ..stern_lane("high", 14_500), headroom_mm: 4500 }
+    vans = several(3, ferry.Vehicle { ..van("v", "Coll"), weight_kg: 1000 })
+    write_sailing([stern_lane("low", 100_000), high], vans + cars_to_coll(10))
+    packed = run_command("pack sailing.json")
+    expect ashore_in(packed) == left_as(:no_room, vans[2..]) and packed.stderr == ""
+  })
+}
+
+test "a booking that no plan could balance gets the warning at any effort" with scenarios {
+  command = each("pack sailing.json", "pack sailing.json --effort 100")
+  with_tool(() => {
+    write_sailing(both_sides(), cars_to_coll(13))
+    packed = run_command(command)
+    expect ashore_in(packed) == left_as(:unbalanced, [car("c13", "Coll")])
+    expect packed.stderr == warning("c13")
+  })
+}
+
+test "a blocked booking gets the warning only if the sailing is too large for the exact search"
+    with scenarios {
+  (count, stderr) = each((20, warning("p")), (19, ""))
+  with_tool(() => {
+    late = pickup("p", "Mull", "Tiree")
+    write_sailing([stern_lane("A", 100_000)], cars_to_coll(count) + [late])
+    packed = run_command("pack sailing.json")
+    expect ashore_in(packed) == left_as(:blocked, [late]) and packed.stderr == stderr
+  })
+}
+
 test "the sheet says that others may have to move along for one who could still board"
     with scenarios {
   with_tool(() => {
@@ -476,5 +507,66 @@ test "the sheet says that others may have to move along for one who could still 
     write_file("struck.json", run_command("no-show sailing.json packed.json b").stdout)
     expect run_command("check sailing.json struck.json").stdout
       .contains("\nd       none: it could still board, but others may have to move along\n")
+  })
+}
+
+// Packs these cars into one long lane, and saves the plan in packed.json.
+fn pack_cars_named(ids: [Str]) -> CommandResult {
+  write_sailing([stern_lane("A", 100_000)], ids.map(id => car(id, "Coll")))
+  packed = run_command("pack sailing.json")
+  write_file("packed.json", packed.stdout)
+  packed
+}
+
+test "names that differ only in case are two vehicles" with scenarios {
+  with_tool(() => {
+    expect pack_cars_named(["a", "A"]) == printed(plan_of([("A", "A", 4500), ("a", "A", 0)]))
+    expect run_command("no-show sailing.json packed.json A")
+      == printed(plan_of([("a", "A", 0)], [("A", :no_show)]))
+  })
+}
+
+test "a booking with an empty id is refused" with scenarios {
+  with_tool(() => {
+    expect run_edited(`"ambulance"`, `""`)
+      == refusal(`edited.json: "vehicles[0].id": can't be empty`)
+  })
+}
+
+test "no-show reports only the first name that isn't booked" with scenarios {
+  with_tool(() => {
+    _ = pack_cars_named(["a", "A"])
+    expect run_command("no-show sailing.json packed.json a z y")
+      == refusal("the sailing has no vehicle named z")
+  })
+}
+
+test "a plan with nobody ashore may leave that field out" with scenarios {
+  with_tool(() => {
+    packed = pack_cars_named(["a", "A"])
+    checked = run_command("check sailing.json packed.json")
+    expect checked.exit_code == 0 and not checked.stdout.contains("Ashore")
+
+    edited = packed.stdout.replace(",\n  \"ashore\": []", "")
+    expect not edited.contains("ashore")
+    write_file("edited.json", edited)
+    expect run_command("check sailing.json edited.json") == checked
+  })
+}
+
+test "with no bookings, the plan is empty and its sheet has only the moments" with scenarios {
+  sheet = """
+    The plan is safe: 0 aboard and 0 ashore.
+
+    Leg to   List moment (kg·mm)
+    Mull                       0
+    Coll                       0
+    Tiree                      0
+    (limit)                    0
+    """
+  with_tool(() => {
+    expect pack_cars_named([])
+      == CommandResult { stdout: "\{\n  \"aboard\": [],\n  \"ashore\": []\n}\n" }
+    expect run_command("check sailing.json packed.json") == CommandResult { stdout: "{sheet}\n" }
   })
 }
