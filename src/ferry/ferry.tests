@@ -1,6 +1,7 @@
 import ./exhaustive
-import ./fairest { fairest_ashore }
-import ./parking { Visit, can_share, visit_of }
+import ./models/branch_and_bound { ashore_by_branch_and_bound }
+import ./models/brute_force { ashore_by_brute_force, is_workable }
+import ./models/voyage { sail }
 import ./samples {
   SmallSailing, car, full_sailing, lane, pickup, random_route, random_sailing, sailing_of, several,
   standard_sailing, truck,
@@ -8,57 +9,6 @@ import ./samples {
 
 fn left_ashore(sailing: Sailing) -> List<Text> {
   pack(sailing).ashore.map(left => copy left.vehicle)
-}
-
-// A vehicle aboard, which covers its lane from `near_mm` to `far_mm`, measured from the exit.
-data Berth { vehicle: Vehicle, lane: Lane, near_mm: Int, far_mm: Int }
-
-// Plays out the voyage, using none of the library's rules.
-fn sail(sailing: Sailing, plan: Plan) {
-  listed = plan.aboard.map(placed => placed.vehicle) + plan.ashore.map(left => left.vehicle)
-  expect listed.sorted() == sailing.vehicles.map(vehicle => vehicle.id).sorted()
-
-  var aboard = List<Berth>(), next = 0, place: Name? = none
-  for port in sailing.ports {
-    while plan.aboard.get(next) is some(placed) and booking(sailing, placed).origin == place {
-      aboard.push(drive_on(sailing, aboard, placed))
-      next += 1
-    }
-
-    moment = aboard.sum(berth => berth.vehicle.weight_kg * berth.lane.offset_mm)
-    expect moment.abs() <= sailing.moment_limit_kg_mm
-    leaving = aboard.filter(berth => berth.vehicle.destination == port)
-    aboard.retain(berth => berth.vehicle.destination != port)
-    expect leaving.all(berth => is_clear(aboard, berth.lane, 0, berth.far_mm))
-    place = some(copy port)
-  }
-
-  expect next == plan.aboard.size and aboard.is_empty()
-}
-
-fn booking(sailing: Sailing, placed: Placement) -> Vehicle {
-  sailing.vehicles.first_where(v => v.id == placed.vehicle) else panic("not booked")
-}
-
-fn drive_on(sailing: Sailing, aboard: [Berth], placed: Placement) -> Berth {
-  vehicle = booking(sailing, placed)
-  row = sailing.lanes.first_where(l => l.id == placed.lane) else panic("no such lane")
-  near_mm = placed.position_mm
-  far_mm = near_mm + vehicle.length_mm
-  expect vehicle.height_mm <= row.headroom_mm and far_mm <= row.length_mm
-
-  // The way in has to be clear, and so does one gap beyond the vehicle.
-  expect if row.entry is none or row.entry == row.exit {
-    is_clear(aboard, row, 0, far_mm + sailing.gap_mm)
-  } else {
-    is_clear(aboard, row, near_mm - sailing.gap_mm, row.length_mm)
-  }
-
-  Berth { vehicle, lane: row, near_mm, far_mm }
-}
-
-fn is_clear(aboard: [Berth], row: Lane, from_mm: Int, to_mm: Int) -> Bool {
-  aboard.all(berth => berth.lane.id != row.id or berth.far_mm <= from_mm or to_mm <= berth.near_mm)
 }
 
 test "every plan can be driven on, sailed and driven off" (small: SmallSailing) {
@@ -153,54 +103,9 @@ test "an earlier booking keeps its place, even against two later ones" {
   expect left_ashore(sailing_of(lanes, [car("x"), truck("t"), car("y")])) == ["t"]
 }
 
-// Says whether the vehicles can sail in these lanes, where a number past the last lane is ashore.
-fn is_workable(sailing: Sailing, lane_of: [Int], is_quick: Bool = false) -> Bool {
-  var moments = List.filled(sailing.ports.size, 0)
-  var queues = List.filled(sailing.lanes.size, List<Visit>())
-  for at, vehicle in sailing.vehicles {
-    each_lane = sailing.lanes.get(lane_of[at]) else continue
-    if vehicle.height_mm > each_lane.headroom_mm { return false }
-    visit = visit_of(sailing, vehicle)
-    queues[lane_of[at]].push(visit)
-    for leg in visit.boards..visit.leaves {
-      moments[leg] += vehicle.weight_kg * each_lane.offset_mm
-    }
-  }
-
-  if moments.any(moment => moment.abs() > sailing.moment_limit_kg_mm) { return false }
-  for number, queue in queues {
-    if not can_share(sailing.lanes[number], sailing.gap_mm, queue, is_quick) { return false }
-  }
-
-  true
-}
-
-// Counts through every arrangement, and scores each vehicle above all the later ones together.
-fn fairest_left_ashore(sailing: Sailing) -> List<Text> {
-  places = sailing.lanes.size + 1
-  count = sailing.vehicles.size
-  var best_score = -1, best = List<Text>()
-  for arrangement in 0..places.pow(count) {
-    lane_of = List.filled_by(count, at => arrangement / places.pow(at) % places)
-    var score = 0
-    for place in lane_of {
-      score = 2 * score + if place < sailing.lanes.size { 1 } else { 0 }
-    }
-
-    if score <= best_score or not is_workable(sailing, lane_of) { continue }
-    best_score = score
-    best.clear()
-    for at, place in lane_of {
-      if place == sailing.lanes.size { best.push(sailing.vehicles[at].id) }
-    }
-  }
-
-  best
-}
-
 test "on a small sailing, priority is followed exactly" (small: SmallSailing) {
   sailing = small.build(has_pickups: each(false, true))
-  expect left_ashore(sailing) == fairest_left_ashore(sailing)
+  expect left_ashore(sailing) == ashore_by_brute_force(sailing)
 }
 
 test "so it is on a small sailing with pickups at five ports" {
@@ -209,13 +114,8 @@ test "so it is on a small sailing with pickups at five ports" {
     sailing = random_route(u64(seed), lanes, vehicles)
     plan = pack(sailing)
     sail(sailing, plan)
-    expect plan.ashore.map(left => copy left.vehicle) == fairest_ashore(sailing)
+    expect plan.ashore.map(left => copy left.vehicle) == ashore_by_branch_and_bound(sailing)
   }
-}
-
-test "the quicker model agrees with counting through every arrangement" (small: SmallSailing) {
-  sailing = small.build(has_pickups: each(false, true))
-  expect fairest_ashore(sailing) == fairest_left_ashore(sailing)
 }
 
 // The numbers of lanes and vehicles at which the exhaustive search first stops being used.
@@ -246,7 +146,9 @@ fn unfair_seeds(
 
     plan = pack(sailing, effort)
     sail(sailing, plan)
-    if plan.ashore.map(left => copy left.vehicle) != fairest_ashore(sailing) { unfair.push(seed) }
+    if plan.ashore.map(left => copy left.vehicle) != ashore_by_branch_and_bound(sailing) {
+      unfair.push(seed)
+    }
   }
 
   unfair
@@ -319,8 +221,8 @@ test "a large sailing doesn't leave a car for a later one that's just like it" {
 
   // There's room for only one of car7 and car8.
   sailing = sailing_of(lanes, vehicles, limit: 50_000_000)
-  expect fairest_ashore(sailing) == ["car8", "car10", "truck11", "car12", "truck13"]
-  expect left_ashore(sailing) == fairest_ashore(sailing)
+  expect ashore_by_branch_and_bound(sailing) == ["car8", "car10", "truck11", "car12", "truck13"]
+  expect left_ashore(sailing) == ashore_by_branch_and_bound(sailing)
 }
 
 test "of two vehicles that are alike, the later never sails without the earlier" {
@@ -370,7 +272,7 @@ test "priority is exact up to the booking that the warning names, or throughout 
       ashore = packed.plan.ashore.map(left => copy left.vehicle)
       if packed.gave_up_on is some(id) { expect ashore.has(id) }
 
-      fairest = fairest_ashore(sailing)
+      fairest = ashore_by_branch_and_bound(sailing)
       for vehicle in sailing.vehicles {
         if packed.gave_up_on == vehicle.id { break }
         expect ashore.has(vehicle.id) == fairest.has(vehicle.id)

@@ -1,4 +1,4 @@
-import ./parking { Visit, are_together, can_share, may_be_ahead }
+import ./models/parking { Visit, are_together, can_share, may_be_ahead }
 import ./samples { lane }
 import ./sailing { End }
 

@@ -1,4 +1,4 @@
-import ./parking { Visit, can_share, visit_of }
+import ./models/parking { Visit, can_share, visit_of }
 import ./plan { Placement }
 import ./sailing { Lane }
 import ./samples { SmallSailing, car, lane, pickup, plan_of, sailing_of, truck }

@@ -2,7 +2,7 @@
 // headroom and who's in whose way can make them hard.
 import random { Rng }
 import ./ferry { pack }
-import ./parking { Visit, are_together, may_be_ahead }
+import ./models/parking { Visit, are_together, may_be_ahead }
 import ./sailing { Description, End, Lane, Name, Sailing, Vehicle }
 import ./samples { lane, random_vehicle }
 

@@ -1,6 +1,6 @@
 // Works out whether vehicles can share a lane by trying orders from its exit. It shares no code
 // with the library's lineups.
-import ./sailing { Lane, Sailing, Vehicle }
+import ../sailing { Lane, Sailing, Vehicle }
 
 // A vehicle that boards after `boards` calls, and drives off at call number `leaves`.
 pub data Visit { boards: Int, leaves: Int, length_mm: Int }

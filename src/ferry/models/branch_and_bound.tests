@@ -1,10 +1,13 @@
-// Works out exactly who should sail, on sailings that are too large to count through. It shares no
-// code with the library's search.
+// Works out exactly who should sail, on sailings that are too large for brute force. It skips each
+// branch that can't beat the best so far or be balanced, and shares no code with the library's
+// search.
+import ../sailing { Sailing }
+import ../samples { SmallSailing }
+import ./brute_force { ashore_by_brute_force }
 import ./parking { Visit, can_share, visit_of }
-import ./sailing { Sailing }
 
 // Returns the ids of those whom the order of priority leaves ashore.
-pub fn fairest_ashore(sailing: Sailing) -> List<Text> {
+pub fn ashore_by_branch_and_bound(sailing: Sailing) -> List<Text> {
   var trial = Trial {
     sailing,
     visits: sailing.vehicles.map(vehicle => visit_of(sailing, vehicle)),
@@ -96,4 +99,9 @@ fn Trial.could_balance(self, at: Int) -> Bool {
   }
 
   true
+}
+
+test "branch and bound agrees with counting through every arrangement" (small: SmallSailing) {
+  sailing = small.build(has_pickups: each(false, true))
+  expect ashore_by_branch_and_bound(sailing) == ashore_by_brute_force(sailing)
 }
