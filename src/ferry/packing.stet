@@ -1,16 +1,20 @@
 // Makes a plan from the search's choice of lanes. Its claims rest on no check of the answer.
+part proofs/packing
+
 import ./layout { lay_out }
 import ./parked { Parked, park_all }
-import ./places { can_join, can_sail, has_totals, is_aboard, one_move, room_is_the_same }
-import ./plan { Ashore, Plan }
-import ./priority {
-  length_holds_for_plans, no_displacing_means_no_jumping, priority_holds_for_plans,
+import ./places {
+  boarding_adds, can_displace, can_join, can_sail, follows_priority, has_lanes, has_length_for,
+  has_totals, is_aboard, need_above, nobody_can_displace, one_move, room_above, room_is_the_same,
+  stay_in, stays_of, totals_agree, with_earlier,
 }
+import ./plan { Ashore, Plan }
 import ./reasons { with_reasons }
 import ./repair { Effort }
 import ./rules
 import ./sailing { Name, Sailing }
 import ./search
+import ./stays { name_the_parking, same_spaces_park_alike }
 import ./stowage { Stowage, occupants_are_listed_once }
 
 pub data Packing {
@@ -71,44 +75,4 @@ fn list_ashore(stowage: Stowage) -> List<Ashore> {
   numbers = stowage.occupants[stowage.ashore()].sorted()
   proof occupants_are_listed_once(stowage, stowage.ashore(), numbers)
   numbers.map(number => Ashore { vehicle: stowage.sailing.vehicles[number].id })
-}
-
-proof fn reasons_keep_it_safe(sailing: Sailing, explained: Plan, plan: Plan) {
-  require rules.is_safe(sailing, plan), rules.differs_only_in_reasons(explained, plan)
-  claim rules.is_safe(sailing, explained)
-}
-
-proof fn no_reason_means_it_can_join(
-  sailing: Sailing,
-  places: [Size],
-  deck: [Parked],
-  vehicle: Size,
-) {
-  require can_sail(sailing, places), has_totals(sailing, places, deck)
-  require vehicle < places.size, not is_aboard(sailing, places, vehicle)
-  claim if rules.is_true_reason(
-    sailing,
-    deck,
-    sailing.vehicles[vehicle],
-    sailing.trip(vehicle),
-    none,
-  ) {
-    can_join(sailing, places, vehicle)
-  }
-
-  booking = sailing.vehicles[vehicle]
-  prove every number, lane in sailing.lanes {
-    if rules.has_room(sailing, deck, booking, sailing.trip(vehicle), number)
-        and not rules.would_tip(
-          sailing,
-          deck,
-          booking.weight_kg * lane.offset_mm,
-          sailing.trip(vehicle),
-        ) {
-      can_sail(sailing, places.with_item_at(vehicle, number))
-    }
-  } by {
-    one_move(sailing, places, vehicle, number)
-    room_is_the_same(sailing, places, vehicle, number, rules.stays_in(deck, number, sailing.gap_mm))
-  }
 }

@@ -2,6 +2,8 @@
 //
 // The search needn't think about positions or exits. Each lane's lineup says whether its vehicles
 // could be parked.
+part proofs/stowage
+
 import ./lineup { Lineup, add_lengths }
 import ./places {
   all_fit, can_displace, can_sail, is_arrangement, boarding_adds, empty_lanes_hold,
@@ -272,16 +274,4 @@ pub fn add_moment(edit moments: List<i128>, trip: Trip, added: Int) {
   }
 
   for leg in trip.start..trip.stop + 1 { moments[leg] += added }
-}
-
-// Any ordering of a place's occupants has each vehicle that's there once, and no others.
-pub proof fn occupants_are_listed_once(stowage: Stowage, place: Size, vehicles: [Size]) {
-  require place < stowage.occupants.size, is_permutation(vehicles, stowage.occupants[place])
-  claim every vehicle in vehicles {
-    vehicle < stowage.place_of.size and stowage.place_of[vehicle] == place
-  }
-
-  claim every vehicle, its_place in stowage.place_of {
-    vehicles.count(listed => listed == vehicle) == Int(its_place == place)
-  }
 }

@@ -1,15 +1,7 @@
-// The search only compares choices of lanes. This proves that it overlooks no safe plan by that,
-// however the plan's vehicles are positioned and loaded.
-import ./parked { Parked, park_all }
-import ./places {
-  can_displace, can_sail, follows_priority, has_lanes, has_totals, is_aboard, nobody_can_displace,
-  boarding_adds, one_move, parks, stay_in, stays_of, totals_agree, has_length_for, need_above,
-  room_above, with_earlier,
-}
-import ./plan { Plan }
-import ./rules
-import ./sailing { Sailing }
-import ./stays { name_the_parking, same_spaces_park_alike }
+// The search only compares choices of lanes. These lemmas show that it overlooks no safe plan by
+// that, however the plan's vehicles are positioned and loaded, and that everyone ashore has a
+// reason.
+part of packing
 
 spec fn takes_just(sailing: Sailing, plan: Plan, places: [Size]) -> Bool {
   every number, vehicle in sailing.vehicles {
@@ -17,7 +9,7 @@ spec fn takes_just(sailing: Sailing, plan: Plan, places: [Size]) -> Bool {
   }
 }
 
-pub proof fn priority_holds_for_plans(sailing: Sailing, places: [Size], plan: Plan, count: Int) {
+proof fn priority_holds_for_plans(sailing: Sailing, places: [Size], plan: Plan, count: Int) {
   require every number, vehicle in sailing.vehicles {
     plan.aboard.count(placed => placed.vehicle == vehicle.id)
       == Int(is_aboard(sailing, places, number))
@@ -35,7 +27,7 @@ pub proof fn priority_holds_for_plans(sailing: Sailing, places: [Size], plan: Pl
   }
 }
 
-pub proof fn length_holds_for_plans(sailing: Sailing, places: [Size], plan: Plan, vehicle: Size) {
+proof fn length_holds_for_plans(sailing: Sailing, places: [Size], plan: Plan, vehicle: Size) {
   require vehicle < places.size, places.size == sailing.vehicles.size
   require has_length_for(sailing, with_earlier(sailing, places, vehicle), vehicle)
   require every number, booking in sailing.vehicles {
@@ -60,7 +52,7 @@ pub proof fn length_holds_for_plans(sailing: Sailing, places: [Size], plan: Plan
   }
 }
 
-pub proof fn no_displacing_means_no_jumping(
+proof fn no_displacing_means_no_jumping(
   sailing: Sailing,
   places: [Size],
   plan: Plan,
@@ -198,4 +190,44 @@ proof fn safe_deck_is_a_parking(sailing: Sailing, deck: [Parked], number: Int) {
     lane.length_mm + sailing.gap_mm,
     lane.is_drive_through(),
   )
+}
+
+proof fn reasons_keep_it_safe(sailing: Sailing, explained: Plan, plan: Plan) {
+  require rules.is_safe(sailing, plan), rules.differs_only_in_reasons(explained, plan)
+  claim rules.is_safe(sailing, explained)
+}
+
+proof fn no_reason_means_it_can_join(
+  sailing: Sailing,
+  places: [Size],
+  deck: [Parked],
+  vehicle: Size,
+) {
+  require can_sail(sailing, places), has_totals(sailing, places, deck)
+  require vehicle < places.size, not is_aboard(sailing, places, vehicle)
+  claim if rules.is_true_reason(
+    sailing,
+    deck,
+    sailing.vehicles[vehicle],
+    sailing.trip(vehicle),
+    none,
+  ) {
+    can_join(sailing, places, vehicle)
+  }
+
+  booking = sailing.vehicles[vehicle]
+  prove every number, lane in sailing.lanes {
+    if rules.has_room(sailing, deck, booking, sailing.trip(vehicle), number)
+        and not rules.would_tip(
+          sailing,
+          deck,
+          booking.weight_kg * lane.offset_mm,
+          sailing.trip(vehicle),
+        ) {
+      can_sail(sailing, places.with_item_at(vehicle, number))
+    }
+  } by {
+    one_move(sailing, places, vehicle, number)
+    room_is_the_same(sailing, places, vehicle, number, rules.stays_in(deck, number, sailing.gap_mm))
+  }
 }
