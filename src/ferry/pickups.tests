@@ -1,4 +1,4 @@
-// The ticket's cases of vehicles that board at later ports.
+// Packing vehicles that board at later ports.
 import ./ferry { leg_moments, pack, pack_with_warning }
 import ./packing { Packing }
 import ./plan { Ashore, Plan }
@@ -82,7 +82,7 @@ test "two groups of cars change lanes, so that vans can have the high one" {
   expect ids_in(plan, "low") == ids_of(b) and ids_in(plan, "high") == ids_of(a + v)
 }
 
-test "so they do in drive-through lanes" {
+test "two groups of cars change drive-through lanes, so that vans can have the high one" {
   a = several(10, car("a", "Tiree"))
   b = several(10, pickup("b", "Mull", "Coll"))
   v = several(5, van("v", "Tiree"))

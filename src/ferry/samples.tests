@@ -65,6 +65,8 @@ pub fn plan_of(aboard: [(Str, Str, Int)], ashore: [(Str, Reason?)] = []) -> Plan
   }
 }
 
+pub fn ids_ashore(plan: Plan) -> List<Text> { plan.ashore.map(left => copy left.vehicle) }
+
 // Generated sailings have few different measurements, so that ties and exact fits are common.
 pub type Grade = Int where 0 <= it <= 2
 pub type Side = Int where -2 <= it <= 2
@@ -112,6 +114,9 @@ pub fn SmallSailing.build(self, has_pickups: Bool = false) -> Sailing {
 
   sailing_of(lanes, vehicles, [0, 3_000_000, 12_000_000][@limit], gap_mm)
 }
+
+// The numbers of lanes and vehicles at which the exhaustive search first stops being used.
+pub const just_too_large = [(1, 21), (2, 13), (3, 11), (4, 9), (5, 8)]
 
 // Draws a sailing with no known answer. The lanes hold from 60% to 120% of the queue, the deck may
 // be lopsided, and the limit runs from nothing to a truck's moment.

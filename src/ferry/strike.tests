@@ -71,7 +71,7 @@ test "a counterweight is missed on a later leg too" {
   ])
 }
 
-// Crosses the names off one at a time, in the ticket's words, and leaves the other reasons stale.
+// Crosses the names off one at a time, as a person would, and leaves the other reasons stale.
 fn cross_off(take plan: Plan, names: [Text]) -> Plan {
   for name in names {
     if plan.aboard.any(placed => placed.vehicle == name) {
