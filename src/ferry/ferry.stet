@@ -10,9 +10,9 @@ import ./parked { leg_moment, park_all }
 import ./plan
 import ./reasons
 import ./repair
+import ./ruled_out
 import ./rules
 import ./sailing
-import ./search
 import ./stowage
 import ./strike
 
@@ -56,7 +56,7 @@ pub fn pack(sailing: Sailing, effort: Effort = default_effort) -> Plan {
   claim never panics except [
     prelude.Slice.sum,
     lineup.add_lengths,
-    search.spare_above,
+    ruled_out.spare_above,
     "deep recursion",
   ]
 

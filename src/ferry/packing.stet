@@ -11,6 +11,7 @@ import ./places {
 import ./plan { Ashore, Plan }
 import ./reasons { with_reasons }
 import ./repair { Effort }
+import ./ruled_out
 import ./rules
 import ./sailing { Name, Sailing }
 import ./search
@@ -43,7 +44,7 @@ pub fn make_plan(sailing: Sailing, effort: Effort) -> Packing {
     }
   }
 
-  in_doubt = search.first_in_doubt(stowage)
+  in_doubt = ruled_out.first_in_doubt(stowage)
   proof priority_holds_for_plans(
     sailing,
     stowage.place_of,

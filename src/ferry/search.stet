@@ -6,12 +6,12 @@
 import ./exchange { Exchanger, Terms }
 import ./exhaustive
 import ./places {
-  can_displace_anyone, can_join, can_sail, cannot_all_sail, displacing_serves_priority,
-  first_leg_is_fullest, follows_priority, has_length_for, is_aboard, keeps_first, need_above,
-  nobody_can_displace, nobody_can_join, priority_ashore, room_above, suits_if_it_fits, takes_all,
-  takes_the_same, tall_vehicles_need_high_lanes, with_earlier, yields_only_to_earlier,
+  can_displace_anyone, can_join, can_sail, displacing_serves_priority, follows_priority, is_aboard,
+  keeps_first, nobody_can_displace, nobody_can_join, priority_ashore, takes_the_same,
+  yields_only_to_earlier,
 }
 import ./repair { Effort, Repairer }
+import ./ruled_out { is_out_of_room, who_must_sail }
 import ./rules
 import ./sailing { Sailing }
 import ./stowage { Stowage }
@@ -39,50 +39,6 @@ pub fn choose_lanes(sailing: Sailing, effort: Effort) -> Stowage {
   level(edit stowage)
   top_up(edit stowage)
   stowage
-}
-
-// Returns the earliest vehicle ashore that might have been able to sail with the earlier ones
-// aboard. It judges the finished stowage, since who's aboard can change after a vehicle's turn.
-pub fn first_in_doubt(stowage: Stowage) -> Size? {
-  spec sailing = stowage.sailing
-  spec places = stowage.place_of
-  proved require not rules.is_small(sailing)
-    or follows_priority(sailing, places, sailing.vehicles.size)
-  claim follows_priority(sailing, places, result else sailing.vehicles.size)
-  claim if result is some(vehicle) {
-    vehicle < places.size
-      and not is_aboard(sailing, places, vehicle)
-      and not rules.is_small(sailing)
-      and (any lane in sailing.lanes { rules.suits(sailing.vehicles[vehicle], lane) })
-      and has_length_for(sailing, with_earlier(sailing, places, vehicle), vehicle)
-  }
-
-  if exhaustive.is_practical(stowage.sailing) { return none }
-  for vehicle in 0..stowage.place_of.size {
-    invariant follows_priority(sailing, places, vehicle)
-
-    if stowage.is_aboard(vehicle) or suits_no_lane(stowage, vehicle) { continue }
-    if not is_out_of_room(stowage, vehicle, who_must_sail(stowage, vehicle)) { return vehicle }
-  }
-
-  none
-}
-
-fn suits_no_lane(stowage: Stowage, vehicle: Size) -> Bool {
-  spec sailing = stowage.sailing
-  proved require vehicle < stowage.place_of.size
-  claim result == not any lane in sailing.lanes { rules.suits(sailing.vehicles[vehicle], lane) }
-  claim every other: List<Size> {
-    not (result and can_sail(sailing, other) and is_aboard(sailing, other, vehicle))
-  } by {
-    suits_if_it_fits(sailing, other, vehicle)
-  }
-
-  for lane in 0..stowage.ashore() {
-    if stowage.suits(vehicle, lane) { return false }
-  }
-
-  true
 }
 
 // Boards the newcomer if it finds a way.
@@ -116,83 +72,6 @@ fn make_way(edit stowage: Stowage, edit repairer: Repairer, sailing: Sailing, ne
   }
 
   if found is some(better) { stowage = better }
-}
-
-fn who_must_sail(stowage: Stowage, newcomer: Size) -> List<Bool> {
-  claim result == with_earlier(stowage.sailing, stowage.place_of, newcomer)
-
-  List.filled_by(
-    stowage.place_of.size,
-    vehicle => vehicle == newcomer or (vehicle < newcomer and stowage.is_aboard(vehicle)),
-  )
-}
-
-// Says whether no arrangement could hold those who must sail: on some leg of the newcomer's trip,
-// and above some height that it exceeds, there's a greater length of vehicles than of lanes.
-fn is_out_of_room(stowage: Stowage, newcomer: Size, must_sail: [Bool]) -> Bool {
-  proved require newcomer < must_sail.size and must_sail.size == stowage.place_of.size
-  claim if result { cannot_all_sail(stowage.sailing, must_sail) }
-  claim result or has_length_for(stowage.sailing, must_sail, newcomer)
-
-  sailing = stowage.sailing
-  var heights_mm = Set<Int>.of([0])
-  for lane in sailing.lanes {
-    invariant heights_mm.has(0)
-
-    if lane.headroom_mm < sailing.vehicles[newcomer].height_mm { heights_mm.add(lane.headroom_mm) }
-  }
-
-  // Without pickups, the first leg is the fullest.
-  trip = sailing.trip(newcomer)
-  last_leg = if sailing.has_pickups { trip.stop } else { trip.start }
-  proof if not sailing.has_pickups { first_leg_is_fullest(sailing, must_sail) }
-  for leg in trip.start..last_leg + 1 {
-    invariant every tried in trip.start..leg {
-      need_above(sailing, must_sail, must_sail.size, tried, 0)
-        <= room_above(sailing, sailing.lanes.size, 0)
-    }
-
-    if heights_mm.any(height_mm => spare_above(stowage, must_sail, leg, height_mm) < 0) {
-      return true
-    }
-  }
-
-  false
-}
-
-// Returns what's left of the lanes above this height, once they hold the taller ones who must sail
-// on this leg.
-fn spare_above(stowage: Stowage, must_sail: [Bool], leg: Size, height_mm: Int) -> Int {
-  proved require must_sail.size == stowage.place_of.size
-  claim if result < 0 { cannot_all_sail(stowage.sailing, must_sail) }
-  claim result
-    == room_above(stowage.sailing, stowage.sailing.lanes.size, height_mm)
-      - need_above(stowage.sailing, must_sail, must_sail.size, leg, height_mm)
-
-  sailing = stowage.sailing
-  spec room = room_above(sailing, sailing.lanes.size, height_mm)
-  var spare_mm = 0
-  for number, lane in sailing.lanes {
-    invariant spare_mm == room_above(sailing, number, height_mm)
-
-    if lane.headroom_mm > height_mm { spare_mm += lane.length_mm + sailing.gap_mm }
-  }
-
-  for number, vehicle in sailing.vehicles {
-    invariant spare_mm == room - need_above(sailing, must_sail, number, leg, height_mm)
-
-    if must_sail[number] and vehicle.height_mm > height_mm and sailing.trip(number).has_leg(leg) {
-      spare_mm -= stowage.space_mm(number)
-    }
-  }
-
-  prove every other: List<Size> {
-    if can_sail(sailing, other) and takes_all(sailing, other, must_sail) { spare_mm >= 0 }
-  } by {
-    tall_vehicles_need_high_lanes(sailing, other, must_sail, leg, height_mm)
-  }
-
-  spare_mm
 }
 
 // The search stops as soon as the list is within the limit. This takes off what more it easily can,
