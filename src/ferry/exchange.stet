@@ -11,7 +11,7 @@ data Move { vehicle: Size, origin: Size, target: Size }
 data Shift { trip: Trip, origin: Size, target: Size }
 
 // With `may_use_shore`, vehicles can come aboard, and those who needn't sail can go ashore.
-pub data Terms { must_sail: [Bool], may_use_shore: Bool, may_chain: Bool = false }
+pub data Terms { must_sail: [Bool], may_use_shore: Bool }
 
 // `start` is where everyone was before the last exchange.
 pub type Exchanger { rng: Rng, moves: List<Move>, pub readonly start: ProofOnly<List<Size>> }
@@ -24,12 +24,17 @@ pub fn Exchanger.new() -> Exchanger {
 // How many vehicles go each way. Uneven trades let a truck change places with several cars.
 const trades = [(1, 0), (1, 0), (1, 1), (1, 1), (1, 1), (1, 2), (1, 3), (2, 1), (2, 2)]
 
+// Chains take longer and seldom help on a full deck, so trades have this many rounds of a repair to
+// themselves.
+const rounds_before_chains = 4
+
 // At most one exchange in this many is a chain.
 const chain_odds = 8
 
 // Moves nobody into a lane that doesn't suit them, and nobody ashore who must sail. It may overfill
-// a lane or tip the ship, and may move nobody at all.
-pub fn Exchanger.exchange(edit self, edit stowage: Stowage, terms: Terms) {
+// a lane or tip the ship, and may move nobody at all. `round` is how many rounds of exchanges the
+// caller has already tried in vain.
+pub fn Exchanger.exchange(edit self, edit stowage: Stowage, terms: Terms, round: Int) {
   proved require not terms.may_use_shore or terms.must_sail.size == stowage.place_of.size
   claim identical(stowage.sailing, (old stowage).sailing)
   claim @start == (old stowage).place_of and @can_undo(stowage)
@@ -46,12 +51,7 @@ pub fn Exchanger.exchange(edit self, edit stowage: Stowage, terms: Terms) {
 
   first = @pick_first_place(stowage, places)
   second = (first + 1 + @rng.below(places - 1)) % places
-
-  // A chain takes longer from a lane with more vehicles, so it's tried less often there.
-  if terms.may_chain
-      and stowage.misfit_mm > 0
-      and max(first, second) < stowage.ashore()
-      and @rng.below(max(chain_odds, stowage.occupants[first].size)) == 0 {
+  if should_chain(edit @rng, stowage, round, first, second) {
     @pick_chain(stowage, terms, first, second)
   } else {
     (outgoing, incoming) = trades[@rng.below(trades.size)]
@@ -60,6 +60,21 @@ pub fn Exchanger.exchange(edit self, edit stowage: Stowage, terms: Terms) {
   }
 
   for move in @moves { stowage.move(move.vehicle, move.target) }
+}
+
+// Decides whether the exchange between these two places is a chain, and not a trade.
+fn should_chain(edit rng: Rng, stowage: Stowage, round: Int, origin: Size, target: Size) -> Bool {
+  claim if result { max(origin, target) < stowage.ashore() }
+
+  if round < rounds_before_chains { return false }
+
+  // A chain sorts trips among the lanes, so that they fit. Only with pickups can trips clash.
+  could_help = stowage.sailing.has_pickups and stowage.misfit_mm > 0
+  are_lanes = max(origin, target) < stowage.ashore()
+  if not (could_help and are_lanes) { return false }
+
+  // It takes longer from a lane with more vehicles, so it's tried less often there.
+  rng.below(max(chain_odds, stowage.occupants[origin].size)) == 0
 }
 
 spec fn is_allowed(move: Move, stowage: Stowage, terms: Terms) -> Bool {

@@ -18,7 +18,7 @@ pub fn level(edit stowage: Stowage) {
     invariant worst <= sailing.moment_limit_kg_mm
 
     if worst == 0 { return }
-    exchanger.exchange(edit stowage, Terms { must_sail: [], may_use_shore: false })
+    exchanger.exchange(edit stowage, Terms { must_sail: [], may_use_shore: false }, round: 0)
     if stowage.everyone_fits() and stowage.worst_moment() <= worst {
       worst = stowage.worst_moment()
     } else {

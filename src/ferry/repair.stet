@@ -11,10 +11,6 @@ import ./stowage { Stowage }
 const starting_steps = 400_000
 const steps_per_repair = 500
 
-// With pickups, rounds with at least this much memory may move whole blocks. That takes longer and
-// seldom helps on a full deck, so trades get the first few rounds to themselves.
-const memory_for_chains = 16
-
 // How long to search before giving up on a vehicle. Twice the effort allows twice the steps.
 pub type Effort = Int where 0 <= it <= 2_147_483_647
 
@@ -83,40 +79,36 @@ fn Repairer.settle(edit self, edit stowage: Stowage, terms: Terms, scale: Scale)
   claim takes_all(stowage.sailing, stowage.place_of, terms.must_sail)
 
   reserve = @steps_in_hand - @steps_in_hand / 8
-  var memory = 1
+  var round = 0
   while @steps_in_hand > reserve and not stowage.is_safe() {
     decreases @steps_in_hand - reserve
 
-    round = Terms {
-      ..terms,
-      may_chain: stowage.sailing.has_pickups and memory >= memory_for_chains,
-    }
-
-    @steps_in_hand -= @descend(edit stowage, round, scale, memory, @steps_in_hand - reserve)
-    memory *= 2
+    @steps_in_hand -= @descend(edit stowage, terms, scale, round, @steps_in_hand - reserve)
+    round += 1
   }
 }
 
 // One round of late acceptance hill climbing: an exchange is kept if the strain is no worse than it
-// is now, or than it was `memory` steps ago. Ends when it's safe, stalled or out of steps, and
-// returns the steps taken.
+// is now, or than it was `memory` steps ago. The memory doubles with each round. Ends when it's
+// safe, stalled or out of steps, and returns the steps taken.
 fn Repairer.descend(
   edit self,
   edit stowage: Stowage,
   terms: Terms,
   scale: Scale,
-  memory: Int,
+  round: Int,
   max_steps: Int,
 ) -> Int {
-  proved require 1 <= memory <= 1 << 57 and max_steps >= 0
+  proved require 0 <= round <= 57 and max_steps >= 0
   proved require terms.must_sail.size == stowage.place_of.size
   proved require takes_all(stowage.sailing, stowage.place_of, terms.must_sail)
   claim identical(stowage.sailing, (old stowage).sailing)
   claim takes_all(stowage.sailing, stowage.place_of, terms.must_sail)
   claim @steps_in_hand == old @steps_in_hand and 0 <= result <= max_steps
-  claim memory <= 1 << 56  // It had room for a history that long.
+  claim round <= 56  // It had room for its history, and no list is longer than 2^56.
   claim if max_steps > 0 and not can_sail(stowage.sailing, (old stowage).place_of) { result > 0 }
 
+  memory = 1 << round
   var strain = scale.strain(stowage), last_change = 0
   var history = List.filled(memory, strain + if memory > 1 { scale.newcomer_strain } else { 0 })
   patience = 20 * stowage.sailing.lanes.size + 5 * memory
@@ -126,7 +118,7 @@ fn Repairer.descend(
     }
 
     if strain == 0 or step - last_change > patience { return step }
-    @exchanger.exchange(edit stowage, terms)
+    @exchanger.exchange(edit stowage, terms, round)
     tried = scale.strain(stowage)
     if tried <= max(strain, history[step % memory]) {
       if tried != strain { last_change = step }
