@@ -24,6 +24,10 @@ pub fn Exchanger.new() -> Exchanger {
 // How many vehicles go each way. Uneven trades let a truck change places with several cars.
 const trades = [(1, 0), (1, 0), (1, 1), (1, 1), (1, 1), (1, 2), (1, 3), (2, 1), (2, 2)]
 
+// The most vehicles that a trade takes out of one lane.
+const most_traded = trades.map(((outgoing, incoming)) => max(outgoing, incoming)).max()
+  else panic("there's at least one trade")
+
 // Chains take longer and seldom help on a full deck, so trades have this many rounds of a repair to
 // themselves.
 const rounds_before_chains = 4
@@ -154,12 +158,13 @@ fn Exchanger.pick_moves(
   }
 }
 
-// A trade takes at most three vehicles out of a lane, so it can seldom clear a clash with more.
+// A trade can seldom clear a clash with more vehicles than it takes out of a lane. This counts them
+// as if each were the size of the one that would move in.
 fn is_worth_trying(stowage: Stowage, vehicle: Size, lane: Size) -> Bool {
   proved require vehicle < stowage.place_of.size and lane < stowage.ashore()
 
   stay = stowage.stay(vehicle)
-  stowage.lineups[lane].clashing_mm(stay.trip) <= 3 * stay.space_mm
+  stowage.lineups[lane].clashing_mm(stay.trip) <= most_traded * stay.space_mm
 }
 
 // Moves a block to another lane. Each block that it clashes with there has to leave, and so does

@@ -11,7 +11,7 @@ import ./plan { Placement }
 import ./rules
 import ./sailing { Sailing, Trip }
 import ./stays { same_spaces_park_alike }
-import ./stowage { Stowage, add_moment, occupants_are_listed_once }
+import ./stowage { Stowage, add_moment, max_running_moment, occupants_are_listed_once }
 
 data Queued { vehicle: Size, trip: Trip, position_mm: Int, moment: Int }
 
@@ -87,7 +87,7 @@ fn loading_order(stowage: Stowage) -> List<Queued> {
 
 // Returns none once every queue is empty.
 fn next_lane(queues: [List<Queued>], moments: [i128]) -> Size? {
-  proved require every moment in moments { -(1 << 121) <= moment <= 1 << 121 }
+  proved require every moment in moments { -max_running_moment <= moment <= max_running_moment }
   proved require every queue in queues {
     every queued in queue { queued.trip.stop < moments.size }
   }

@@ -11,6 +11,12 @@ import ./stowage { Stowage }
 const starting_steps = 400_000
 const steps_per_repair = 500
 
+// A round has stalled if its strain stays the same for too many steps. More lanes give it more
+// exchanges to try, and a longer memory takes longer to pass through, so it waits longer for each.
+// The two factors are rules of thumb. Changing either changes the plans for large sailings.
+const patience_per_lane = 20
+const patience_per_memory = 5
+
 // How long to search before giving up on a vehicle. Twice the effort allows twice the steps.
 pub type Effort = Int where 0 <= it <= 2_147_483_647
 
@@ -111,7 +117,7 @@ fn Repairer.descend(
   memory = 1 << round
   var strain = scale.strain(stowage), last_change = 0
   var history = List.filled(memory, strain + if memory > 1 { scale.newcomer_strain } else { 0 })
-  patience = 20 * stowage.sailing.lanes.size + 5 * memory
+  patience = patience_per_lane * stowage.sailing.lanes.size + patience_per_memory * memory
   for step in 0..max_steps {
     invariant if step == 0 {
       last_change == 0 and (strain == 0) == can_sail(stowage.sailing, (old stowage).place_of)
@@ -164,9 +170,13 @@ fn Scale.new(stowage: Stowage, newcomer: Size) -> Scale {
   Scale { moment_per_mm, newcomer_strain: i128(moment_per_mm) * vehicle.length_mm }
 }
 
+// The misfit is under 2^63 and its scale at most 2^62, and the excess moment is at most 2^126. That
+// leaves an i128 room for `descend` to add the newcomer's strain.
+const max_strain: i128 = (1 << 125) + (1 << 126)
+
 // Says how far a stowage is from being safe, which is 0 if it is.
 fn Scale.strain(self, stowage: Stowage) -> i128 {
-  claim 0 <= result <= 3 << 125
+  claim 0 <= result <= max_strain
   claim (result == 0) == can_sail(stowage.sailing, stowage.place_of)
 
   i128(stowage.misfit_mm) * @moment_per_mm + stowage.excess_moment()

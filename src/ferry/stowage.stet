@@ -164,7 +164,8 @@ fn Stowage.moment_of(self, vehicle: Size, lane: Size, leg: Size) -> Int {
 
 pub fn Stowage.has_misfit(self, lane: Size) -> Bool { @lineups[lane].misfit_mm > 0 }
 
-// Returns the total by which the legs' moments are over the limit.
+// Returns the total by which the legs' moments are over the limit. The bound is for 2^32 legs, each
+// with the 2^94 that `leg_load` allows.
 pub fn Stowage.excess_moment(self) -> i128 {
   claim 0 <= result <= 1 << 126 and (result == 0) == legs_balance(@sailing, @place_of)
 
@@ -246,7 +247,7 @@ pub fn Stowage.move(edit self, vehicle: Size, place: Size) {
   }
 }
 
-// This and the next take fields and not a Stowage, since its claims don't hold in mid-move.
+// This and `add_moment` take fields and not a Stowage, since its claims don't hold in mid-move.
 fn take_room(
   edit lineups: List<Lineup>,
   edit misfit_mm: Int,
@@ -265,9 +266,14 @@ fn take_room(
   misfit_mm = add_lengths(others_mm, lineup.misfit_mm)
 }
 
+// A bound on a leg's moment that's only there to show that an i128 can't overflow. No list is
+// longer than 2^56 and each vehicle adds an Int, so a total stays within 2^119. Any bound above
+// that would do, if it left room below 2^127 to add one more.
+pub const max_running_moment: i128 = 1 << 121
+
 pub fn add_moment(edit moments: List<i128>, trip: Trip, added: Int) {
   proved require trip.stop < moments.size
-    and every moment in moments { -(1 << 121) <= moment <= 1 << 121 }
+    and every moment in moments { -max_running_moment <= moment <= max_running_moment }
   claim moments.size == old moments.size
   claim every leg, moment in moments {
     moment == (old moments)[leg] + if trip.has_leg(leg) { added } else { 0 }
