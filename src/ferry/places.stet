@@ -8,8 +8,8 @@ import ./parked { Parked }
 import ./rules
 import ./sailing { Sailing, Trip }
 import ./stays {
-  Stay, adds, are_possible, each_leg_fits, fewer_can_park, have_same_spaces, name_the_parking,
-  same_spaces_park_alike, space_on, space_on_leg, total_space,
+  Stay, adds, are_possible, each_leg_fits, fewer_can_park, have_no_negative_space, have_same_spaces,
+  name_the_parking, same_spaces_park_alike, space_on, space_on_leg, total_space,
 }
 
 pub spec fn is_aboard(sailing: Sailing, places: [Size], vehicle: Int) -> Bool {

@@ -29,6 +29,15 @@ pub spec fn adds(before: [Stay], stay: Stay, after: [Stay]) -> Bool {
   }
 }
 
+pub spec fn have_no_negative_space(stays: [Stay]) -> Bool {
+  every stay in stays { stay.space_mm >= 0 }
+}
+
+pub spec fn all_board_at_first_quay(stays: [Stay]) -> Bool {
+  every stay in stays { stay.trip.start == 0 }
+}
+
+// A sailing could have these stays, given whether it has pickups.
 pub spec fn are_possible(stays: [Stay], has_pickups: Bool) -> Bool {
-  every stay in stays { stay.space_mm >= 0 and (has_pickups or stay.trip.start == 0) }
+  have_no_negative_space(stays) and (has_pickups or all_board_at_first_quay(stays))
 }

@@ -70,7 +70,8 @@ pub proof fn room_is_the_same(
 ) {
   require places.size == sailing.vehicles.size, vehicle < places.size, number < sailing.lanes.size
   require places[vehicle] != number
-  require are_possible(others, true), have_same_spaces(others, stays_of(sailing, places, number))
+  require have_no_negative_space(others),
+    have_same_spaces(others, stays_of(sailing, places, number))
 
   spec lane = sailing.lanes[number]
   spec moved = places.with_item_at(vehicle, number)

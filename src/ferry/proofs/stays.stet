@@ -31,7 +31,7 @@ pub proof fn fewer_can_park(fewer: [Stay], stays: [Stay], room_mm: Int, is_drive
 
 // Whether vehicles could be parked depends only on how much space each trip takes.
 pub proof fn same_spaces_park_alike(a: [Stay], b: [Stay], room_mm: Int, is_drive_through: Bool) {
-  require are_possible(a, true), are_possible(b, true), have_same_spaces(a, b)
+  require have_no_negative_space(a), have_no_negative_space(b), have_same_spaces(a, b)
   claim could_line_up(a, room_mm, is_drive_through) == could_line_up(b, room_mm, is_drive_through)
 
   could_regroup(a, b, room_mm, is_drive_through)
@@ -39,7 +39,9 @@ pub proof fn same_spaces_park_alike(a: [Stay], b: [Stay], room_mm: Int, is_drive
 }
 
 proof fn could_regroup(parked: [Stay], stays: [Stay], room_mm: Int, is_drive_through: Bool) {
-  require are_possible(parked, true), are_possible(stays, true), have_same_spaces(parked, stays)
+  require have_no_negative_space(parked),
+    have_no_negative_space(stays),
+    have_same_spaces(parked, stays)
   claim if could_line_up(parked, room_mm, is_drive_through) {
     could_line_up(stays, room_mm, is_drive_through)
   }
@@ -91,7 +93,9 @@ pub proof fn regroup(
   room_mm: Int,
   is_drive_through: Bool,
 ) {
-  require are_possible(parked, true), are_possible(stays, true), have_same_spaces(parked, stays)
+  require have_no_negative_space(parked),
+    have_no_negative_space(stays),
+    have_same_spaces(parked, stays)
   require is_parking(parked, parked_mm, room_mm, is_drive_through), positions_mm.size == stays.size
   require every at, position_mm in positions_mm {
     position_mm == regrouped(parked, parked_mm, stays, at)
@@ -143,7 +147,7 @@ pub proof fn regroup(
 }
 
 proof fn later_is_behind(stays: [Stay], at: Int, later: Int) {
-  require are_possible(stays, true), 0 <= at < later <= stays.size
+  require have_no_negative_space(stays), 0 <= at < later <= stays.size
   claim space_on(stays[..at], stays[at].trip) >= 0
   claim space_on(stays[..at], stays[at].trip) + stays[at].space_mm
     <= space_on(stays[..later], stays[at].trip)
@@ -158,7 +162,7 @@ proof fn trips_do_not_mix(
   room_mm: Int,
   is_drive_through: Bool,
 ) {
-  require are_possible(stays, true), is_parking(stays, positions_mm, room_mm, is_drive_through)
+  require have_no_negative_space(stays), is_parking(stays, positions_mm, room_mm, is_drive_through)
   require a != b, sail_together(a, b), space_on(stays, a) > 0, space_on(stays, b) > 0
   claim may_be_ahead(a, b, is_drive_through) or may_be_ahead(b, a, is_drive_through)
   claim if may_be_ahead(a, b, is_drive_through) {
@@ -187,7 +191,7 @@ proof fn trip_ends_by(
   room_mm: Int,
   is_drive_through: Bool,
 ) {
-  require are_possible(stays, true), is_parking(stays, positions_mm, room_mm, is_drive_through)
+  require have_no_negative_space(stays), is_parking(stays, positions_mm, room_mm, is_drive_through)
   require space_on(stays, trip) > 0
   require every at, stay in stays {
     if stay.trip == trip and stay.space_mm > 0 { positions_mm[at] + stay.space_mm <= end_mm }
@@ -203,7 +207,7 @@ proof fn trip_ends_by(
 
 // Those who are aboard on one leg have to fit end to end.
 pub proof fn each_leg_fits(stays: [Stay], leg: Int, room_mm: Int, is_drive_through: Bool) {
-  require are_possible(stays, true), room_mm >= 0
+  require have_no_negative_space(stays), room_mm >= 0
   claim if could_line_up(stays, room_mm, is_drive_through) { space_on_leg(stays, leg) <= room_mm }
 
   spaces_mm = stays.map(stay => if rules.is_on_leg(stay.trip, leg) { stay.space_mm } else { 0 })
@@ -218,7 +222,7 @@ pub proof fn each_leg_fits(stays: [Stay], leg: Int, room_mm: Int, is_drive_throu
 
 // If everyone boards at the first quay, they can line up in the order of their ports.
 pub proof fn only_the_total_matters(stays: [Stay], room_mm: Int, is_drive_through: Bool) {
-  require are_possible(stays, false), room_mm >= 0
+  require have_no_negative_space(stays), all_board_at_first_quay(stays), room_mm >= 0
   claim could_line_up(stays, room_mm, is_drive_through) == (total_space(stays) <= room_mm)
 
   each_leg_fits(stays, 0, room_mm, is_drive_through)
@@ -258,7 +262,7 @@ spec fn space_ahead(stays: [Stay], at: Int, count: Int) -> Int {
 }
 
 proof fn space_ahead_adds_up(stays: [Stay], i: Int, j: Int, count: Int) {
-  require are_possible(stays, true), 0 <= i < stays.size, 0 <= count <= stays.size
+  require have_no_negative_space(stays), 0 <= i < stays.size, 0 <= count <= stays.size
   decreases count
 
   spec end_mm = space_ahead(stays, i, count) + if i < count { stays[i].space_mm } else { 0 }
