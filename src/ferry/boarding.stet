@@ -68,7 +68,7 @@ pub fn board_directly(edit stowage: Stowage, vehicle: Size) -> Bool {
 
   spec start = stowage.place_of
   var choices = List<(Int, i128, Size)>()
-  for lane in 0..stowage.sailing.lanes.size {
+  for lane in 0..stowage.lane_count() {
     invariant identical(stowage.sailing, sailing) and stowage.place_of == start
     invariant if choices.is_empty() {
       every tried in 0..lane { not can_sail(sailing, start.with_item_at(vehicle, tried)) }

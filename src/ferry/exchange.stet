@@ -50,7 +50,7 @@ pub fn Exchanger.exchange(edit self, edit stowage: Stowage, terms: Terms, round:
 
   @start = proof_only(stowage.place_of)
   @moves.clear()
-  places = stowage.sailing.lanes.size + if terms.may_use_shore { 1 } else { 0 }
+  places = stowage.lane_count() + if terms.may_use_shore { 1 } else { 0 }
   if places < 2 { return }
 
   first = @pick_first_place(stowage, places)
@@ -68,13 +68,13 @@ pub fn Exchanger.exchange(edit self, edit stowage: Stowage, terms: Terms, round:
 
 // Decides whether the exchange between these two places is a chain, and not a trade.
 fn should_chain(edit rng: Rng, stowage: Stowage, round: Int, origin: Size, target: Size) -> Bool {
-  claim if result { max(origin, target) < stowage.ashore() }
+  claim if result { max(origin, target) < stowage.lane_count() }
 
   if round < rounds_before_chains { return false }
 
   // A chain sorts trips among the lanes, so that they fit. Only with pickups can trips clash.
   could_help = stowage.sailing.has_pickups and stowage.misfit_mm > 0
-  are_lanes = max(origin, target) < stowage.ashore()
+  are_lanes = max(origin, target) < stowage.lane_count()
   if not (could_help and are_lanes) { return false }
 
   // It takes longer from a lane with more vehicles, so it's tried less often there.
@@ -82,7 +82,7 @@ fn should_chain(edit rng: Rng, stowage: Stowage, round: Int, origin: Size, targe
 }
 
 spec fn is_allowed(move: Move, stowage: Stowage, terms: Terms) -> Bool {
-  shore = stowage.sailing.lanes.size
+  shore = stowage.ashore()
   may_go(stowage.sailing, move.vehicle, move.target)
     and move.origin == stowage.place_of[move.vehicle]
     and (terms.may_use_shore or (move.origin != shore and move.target != shore))
@@ -110,10 +110,10 @@ pub fn Exchanger.undo(self, edit stowage: Stowage) {
 
 // Favors a lane whose vehicles don't fit, since most exchanges between other lanes wouldn't help.
 fn Exchanger.pick_first_place(edit self, stowage: Stowage, places: Size) -> Size {
-  proved require places >= stowage.sailing.lanes.size
+  proved require places >= stowage.lane_count()
   claim @moves == old @moves and @start == old @start and result < places
 
-  lanes = stowage.sailing.lanes.size
+  lanes = stowage.lane_count()
   if stowage.misfit_mm == 0 or @rng.below(4) == 0 { return @rng.below(places) }
 
   var lane = @rng.below(lanes)
@@ -139,7 +139,7 @@ fn Exchanger.pick_moves(
   proved require if terms.may_use_shore {
     max(origin, target) <= stowage.ashore() and terms.must_sail.size == stowage.place_of.size
   } else {
-    max(origin, target) < stowage.ashore()
+    max(origin, target) < stowage.lane_count()
   }
 
   proved require every move in @moves { is_allowed(move, stowage, terms) }
@@ -161,7 +161,7 @@ fn Exchanger.pick_moves(
 // A trade can seldom clear a clash with more vehicles than it takes out of a lane. This counts them
 // as if each were the size of the one that would move in.
 fn is_worth_trying(stowage: Stowage, vehicle: Size, lane: Size) -> Bool {
-  proved require vehicle < stowage.place_of.size and lane < stowage.ashore()
+  proved require vehicle < stowage.place_of.size and lane < stowage.lane_count()
 
   stay = stowage.stay(vehicle)
   stowage.lineups[lane].clashing_mm(stay.trip) <= most_traded * stay.space_mm
@@ -170,7 +170,7 @@ fn is_worth_trying(stowage: Stowage, vehicle: Size, lane: Size) -> Bool {
 // Moves a block to another lane. Each block that it clashes with there has to leave, and so does
 // each that those clash with in turn. Moves nobody if any of them doesn't suit their new lane.
 fn Exchanger.pick_chain(edit self, stowage: Stowage, terms: Terms, origin: Size, target: Size) {
-  proved require max(origin, target) < stowage.ashore() and @moves.is_empty()
+  proved require max(origin, target) < stowage.lane_count() and @moves.is_empty()
   claim every move in @moves { is_allowed(move, stowage, terms) }
   claim @start == old @start
 
@@ -200,10 +200,10 @@ fn Exchanger.pick_chain(edit self, stowage: Stowage, terms: Terms, origin: Size,
 // Picks a lane for a block that's in the way of this shift. That's the one that the shift leaves,
 // unless a random third lane has no more in the block's way.
 fn Exchanger.pick_way_out(edit self, stowage: Stowage, trip: Trip, shift: Shift) -> Size {
-  proved require shift.origin < stowage.ashore()
-  claim @moves == old @moves and @start == old @start and result < stowage.ashore()
+  proved require shift.origin < stowage.lane_count()
+  claim @moves == old @moves and @start == old @start and result < stowage.lane_count()
 
-  other = @rng.below(stowage.ashore())
+  other = @rng.below(stowage.lane_count())
   is_no_worse = other != shift.target
     and stowage.lineups[other].clashing_mm(trip) <= stowage.lineups[shift.origin].clashing_mm(trip)
   if is_no_worse { other } else { shift.origin }

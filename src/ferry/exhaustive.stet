@@ -67,7 +67,7 @@ fn place_from(edit stowage: Stowage, vehicle: Size, must_sail: [Bool]) -> Bool {
   if vehicle >= must_sail.size { return stowage.is_safe() }
   if not must_sail[vehicle] and place_from(edit stowage, vehicle + 1, must_sail) { return true }
 
-  for lane in 0..stowage.sailing.lanes.size {
+  for lane in 0..stowage.lane_count() {
     invariant identical(stowage.sailing, sailing) and stowage.place_of == start
     invariant every other: List<Size> {
       if completes(sailing, must_sail, start, vehicle, other) {

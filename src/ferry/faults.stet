@@ -48,10 +48,10 @@ pub fn find_faults(sailing: Sailing, plan: Plan) -> List<Fault> {
   name_faults = unknown_names(sailing, plan) + miscounted(sailing, plan)
   deck = park_all(sailing, plan.aboard) else return name_faults
   name_faults
-    + misfits(deck)
+    + too_tall_or_overhanging(deck)
     + too_close(deck, sailing.gap_mm)
     + stuck(deck)
-    + loaded_late(deck)
+    + no_way_in(deck)
     + over_limit(sailing, deck)
 }
 
@@ -109,7 +109,7 @@ fn count_names(names: [Name]) -> Map<Text, Int> {
   counts
 }
 
-fn misfits(deck: [Parked]) -> List<Fault> {
+fn too_tall_or_overhanging(deck: [Parked]) -> List<Fault> {
   claim result.is_empty() == rules.everyone_fits(deck)
 
   var faults = List<Fault>()
@@ -154,7 +154,7 @@ fn stuck(deck: [Parked]) -> List<Fault> {
   faults
 }
 
-fn loaded_late(deck: [Parked]) -> List<Fault> {
+fn no_way_in(deck: [Parked]) -> List<Fault> {
   claim result.is_empty() == rules.can_be_loaded(deck)
 
   var faults = List<Fault>()

@@ -56,7 +56,7 @@ fn loading_order(stowage: Stowage) -> List<Queued> {
   proved require lanes_hold(sailing, places)
   claim is_loading_order(sailing, places, result)
 
-  var queues = List.filled_by(stowage.ashore(), lane => queue_for(stowage, lane))
+  var queues = List.filled_by(stowage.lane_count(), lane => queue_for(stowage, lane))
   var order = List<Queued>(), moments = List.filled(stowage.sailing.ports.size, i128(0))
   loop {
     invariant queues.size == sailing.lanes.size and moments.size == sailing.ports.size
@@ -111,7 +111,7 @@ fn next_lane(queues: [List<Queued>], moments: [i128]) -> Size? {
 // Returns a lane's vehicles, with the one to load first at the end.
 fn queue_for(stowage: Stowage, lane: Size) -> List<Queued> {
   spec places = stowage.place_of
-  proved require lanes_hold(stowage.sailing, places) and lane < stowage.ashore()
+  proved require lanes_hold(stowage.sailing, places) and lane < stowage.lane_count()
   claim is_queue(stowage.sailing, places, lane, result)
   claim every vehicle, place in places {
     if place == lane { times_in(result, vehicle) == 1 }
@@ -125,7 +125,7 @@ fn queue_for(stowage: Stowage, lane: Size) -> List<Queued> {
 // Returns a lane's vehicles in booking order, each as near the exit as it can be.
 fn line_up(stowage: Stowage, lane: Size) -> List<Queued> {
   spec places = stowage.place_of
-  proved require lanes_hold(stowage.sailing, places) and lane < stowage.ashore()
+  proved require lanes_hold(stowage.sailing, places) and lane < stowage.lane_count()
   claim every queued in result {
     fits(stowage.sailing, places, queued) and places[queued.vehicle] == lane
   }

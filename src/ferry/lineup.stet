@@ -22,7 +22,7 @@ pub type Lineup {
   pub readonly total_mm: Int,   // The space that they'd take if they were all aboard at once.
   pub readonly misfit_mm: Int,  // How far they are from fitting, which is 0 if they can be parked.
   blocks: List<Stay>,           // One for each trip, in order from the exit.
-  ends_mm: List<Int>,           // By block, how far from the exit it ends.
+  scratch_mm: List<Int>,        // Only lent to `close_up`, so that `add` needn't allocate.
   pub readonly stays: ProofOnly<List<Stay>>,
 }
   claim (@misfit_mm == 0) == could_line_up(@stays, @room_mm, @is_drive_through)
@@ -53,7 +53,7 @@ pub fn Lineup.new(lane: Lane, gap_mm: Millimeters, has_pickups: Bool) -> Lineup 
     total_mm: 0,
     misfit_mm: 0,
     blocks: [],
-    ends_mm: [],
+    scratch_mm: [],
     stays: proof_only([]),
   }
 }
@@ -71,7 +71,7 @@ pub fn Lineup.add(edit self, stay: Stay, after: ProofOnly<List<Stay>>) {
   @total_mm = add_lengths(@total_mm, stay.space_mm)
   if @has_pickups {
     add_to_block(edit @blocks, stay, @is_drive_through)
-    @misfit_mm = close_up(@blocks, edit @ends_mm, @room_mm, @is_drive_through)
+    @misfit_mm = close_up(@blocks, edit @scratch_mm, @room_mm, @is_drive_through)
     proof same_spaces_park_alike(@blocks, after, @room_mm, @is_drive_through)
   } else {
     @misfit_mm = max(@total_mm - @room_mm, 0)
@@ -251,7 +251,7 @@ fn close_up(blocks: [Stay], edit ends_mm: List<Int>, room_mm: Int, is_drive_thro
   for at, block in blocks {
     invariant is_closed_up(blocks, ends_mm, at, is_drive_through)
     invariant misfit_mm >= 0
-      and (misfit_mm == 0) == all_fit(blocks, ends_mm, room_mm, is_drive_through)
+      and (misfit_mm == 0) == blocks_fit(blocks, ends_mm, room_mm, is_drive_through)
 
     (front_mm, clash_mm) = look_ahead(blocks, ends_mm, at, is_drive_through)
     end_mm = add_lengths(front_mm, block.space_mm)

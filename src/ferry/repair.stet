@@ -117,7 +117,7 @@ fn Repairer.descend(
   memory = 1 << round
   var strain = scale.strain(stowage), last_change = 0
   var history = List.filled(memory, strain + if memory > 1 { scale.newcomer_strain } else { 0 })
-  patience = patience_per_lane * stowage.sailing.lanes.size + patience_per_memory * memory
+  patience = patience_per_lane * stowage.lane_count() + patience_per_memory * memory
   for step in 0..max_steps {
     invariant if step == 0 {
       last_change == 0 and (strain == 0) == can_sail(stowage.sailing, (old stowage).place_of)
@@ -142,7 +142,7 @@ fn Repairer.descend(
 fn roomiest_lane(stowage: Stowage, vehicle: Size) -> Size? {
   proved require vehicle < stowage.place_of.size
   claim if result is some(lane) {
-    lane < stowage.ashore() and may_go(stowage.sailing, vehicle, lane)
+    lane < stowage.lane_count() and may_go(stowage.sailing, vehicle, lane)
   }
 
   var best: Size? = none, least = (0, 0)

@@ -52,7 +52,7 @@ fn suits_no_lane(stowage: Stowage, vehicle: Size) -> Bool {
     suits_if_it_fits(sailing, other, vehicle)
   }
 
-  for lane in 0..stowage.ashore() {
+  for lane in 0..stowage.lane_count() {
     if stowage.suits(vehicle, lane) { return false }
   }
 
@@ -108,7 +108,7 @@ fn spare_above(stowage: Stowage, must_sail: [Bool], leg: Size, height_mm: Int) -
   proved require must_sail.size == stowage.place_of.size
   claim if result < 0 { cannot_all_sail(stowage.sailing, must_sail) }
   claim result
-    == room_above(stowage.sailing, stowage.sailing.lanes.size, height_mm)
+    == room_above(stowage.sailing, stowage.lane_count(), height_mm)
       - need_above(stowage.sailing, must_sail, must_sail.size, leg, height_mm)
 
   sailing = stowage.sailing

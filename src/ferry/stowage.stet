@@ -69,7 +69,10 @@ pub fn Stowage.new(sailing: Sailing) -> Stowage {
   }
 }
 
-pub fn Stowage.ashore(self) -> Size { @sailing.lanes.size }
+pub fn Stowage.lane_count(self) -> Size { @sailing.lanes.size }
+
+// Returns the place that means ashore.
+pub fn Stowage.ashore(self) -> Size { @lane_count() }
 
 pub fn Stowage.is_aboard(self, vehicle: Size) -> Bool {
   proved require vehicle < @place_of.size
@@ -92,14 +95,14 @@ pub fn Stowage.stay(self, vehicle: Size) -> Stay {
 
 // Says whether the vehicle would fit in the lane if it were empty.
 pub fn Stowage.suits(self, vehicle: Size, lane: Size) -> Bool {
-  proved require vehicle < @place_of.size and lane < @ashore()
+  proved require vehicle < @place_of.size and lane < @lane_count()
 
   @sailing.vehicles[vehicle].height_mm <= @sailing.lanes[lane].headroom_mm
     and @sailing.vehicles[vehicle].length_mm <= @sailing.lanes[lane].length_mm
 }
 
 pub fn Stowage.has_room(self, vehicle: Size, lane: Size) -> Bool {
-  proved require vehicle < @place_of.size and lane < @sailing.lanes.size
+  proved require vehicle < @place_of.size and lane < @lane_count()
 
   claim if not @is_aboard(vehicle) and all_fit(@sailing, @place_of) {
     result == all_fit(@sailing, @place_of.with_item_at(vehicle, lane))
@@ -156,7 +159,7 @@ pub fn Stowage.can_displace(self, vehicle: Size, later: Size) -> Bool {
 
 // Returns what the vehicle would add to a leg's moment from this lane.
 fn Stowage.moment_of(self, vehicle: Size, lane: Size, leg: Size) -> Int {
-  proved require vehicle < @place_of.size and lane < @ashore()
+  proved require vehicle < @place_of.size and lane < @lane_count()
 
   if not @sailing.trip(vehicle).has_leg(leg) { return 0 }
   @sailing.vehicles[vehicle].moment_in(@sailing.lanes[lane])

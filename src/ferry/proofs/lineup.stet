@@ -45,7 +45,7 @@ spec fn is_closed_up(blocks: [Stay], ends_mm: [Int], count: Int, is_drive_throug
   }
 }
 
-spec fn all_fit(blocks: [Stay], ends_mm: [Int], room_mm: Int, is_drive_through: Bool) -> Bool {
+spec fn blocks_fit(blocks: [Stay], ends_mm: [Int], room_mm: Int, is_drive_through: Bool) -> Bool {
   every at, end_mm in ends_mm {
     end_mm <= room_mm and has_no_clash(blocks, at, is_drive_through)
   }
@@ -59,20 +59,20 @@ spec fn fronts(blocks: [Stay], ends_mm: [Int]) -> [Int] {
 proof fn closing_up_is_best(blocks: [Stay], ends_mm: [Int], room_mm: Int, is_drive_through: Bool) {
   require are_blocks(blocks, is_drive_through),
     is_closed_up(blocks, ends_mm, blocks.size, is_drive_through)
-  claim all_fit(blocks, ends_mm, room_mm, is_drive_through)
+  claim blocks_fit(blocks, ends_mm, room_mm, is_drive_through)
     == could_line_up(blocks, room_mm, is_drive_through)
-  claim if all_fit(blocks, ends_mm, room_mm, is_drive_through) {
+  claim if blocks_fit(blocks, ends_mm, room_mm, is_drive_through) {
     is_parking(blocks, fronts(blocks, ends_mm), room_mm, is_drive_through)
   }
 
-  if all_fit(blocks, ends_mm, room_mm, is_drive_through) {
+  if blocks_fit(blocks, ends_mm, room_mm, is_drive_through) {
     prove is_parking(blocks, fronts(blocks, ends_mm), room_mm, is_drive_through)
     name_the_parking(blocks, fronts(blocks, ends_mm), room_mm, is_drive_through)
   }
 
   prove every parking: rules.Parking {
     if is_parking(blocks, parking.positions_mm, room_mm, is_drive_through) {
-      all_fit(blocks, ends_mm, room_mm, is_drive_through)
+      blocks_fit(blocks, ends_mm, room_mm, is_drive_through)
     }
   } by {
     none_is_nearer(blocks, ends_mm, parking.positions_mm, blocks.size, room_mm, is_drive_through)
