@@ -10,10 +10,8 @@ import ./parked { leg_moment, park_all }
 import ./plan
 import ./reasons
 import ./repair
-import ./ruled_out
 import ./rules
 import ./sailing
-import ./stowage
 import ./strike
 
 pub type Trip = sailing.Trip
@@ -50,15 +48,11 @@ pub fn pack(sailing: Sailing, effort: Effort = default_effort) -> Plan {
   claim rules.nobody_jumps_the_queue(sailing, result)
   claim terminates
 
-  // These three add up lengths. To overflow takes billions of vehicles or lanes, or tens of
-  // thousands of the longest vehicles on trips that clash in one lane.
+  // To overflow `add_lengths` takes billions of vehicles or lanes, or tens of thousands of the
+  // longest vehicles on trips that clash in one lane.
+  // The sum is `excess_moment`'s, whose total fits in an i128.
   // The recursion is the exhaustive search's, which goes at most 21 deep.
-  claim never panics except [
-    prelude.Slice.sum,
-    lineup.add_lengths,
-    ruled_out.spare_above,
-    "deep recursion",
-  ]
+  claim never panics except [prelude.Slice.sum, lineup.add_lengths, "deep recursion"]
 
   pack_with_warning(sailing, effort).plan
 }

@@ -6,6 +6,7 @@
 //
 // The search also asks about length, so as not to spend effort on a booking that has no chance.
 import ./exhaustive
+import ./lineup { add_lengths }
 import ./places {
   can_sail, cannot_all_sail, first_leg_is_fullest, follows_priority, has_length_for, is_aboard,
   need_above, room_above, suits_if_it_fits, takes_all, tall_vehicles_need_high_lanes, with_earlier,
@@ -117,14 +118,16 @@ fn spare_above(stowage: Stowage, must_sail: [Bool], leg: Size, height_mm: Int) -
   for number, lane in sailing.lanes {
     invariant spare_mm == room_above(sailing, number, height_mm)
 
-    if lane.headroom_mm > height_mm { spare_mm += lane.length_mm + sailing.gap_mm }
+    if lane.headroom_mm > height_mm {
+      spare_mm = add_lengths(spare_mm, lane.length_mm + sailing.gap_mm)
+    }
   }
 
   for number, vehicle in sailing.vehicles {
     invariant spare_mm == room - need_above(sailing, must_sail, number, leg, height_mm)
 
     if must_sail[number] and vehicle.height_mm > height_mm and sailing.trip(number).has_leg(leg) {
-      spare_mm -= stowage.space_mm(number)
+      spare_mm = add_lengths(spare_mm, -stowage.space_mm(number))
     }
   }
 
