@@ -1,16 +1,80 @@
 # lanepack
 
-A library, with a small command, that packs vehicles into ferry lanes so that they fit, can board and leave at their ports and keep the ship balanced. It also checks a plan that someone has edited by hand, and strikes no-shows off a finished one.
+lanepack plans the loading of a car ferry. You describe the deck's lanes, the ports and the vehicles that are booked. It gives each vehicle a lane, a position and a turn to board, so that everyone fits, nobody is blocked and the ship stays balanced, and it says why any vehicle is left ashore. It can also check a plan that someone has edited by hand, and strike no-shows off a finished one. It's a [library](#the-library), with a small command that drives it from files.
 
-## The command
+This page uses a few words from shipping:
+
+- A **sailing** is one voyage with its bookings. It starts at the **first quay**, and calls at each port in turn.
+- A **leg** is one crossing, from the first quay or a port to the next port.
+- The **list** is the ship's lean to one side. It's measured here by the **list moment**, which adds up each vehicle's weight times its distance from the centerline. Distances to starboard (right) are positive, and those to port (left) are negative. You set a limit on it, which has to hold on every leg.
+
+## From a sailing to a loading sheet
+
+[examples/small.json](examples/small.json) is a sailing with two ports, two lanes and four bookings:
+
+    {
+      "ports": ["Mull", "Tiree"],
+      "moment_limit_kg_mm": 10000000,
+      "lanes": [
+        {"id": "left", "length_mm": 18000, "headroom_mm": 4500, "offset_mm": -3000, "exit": "stern"},
+        {"id": "right", "length_mm": 18000, "headroom_mm": 4500, "offset_mm": 3000, "exit": "stern"}
+      ],
+      "vehicles": [
+        {"id": "tanker", "length_mm": 10000, "height_mm": 3500, "weight_kg": 18000, "destination": "Tiree"},
+        {"id": "coach", "length_mm": 12000, "height_mm": 3600, "weight_kg": 16000, "destination": "Tiree"},
+        {"id": "crane", "length_mm": 9000, "height_mm": 4800, "weight_kg": 24000, "destination": "Mull"},
+        {"id": "car", "length_mm": 4300, "height_mm": 1500, "weight_kg": 1300, "destination": "Mull"}
+      ]
+    }
+
+In this folder, build the command and pack that sailing:
 
     stet build
-    tmp/main pack examples/islands.json > tmp/plan.json
-    tmp/main check examples/islands.json tmp/plan.json
+    tmp/main pack examples/small.json > tmp/plan.json
 
-`pack` prints a plan. `check` prints a plan's loading sheet if it's safe, and otherwise lists its faults and exits with 1. Both exit with 2 if a file can't be used. `pack` exits with 0 even if it leaves vehicles ashore, and [warns on standard error](#when-pack-gives-up) if one of them might have been able to sail.
+The plan is now in tmp/plan.json:
 
-**A sailing** is a JSON file like [examples/islands.json](examples/islands.json). Measurements are whole millimeters and kilograms, up to 2,147,483,647.
+    {
+      "aboard": [
+        {"vehicle":"coach","lane":"left","position_mm":4800},
+        {"vehicle":"tanker","lane":"right","position_mm":0},
+        {"vehicle":"car","lane":"left","position_mm":0}
+      ],
+      "ashore": [
+        {"vehicle":"crane","reason":"too_tall"}
+      ]
+    }
+
+Then check the plan:
+
+    tmp/main check examples/small.json tmp/plan.json
+
+It's safe, so this prints the loading sheet for the crew:
+
+    The plan is safe: 3 aboard and 1 ashore.
+
+    Load  Vehicle  Lane   From exit (mm)  Destination
+       1  coach    left            4,800  Tiree
+       2  tanker   right               0  Tiree
+       3  car      left                0  Mull
+
+    Ashore  Reason
+    crane   it's too tall for every lane
+
+    Leg to   List moment (kg·mm)
+    Mull               2,100,000
+    Tiree              6,000,000
+    (limit)           10,000,000
+
+The coach and the tanker balance each other. The car leaves first, so it's parked nearer to the exit than the coach.
+
+**The limit doesn't apply at the berth, where the list often goes far over it while vehicles are driving on or off.** The sheet doesn't show that. Here, until the tanker boards, the coach alone gives a moment of 48,000,000 kg·mm, which is nearly five times the limit.
+
+If a plan isn't safe, `check` lists its faults and exits with 1. Both commands exit with 2 if a file can't be used. `pack` exits with 0 even if it leaves vehicles ashore, and [warns on standard error](#who-sails) if one of them might have been able to sail.
+
+## The files
+
+**A sailing** is a JSON file like the one above, and [examples/islands.json](examples/islands.json) is a fuller one. Measurements are whole millimeters and kilograms, up to 2,147,483,647.
 
 | Field | Meaning |
 |-|-|
@@ -18,7 +82,7 @@ A library, with a small command, that packs vehicles into ferry lanes so that th
 | `moment_limit_kg_mm` | The most list moment allowed to either side. One tonne-meter is 1,000,000 |
 | `gap_mm` | The least room between bumpers, 500 if it's left out |
 | `lanes` | Each has `id`, `length_mm`, `headroom_mm`, `offset_mm` from the centerline (negative to port), and `exit`, which is `bow` or `stern`. Vehicles drive on by the exit, unless `entry` names the other end |
-| `vehicles` | Each has `id`, `length_mm`, `height_mm`, `weight_kg` and `destination`, and may have an `origin`, an earlier port where it boards. Without one it boards at the first quay. Their order is their priority, wherever they board |
+| `vehicles` | The bookings. Each has `id`, `length_mm`, `height_mm`, `weight_kg` and `destination`, and may have an `origin`, an earlier port where it boards. Without one it boards at the first quay. Their order is their priority, wherever they board |
 
 **A plan** lists the vehicles `aboard` by boarding place, in route order, and in loading order within each. Each has its `lane` and `position_mm`, which is the distance from the lane's exit to the nearer bumper. To edit it, change a line or move one. The order counts only among those who board at the same place. It lists the rest as `ashore`, each with a `reason`:
 
@@ -36,9 +100,10 @@ Any other reason says why the vehicle can't be added to the finished plan. A lan
 
 ## No-shows
 
-    tmp/main pack examples/islands.json > tmp/plan.json
-    tmp/main no-show examples/islands.json tmp/plan.json red-car camper > tmp/new-plan.json
-    tmp/main check examples/islands.json tmp/new-plan.json
+If the car in the first example doesn't turn up, strike it off the plan and print a new sheet:
+
+    tmp/main no-show examples/small.json tmp/plan.json car > tmp/new-plan.json
+    tmp/main check examples/small.json tmp/new-plan.json
 
 `no-show` prints the plan with one or more vehicles struck off, and changes neither file. Each goes to the end of `ashore` as `no_show`, in the order named, or keeps its place there if it's already ashore. Everyone else aboard keeps their lane, position and order, and nobody is boarded in the room that's freed. The other reasons are worked out afresh, so a vehicle that could now board stays ashore with none.
 
@@ -50,7 +115,7 @@ The command exits with 2 if a file can't be used, no name is given or a name isn
 
 ## Pickups
 
-At each port, those bound for it drive off, and then those with it as their `origin` drive on. A vehicle keeps one position for its whole trip, and can't pass anyone who's parked. So it may be parked well in, to leave room for someone who boards later.
+A pickup is a vehicle that boards at one of the ports, and not at the first quay. At each port, those bound for it drive off, and then those with it as their `origin` drive on. A vehicle keeps one position for its whole trip, and can't pass anyone who's parked. So it may be parked well in, to leave room for someone who boards later.
 
     tmp/main pack examples/pickups.json > tmp/plan.json
     tmp/main check examples/pickups.json tmp/plan.json

@@ -2,6 +2,8 @@
 import ferry/samples { car, describe, pickup, plan_of, several, stern_lane, van }
 import server/scenarios { CommandResult, run_command, write_file }
 
+const readme: [u8] = embed "../README.md"
+const small: [u8] = embed "../examples/small.json"
 const islands: [u8] = embed "../examples/islands.json"
 const hand_plan: [u8] = embed "../test/hand-plan.json"
 
@@ -32,6 +34,21 @@ fn check_edited(before: Str, after: Str) -> CommandResult {
 fn unsafe_plan(faults: [Str]) -> CommandResult {
   lines = faults.map(fault => "- {fault}\n").join("")
   CommandResult { exit_code: 1, stdout: "The plan isn't safe:\n{lines}" }
+}
+
+fn readme_shows(text: Str) -> Bool {
+  lines = text.lines().map(line => "    {line}".trim_end() + "\n")
+  readme.contains("\n\n{lines.join("")}\n")
+}
+
+test "the README shows its first example's real sailing, plan and sheet" with scenarios {
+  with_tool(() => {
+    write_file("small.json", small)
+    plan = run_command("pack small.json").stdout
+    write_file("packed.json", plan)
+    expect readme_shows(small.utf8_lossy()) and readme_shows(plan)
+    expect readme_shows(run_command("check small.json packed.json").stdout)
+  })
 }
 
 test "what pack prints passes the check" with scenarios {
