@@ -156,37 +156,37 @@ The library is the folder src/ferry, and [ferry.stet](src/ferry/ferry.stet) list
 
 ## Who sails
 
-The first vehicle in the list gets a place if any safe plan has one for it, then the second if it can join the first, and so on. So put ambulances first. A later vehicle may use room that an earlier one couldn't, or come along as its counterweight.
+The order of the bookings is their priority. The first gets a place if any safe plan has one for it, then the second if it can join the first, and so on. So put ambulances first. A later vehicle may use room that an earlier one couldn't, or come along as its counterweight.
 
-Up to 1,048,576 arrangements, such as 10 vehicles in 3 lanes, the search tries them all and follows that rule exactly. (Each vehicle has one choice for each lane, and one for staying ashore.) Beyond that it makes random exchanges between lanes, and may give up on a vehicle that could have sailed, even the first. [It warns](#when-pack-gives-up) whenever that may have happened. That's most likely when a sailing with pickups is overbooked, the deck is full to the last few centimeters, or the limit is about one car's moment or less. On 2,500 drawn sailings that were one vehicle too large for the exact search, it differed from the rule on 14. A larger `--effort` than the usual 10, or `effort` in `ferry.pack`, may help: 100 mended 3 of those 14. With pickups it differed on 5 of 500 such sailings, which have only 8 to 21 bookings.
+### When the search may miss
 
-With many ports and a limit below one car's moment, the search can run out of effort long before the deck is full. On a deck that could take all of 960 vehicles, bound for 10 ports with a limit of one tonne-meter, it left over half, and `--effort 100` took them all. So try more effort if many are left as `unbalanced`.
+A sailing is *small* if it has up to 1,048,576 arrangements, where each vehicle can go in any lane or stay ashore. That allows 10 vehicles in 3 lanes, or 12 in 2. The search tries them all, and follows the rule exactly.
 
-Pickups make the search harder, and it gives up sooner. These figures are for drawn sailings:
+On a larger sailing it makes random exchanges between lanes. The plan is still safe, but it may leave a vehicle that could have sailed, even the first. That's most likely when the deck is almost exactly full, when the limit is about one car's moment or less, and with pickups. **On overbooked sailings with pickups, it missed priority on at least 59 of the 100 that we tried,** each with 80 bookings and 20% more traffic than deck. With room and balance to spare a miss is rare, but it can still happen when many different trips have to be sorted among several lanes.
 
-- **Overbooked, it missed priority on at least 59 of 100.** Each had 80 bookings, four ports, 3 to 6 lanes, 20% more traffic than deck on its busiest leg, and a limit of 15 or 50 tonne-meters. A miss was counted when a better plan came from `--effort 100`, as it did for 47, or from deleting the last booking, as it did for 39. So the true rate may be higher. It warned on 87, including all 59. More effort isn't always better: 100 gave a worse plan for 17, so compare the two.
-- **With room to spare, it rarely misses.** These had a known plan for everyone, lanes twice as long as that needs, and a limit out of reach. It loaded everyone on all 3,400 with two lanes and 20 to 1,400 bookings. Of 5,824 more, with up to 12 lanes, 20 ports or 3,000 bookings, it missed on one, where it left one of 313 bookings for ten ports and four lanes, even at `--effort 100`. So a miss is still possible when many different trips have to be sorted among several lanes.
-- **A tight limit or a full deck costs more.** Of 600 bookings over six ports that could all sail within one tonne-meter, it left about a fifth on average. On three decks that 600 could fill to the last half meter, it left 8 to 29, and with 5% more length at most 4. Tried on three of each kind, `--effort 100` took everyone, apart from 8 on one of the fullest decks.
-
-A sailing of 1,400 vehicles usually takes under a second, and one of 10,000 a few seconds. With 35 ports and a tight limit, those sizes took about 4 and 40 seconds. With pickups, 600 bookings over six ports take under a second if they fit easily, and up to about 5 seconds if many are left. A full sailing of 10,000 took about 30.
-
-## When pack gives up
-
-If `pack` leaves a booking ashore without having ruled out every way for it to sail with the earlier ones aboard, it prints the plan as usual, and names the earliest such booking on standard error:
+Whenever `pack` may have missed, it prints the plan as usual, and names the earliest booking in doubt on standard error:
 
     lanepack: c1 is left ashore, but might have been able to sail; try a larger --effort
 
-Priority is exact for all the bookings before that one, and with no warning it's exact for all of them. Later bookings that are ashore may be in doubt too. A booking is ruled out if:
+Priority is exact for all the bookings before that one, and with no warning it's exact for all of them. Each booking ashore is in doubt unless one of these rules it out:
 
-- the sailing is small enough for the exact search;
-- it's too tall or too long for every lane; or
-- on some leg of its trip, the earlier bookings aboard leave too little length for it in all the lanes put together. The same goes for just the lanes above some lower lane's headroom, and the vehicles that need them.
+- The sailing is small.
+- The vehicle is too tall or too long for every lane.
+- On some leg of its trip, the earlier bookings aboard leave too little length for it in all the lanes put together. The same goes for just the lanes above some lower lane's headroom, and the vehicles that need them.
+
+### What to do about a warning
+
+Pack again with more effort than the usual 10, as in `--effort 100`, or pass `effort` to `ferry.pack`. That's most worth trying if many are left as `unbalanced`. Then compare the two plans, since more effort sometimes gives a worse one. If you can see a better plan yourself, edit it by hand and `check` it.
 
 The warning doesn't mean that there is a way. A booking that really can't be balanced, or is blocked however the others are parked, gets it at any effort.
 
-## What's proved
+More effort takes longer. At the usual effort, 1,400 vehicles usually take under a second and 10,000 a few seconds. With pickups, or many ports and a tight limit, it can take ten times as long.
 
-A plan is *safe* if it lists each vehicle once, everyone fits their lane with the gap between bumpers, nobody is behind a vehicle for a later port, everyone can drive to their position where they board, and the list is within its limit on every leg. The gap, and being in the way, count only between vehicles that share a leg. [rules.stet](src/ferry/rules.stet) has the exact terms. It says nothing of the list at the berth, which often goes over the limit while vehicles are driving on or off.
+## What's proved and what's only tested
+
+What's proved holds for every input, and `stet prove --thorough` checks it. What's only tested is known to hold just for the cases that `stet test --thorough --scripts` tries.
+
+A plan is *safe* if it lists each vehicle once, everyone fits their lane with the gap between bumpers, nobody is behind a vehicle for a later port, everyone can drive to their position where they board, and the list is within its limit on every leg. The gap, and being in the way, count only between vehicles that share a leg. [rules.stet](src/ferry/rules.stet) has the exact terms. It says nothing of the list at the berth.
 
 **Proved,** for any gap and any effort:
 
@@ -212,9 +212,10 @@ A plan is *safe* if it lists each vehicle once, everyone fits their lane with th
 
 **Only tested:**
 
-- How close a larger sailing comes to exact priority. The tests compare it with the exact answer on 400 drawn sailings just too large for the exact search, half of them with pickups. They use a tenth of the usual effort, and allow it to miss 1 sailing in 50. They also fill decks whose answer is known, with up to 10,000 vehicles, and expect everyone aboard on 600 roomy sailings with pickups.
-- That the same sailing and effort give the same plan, from `pack` or `pack_with_warning`.
-- That each vehicle is parked as near the exit as it can be, in booking order for each trip, that `aboard` is listed by boarding place, and the evening out of the list.
-- That new no-shows are listed in the order named.
-- Which faults are named, and which reason is given for refusing a description or a strike.
-- The command: reading its files, printing plans, the warning and the loading sheet, and its exit codes.
+- A larger sailing comes close to exact priority. The tests compare it with the exact answer on 400 random sailings that are just too large for the exact search, half of them with pickups. They use a tenth of the usual effort, and allow it to miss 1 sailing in 50. They also fill decks whose answer is known, with up to 10,000 vehicles, and expect everyone aboard on 600 roomy sailings with pickups.
+- The warning doesn't name a booking when just the higher lanes lack the length for it.
+- The same sailing and effort give the same plan, from `pack` or `pack_with_warning`.
+- `pack` parks each vehicle as near the exit as it can be, given who shares its lane, and those with the same trip line up from the exit in booking order. It lists `aboard` by boarding place, and evens out the list where it easily can.
+- New no-shows are listed in the order named.
+- The right faults are named, and the right reason is given for refusing a description or a strike.
+- The command reads its files, prints plans, the warning and the loading sheet, and exits as this page says.
