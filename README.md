@@ -212,7 +212,7 @@ A plan is *safe* if it lists each vehicle once, everyone fits their lane with th
 
 **Only tested:**
 
-- A larger sailing comes close to exact priority. The tests compare it with the exact answer on 400 random sailings that are just too large for the exact search, half of them with pickups. They use a tenth of the usual effort, and allow it to miss 1 sailing in 50. They also fill decks whose answer is known, with up to 10,000 vehicles, and expect everyone aboard on 600 roomy sailings with pickups.
+- The search seldom misses on a sailing that's only just too large to be small. The tests compare it with the exact answer on 400 of those, drawn at random, half of them with pickups. They use a tenth of the usual effort, and allow it to miss 1 sailing in 50. They also fill decks whose answer is known, with up to 10,000 vehicles, and expect everyone aboard on 600 roomy sailings with pickups.
 - The warning doesn't name a booking when just the higher lanes lack the length for it.
 - The same sailing and effort give the same plan, from `pack` or `pack_with_warning`.
 - `pack` parks each vehicle as near the exit as it can be, given who shares its lane, and those with the same trip line up from the exit in booking order. It lists `aboard` by boarding place, and evens out the list where it easily can.
